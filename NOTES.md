@@ -1,0 +1,22 @@
+# Notes
+
+## Open questions
+The spec is a short brief. These are the choices that its owner is most likely to want otherwise.
+
+- **When does a piece belong to an issue?** From the moment that it's pinned or proposed, so two
+  proposals never show the same piece. A proposal that's been forgotten keeps its pieces out of
+  the drawer until it's withdrawn.
+- **Which comes first: preferences, waiting, or a full issue?** In that order. The oldest piece goes
+  in even if a newer one would have left fewer pages blank. A recipe can limit its blank pages.
+- **What does a rule make of a field that nobody has filled in?** The piece has none of its values.
+  So "at most two dark pieces" doesn't count one whose mood is still empty.
+- **What if a piece is edited after it's proposed?** The edit is refused if the issue would then
+  break a firm rule or no longer fit, so that a reader can't undo an editor's proposal.
+
+## What must always hold
+1. A proposed issue never breaks a firm rule, and it names each preference that it doesn't meet.
+2. A pinned piece is in the issue, on the page that it was pinned to.
+3. Pieces and blank pages add up exactly to the page count.
+4. A two-page poem that's marked as facing starts on a left page.
+5. No piece belongs to two issues, or appears twice in one.
+6. Only a magazine's staff see its work, and its readers change nothing but a piece's field values.
