@@ -1,0 +1,20 @@
+// Tests of the whole server, which find each route by themselves.
+import server/access_test { Customer }
+import server/request_search
+import server/scenarios
+import ./scenes { log_in, sign_up, with_server }
+
+fn set_up_customer(name: Str) -> Customer {
+  (editor, spare) = (sign_up(name), log_in(name))
+  Customer { people: [editor], leavers: [(spare, spare.new_request("POST", "/logout", ""))] }
+}
+
+test "each route keeps magazines apart" with scenarios {
+  set_time_limit(5m)
+  access_test.run(with_server, set_up_customer)
+}
+
+// This fails if a request breaks a rule in state.stet, causes a panic or gets a 500.
+test "no sequence of requests breaks a rule" (seed: request_search.Seed) with scenarios {
+  request_search.run(with_server, seed, set_up_customer)
+}

@@ -1,0 +1,24 @@
+// These tests break each rule in `State.rules` on purpose. The routes never do, so nothing else
+// would notice if a rule were weakened or removed.
+
+// Ann has founded the magazine "m".
+fn sample_state() -> State {
+  var state = State {}
+  state.magazines.put("m", Private("m", Magazine { title: "Lantern", founder: "ann" }))
+  state
+}
+
+fn is_allowed(user_id: Str, make_edit: fn(edit State)) -> Bool {
+  before = sample_state()
+  var after = copy before, tx = saved_state.fake_tx(user_id, Moment.epoch())
+  make_edit(edit after)
+  saved_state.run_rules(before, after, edit tx)
+  tx.broken_rule is none
+}
+
+test "a magazine is never replaced or removed" {
+  other = Private("n", Magazine { title: "Moth", founder: "bo" })
+  expect is_allowed("bo", state => state.magazines.put("n", other))
+  expect not is_allowed("bo", state => state.magazines.put("m", other))
+  expect not is_allowed("ann", state => state.magazines.remove("m"))
+}
