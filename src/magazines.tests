@@ -1,5 +1,6 @@
+import tasks
 import server/scenarios { anonymous }
-import ./scenes { sign_up, with_server }
+import ./scenes { open_office, sign_up, with_server }
 
 test "anyone who has signed up can found up to 20 magazines" with scenarios {
   with_server(() => {
@@ -11,5 +12,39 @@ test "anyone who has signed up can found up to 20 magazines" with scenarios {
     }
 
     expect ann.post("/magazines", `{"title":"Lantern"}`).text_at("error") == "too_many"
+  })
+}
+
+test "an editor appoints and dismisses staff, and a reader can't" with scenarios {
+  with_server(() => {
+    (office, bo) = (open_office(), sign_up("bo"))
+    staff = "{office.path}/staff"
+    expect bo.get(staff).status() == 404
+    expect office.appoint("nobody", "reader").text_at("field") == "name"
+    expect office.reader.post(staff, `{"name":"bo","role":"reader"}`).status() == 403
+
+    id = office.appoint("bo", "reader").text_at("id")
+    expect bo.get(staff).int_at("staff.size") == 3
+    expect bo.get("/magazines").text_at("magazines.0.role") == "reader"
+
+    expect office.editor.delete("{staff}/{id}").status() == 204
+    expect bo.get(staff).status() == 404
+    expect bo.get("/magazines").int_at("magazines.size") == 0
+  })
+}
+
+test "when both editors step down at once, one is refused" with scenarios {
+  with_server(() => {
+    (office, bo) = (open_office(), sign_up("bo"))
+    expect office.appoint("bo", "editor").status() == 200
+    (first, second) = simulate(
+      only: [],
+      () => tasks.all(
+        () => office.appoint("ann", "reader").status(),
+        () => bo.post("{office.path}/staff", `{"name":"bo","role":"reader"}`).status(),
+      ),
+    )
+
+    expect [first, second].sorted() == [200, 409]
   })
 }

@@ -8,10 +8,15 @@ import server/auth
 import server/config
 import server/http
 import server/members
+import server/private_rows
 import server/saved_state
+import ./access
 import ./accounts
 import ./magazines
 import ./state { database }
+
+// A magazine's rows can only be read for someone whom `admit` has found on its staff.
+claim never uses private_rows.read_as except [access.admit]
 
 fn add_routes(edit router: http.Router<Text>) {
   accounts.add_routes(edit router)
@@ -29,10 +34,7 @@ pub fn main() {
   host = settings.host("HOST") else "127.0.0.1"
   port = settings.port("PORT") else 8080
 
-  http_config = http.Config {
-    max_body: 65_536,
-    logged_params: ["id"],  // The log shows each write's :id, so it mustn't be a secret.
-  }
+  http_config = http.Config { max_body: 65_536, logged_params: ["magazine", "id"] }
 
   // Check the settings first, since opening the data may upgrade it, and that can't be undone.
   http_config.validate(host)

@@ -2,16 +2,26 @@
 import server/access_test { Customer }
 import server/request_search
 import server/scenarios
-import ./scenes { log_in, sign_up, with_server }
+import ./scenes { open_office, sign_up, with_server }
 
 fn set_up_customer(name: Str) -> Customer {
-  (editor, spare) = (sign_up(name), log_in(name))
-  Customer { people: [editor], leavers: [(spare, spare.new_request("POST", "/logout", ""))] }
+  office = open_office(name)
+  spare = sign_up("{name}-spare")
+  spare_id = office.appoint("{name}-spare", "editor").text_at("id")
+  Customer {
+    people: [office.editor, office.reader],
+    refused: [(office.reader, "POST PUT PATCH DELETE /magazines/:magazine/*")],
+    leavers: [(spare, office.editor.new_request("DELETE", "{office.path}/staff/{spare_id}", ""))],
+  }
 }
 
 test "each route keeps magazines apart" with scenarios {
   set_time_limit(5m)
-  access_test.run(with_server, set_up_customer)
+
+  // An account belongs to no magazine, so any editor may appoint it by its name.
+  access_test.run(with_server, set_up_customer, [
+    :shared_input("POST /magazines/:magazine/staff", "name"),
+  ])
 }
 
 // This fails if a request breaks a rule in state.stet, causes a panic or gets a 500.

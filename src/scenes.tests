@@ -1,5 +1,6 @@
 // Helpers for the tests that run the real server on a simulated network, disk and clock.
-import server/scenarios { TestClient, anonymous, as_user }
+import json
+import server/scenarios { Reply, TestClient, anonymous, as_user }
 import ./main
 
 pub fn with_server(scene: fn()) { scenarios.run(main.main, scene) }
@@ -8,7 +9,17 @@ pub fn sign_up(name: Str) -> TestClient {
   as_user(name).with_login(anonymous().post("/join", "name={name}&password={name}+password", :form))
 }
 
-pub fn log_in(name: Str) -> TestClient {
-  as_user(name)
-    .with_login(anonymous().post("/login", "name={name}&password={name}+password", :form))
+// A magazine with one editor and one reader. `path` is where its routes begin.
+pub data Office { editor: TestClient, reader: TestClient, path: Text }
+
+pub fn open_office(name: Str = "ann") -> Office {
+  (editor, reader) = (sign_up(name), sign_up("{name}-reader"))
+  id = editor.post("/magazines", json.object().put("title", "{name} Review").finish()).text_at("id")
+  office = Office { editor, reader, path: "/magazines/{id}" }
+  expect office.appoint("{name}-reader", "reader").status() == 200
+  office
+}
+
+pub fn Office.appoint(self, name: Str, role: Str) -> Reply {
+  @editor.post("{@path}/staff", json.object().put("name", name).put("role", role).finish())
 }

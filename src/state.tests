@@ -1,10 +1,12 @@
 // These tests break each rule in `State.rules` on purpose. The routes never do, so nothing else
 // would notice if a rule were weakened or removed.
 
-// Ann has founded the magazine "m".
+// Ann has founded the magazine "m", and Rita is its reader.
 fn sample_state() -> State {
   var state = State {}
   state.magazines.put("m", Private("m", Magazine { title: "Lantern", founder: "ann" }))
+  state.staff.put(("m", "ann"), :editor)
+  state.staff.put(("m", "rita"), :reader)
   state
 }
 
@@ -21,4 +23,10 @@ test "a magazine is never replaced or removed" {
   expect is_allowed("bo", state => state.magazines.put("n", other))
   expect not is_allowed("bo", state => state.magazines.put("m", other))
   expect not is_allowed("ann", state => state.magazines.remove("m"))
+}
+
+test "only an editor changes the staff" {
+  expect is_allowed("ann", state => state.staff.put(("m", "rita"), :editor))
+  expect not is_allowed("rita", state => state.staff.put(("m", "rita"), :editor))
+  expect not is_allowed("bo", state => state.staff.put(("m", "bo"), :reader))
 }
