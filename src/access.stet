@@ -1,6 +1,7 @@
 // Who may do what. Handlers look inside a magazine's rows only through a Viewer.
 import error
 import server/private_rows { Private, Reader }
+import ./piece { Piece }
 import ./state { Role, State }
 
 pub type Action = look | describe | manage
@@ -38,3 +39,5 @@ pub fn Viewer.key(self, id: Str) -> (Text, Text) { (@magazine(), id) }
 pub fn Viewer.open<T>(self, stored: Private<T>) -> read T {
   stored.read(@reader) else panic("a row is stored under another magazine's key")
 }
+
+pub fn Viewer.piece(self, state: State, id: Str) -> Piece? { @open(try state.pieces.get(@key(id))) }

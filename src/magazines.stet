@@ -5,7 +5,8 @@ import server/http { Created, Reply, Request, Response, SignedIn }
 import server/private_rows { Private }
 import server/verbs { Verbs }
 import ./access
-import ./state { database, Magazine, Role, State, Title }
+import ./piece { Title }
+import ./state { database, Magazine, Role, State }
 
 const max_founded = 20
 const max_staff = 500

@@ -13,6 +13,7 @@ import server/saved_state
 import ./access
 import ./accounts
 import ./magazines
+import ./pieces
 import ./state { database }
 
 // A magazine's rows can only be read for someone whom `admit` has found on its staff.
@@ -21,6 +22,7 @@ claim never uses private_rows.read_as except [access.admit]
 fn add_routes(edit router: http.Router<Text>) {
   accounts.add_routes(edit router)
   magazines.add_routes(edit router)
+  pieces.add_routes(edit router)
   router.health("/healthz", () => true)
 }
 

@@ -8,6 +8,7 @@ fn set_up_customer(name: Str) -> Customer {
   office = open_office(name)
   spare = sign_up("{name}-spare")
   spare_id = office.appoint("{name}-spare", "editor").text_at("id")
+  _ = office.accept("{name} ode", 2, facing: true)
   Customer {
     people: [office.editor, office.reader],
     refused: [(office.reader, "POST PUT PATCH DELETE /magazines/:magazine/*")],

@@ -23,3 +23,20 @@ pub fn open_office(name: Str = "ann") -> Office {
 pub fn Office.appoint(self, name: Str, role: Str) -> Reply {
   @editor.post("{@path}/staff", json.object().put("name", name).put("role", role).finish())
 }
+
+// Puts a piece in the drawer, and returns its id.
+pub fn Office.accept(
+  self,
+  title: Str,
+  pages: Int,
+  on: Str = "2026-01-01",
+  facing: Bool = false,
+) -> Text {
+  details = json.object()
+    .put("title", title)
+    .put("author", "Author of {title}")
+    .put("pages", pages)
+    .put("facing", facing)
+    .put("accepted_on", on)
+  @editor.post("{@path}/pieces", details.finish()).text_at("id")
+}

@@ -1,12 +1,20 @@
 // These tests break each rule in `State.rules` on purpose. The routes never do, so nothing else
 // would notice if a rule were weakened or removed.
 
+import ./piece { Details }
+
+fn stored_piece(pages: piece.Pages) -> Private<Piece> {
+  accepted_on = Date { year: 2026, month: 1, day: 1 }
+  Private("m", Piece { details: Details { title: "Ode", author: "Bo", pages, accepted_on } })
+}
+
 // Ann has founded the magazine "m", and Rita is its reader.
 fn sample_state() -> State {
   var state = State {}
   state.magazines.put("m", Private("m", Magazine { title: "Lantern", founder: "ann" }))
   state.staff.put(("m", "ann"), :editor)
   state.staff.put(("m", "rita"), :reader)
+  state.pieces.put(("m", "ode"), stored_piece(2))
   state
 }
 
@@ -29,4 +37,11 @@ test "only an editor changes the staff" {
   expect is_allowed("ann", state => state.staff.put(("m", "rita"), :editor))
   expect not is_allowed("rita", state => state.staff.put(("m", "rita"), :editor))
   expect not is_allowed("bo", state => state.staff.put(("m", "bo"), :reader))
+}
+
+test "only an editor changes a piece" {
+  expect is_allowed("ann", state => state.pieces.put(("m", "ode"), stored_piece(1)))
+  expect not is_allowed("rita", state => state.pieces.put(("m", "ode"), stored_piece(1)))
+  expect not is_allowed("rita", state => state.pieces.remove(("m", "ode")))
+  expect not is_allowed("bo", state => state.pieces.put(("m", "new"), stored_piece(1)))
 }

@@ -1,0 +1,42 @@
+import server/scenarios { kill, start }
+import ./scenes { open_office, with_server }
+
+test "the drawer lists the oldest work first, and outlasts a crash" with scenarios {
+  with_server(() => {
+    office = open_office()
+    _ = office.accept("Middle", 1, "2026-05-01")
+    _ = office.accept("Oldest", 3, "2025-12-31")
+    _ = office.accept("Tied", 1, "2026-05-01")
+    kill()
+    start([])
+
+    first = office.reader.get("{office.path}/pieces?limit=2")
+    expect first.text_at("pieces.0.title") == "Oldest"
+      and first.text_at("pieces.1.title") == "Middle"
+    rest = office.reader.get("{office.path}/pieces?from={first.text_at("next")}")
+    expect rest.int_at("pieces.size") == 1 and rest.text_at("pieces.0.title") == "Tied"
+  })
+}
+
+test "only a two-page piece can be facing" with scenarios {
+  with_server(() => {
+    office = open_office()
+    long = `{"title":"Ode","author":"Bo","pages":3,"facing":true,"accepted_on":"2026-01-01"}`
+    expect office.editor.post("{office.path}/pieces", long).status() == 400
+
+    piece = "{office.path}/pieces/{office.accept("Ode", 2)}"
+    expect office.editor.patch(piece, `{"facing":true}`).json_at("facing") == "true"
+    expect office.editor.patch(piece, `{"pages":3}`).status() == 400
+    expect office.editor.get(piece).int_at("pages") == 2
+  })
+}
+
+test "an editor takes a piece out of the drawer" with scenarios {
+  with_server(() => {
+    office = open_office()
+    piece = "{office.path}/pieces/{office.accept("Ode", 2)}"
+    expect office.reader.delete(piece).status() == 403
+    expect office.editor.delete(piece).status() == 204
+    expect office.editor.get(piece).status() == 404
+  })
+}
