@@ -1,7 +1,7 @@
 // Who may do what. Handlers look inside a magazine's rows only through a Viewer.
 import error
 import server/private_rows { Private, Reader }
-import ./piece { Piece }
+import ./piece { Description, Field, Piece }
 import ./state { Role, State }
 
 pub type Action = look | describe | manage
@@ -40,4 +40,20 @@ pub fn Viewer.open<T>(self, stored: Private<T>) -> read T {
   stored.read(@reader) else panic("a row is stored under another magazine's key")
 }
 
-pub fn Viewer.piece(self, state: State, id: Str) -> Piece? { @open(try state.pieces.get(@key(id))) }
+pub fn Viewer.piece(self, state: State, id: Str) -> Piece? {
+  stored = try state.pieces.get(@key(id))
+  var piece = Piece { id, details: @open(stored), fields: Description() }
+  if state.descriptions.get(@key(id)) is some(description) { piece.fields = @open(description) }
+  piece
+}
+
+pub fn Viewer.field(self, state: State, name: Str) -> Field? {
+  @open(try state.fields.get(@key(name)))
+}
+
+pub fn Viewer.fields(self, state: State) -> Map<Text, Field> {
+  Map.of(
+    state.fields.all().under(@magazine()).to_list(),
+    (((_, name), stored)) => (name, @open(stored)),
+  )
+}

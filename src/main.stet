@@ -12,6 +12,7 @@ import server/private_rows
 import server/saved_state
 import ./access
 import ./accounts
+import ./fields
 import ./magazines
 import ./pieces
 import ./state { database }
@@ -23,6 +24,7 @@ fn add_routes(edit router: http.Router<Text>) {
   accounts.add_routes(edit router)
   magazines.add_routes(edit router)
   pieces.add_routes(edit router)
+  fields.add_routes(edit router)
   router.health("/healthz", () => true)
 }
 

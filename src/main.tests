@@ -8,10 +8,19 @@ fn set_up_customer(name: Str) -> Customer {
   office = open_office(name)
   spare = sign_up("{name}-spare")
   spare_id = office.appoint("{name}-spare", "editor").text_at("id")
-  _ = office.accept("{name} ode", 2, facing: true)
+  office.define_fields()
+  ode = office.accept("{name} ode", 2, facing: true)
+  expect office.describe(ode, "form", ["poem"]).status() == 200
+  expect office.describe(ode, "theme", ["sea", "home"]).status() == 200
+  expect office.editor.delete("{office.path}/fields/mood").status() == 204
   Customer {
     people: [office.editor, office.reader],
-    refused: [(office.reader, "POST PUT PATCH DELETE /magazines/:magazine/*")],
+    refused: [
+      (
+        office.reader,
+        "POST PUT PATCH DELETE /magazines/:magazine/* except /magazines/:magazine/pieces/:id/fields/:name",
+      ),
+    ],
     leavers: [(spare, office.editor.new_request("DELETE", "{office.path}/staff/{spare_id}", ""))],
   }
 }

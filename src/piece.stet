@@ -1,4 +1,4 @@
-// An accepted piece of work.
+// An accepted piece of work, and the fields that describe it.
 import json { Json }
 import time { Date }
 import unicode
@@ -22,4 +22,27 @@ pub data Details {
 
 pub Details is Json
 
-pub data Piece { details: Details }
+const name_letters = ascii_set_where(c => c is 'a'..='z' | '0'..='9' | '_' | '-')
+
+pub type FieldName = Text
+  where 1 <= it.size <= 40 and it.bytes.all(c => name_letters.has(c)),
+    "must be 1 to 40 of a-z, 0-9, _ and -"
+
+pub type Choice = Text
+  where not unicode.trim(it).is_empty() and it.char_count() <= 40, "must be 1 to 40 characters"
+
+pub type Choices = List<Choice>
+  where it.size <= 100 and Set.of(it).size == it.size, "must be at most 100 values, all different"
+
+// A piece takes one of a field's choices, or any number of them if it's `multiple`.
+pub data Field is Json { choices: Choices, multiple: Bool = false }
+  where not choices.is_empty(), "a field needs at least one choice"
+
+pub fn Field.allows(self, values: [Choice]) -> Bool {
+  (@multiple or values.size <= 1) and values.all(value => @choices.has(value))
+}
+
+// A piece's values, by the field's name. A field that isn't filled in has no entry.
+pub type Description = Map<Text, List<Choice>>
+
+pub data Piece { id: Text, details: Details, fields: Description }

@@ -7,12 +7,13 @@ import server/private_rows { Private }
 import server/verbs { Verbs }
 import ./access
 import ./magazines { PageSize }
-import ./piece { Details, Piece }
+import ./piece { Description, Details, FieldName, Piece }
 import ./state { database }
 
 const max_pieces = 10_000
 
 pub fn add_routes(edit router: http.Router<Text>) {
+  // allow(mass-assignment): an editor sets all of a piece's details
   router.write("POST /magazines/:magazine/pieces", add)
   router.read("GET /magazines/:magazine/pieces", list)
   router.read("GET /magazines/:magazine/pieces/:id", show)
@@ -20,9 +21,11 @@ pub fn add_routes(edit router: http.Router<Text>) {
   router.write("DELETE /magazines/:magazine/pieces/:id", delete)
 }
 
-data PieceView is Json { id: Text, details: Flat<Details> }
+data PieceView is Json { id: Text, details: Flat<Details>, fields: Description }
 
-fn view_of(id: Str, piece: Piece) -> PieceView { PieceView { id, details: Flat(piece.details) } }
+fn view_of(piece: Piece) -> PieceView {
+  PieceView { id: piece.id, details: Flat(piece.details), fields: piece.fields }
+}
 
 fn add(caller: SignedIn<Text>, request: Request, magazine: Str, details: Details) -> Response {
   database.write(request, caller, (state, tx) => {
@@ -31,13 +34,14 @@ fn add(caller: SignedIn<Text>, request: Request, magazine: Str, details: Details
       fail error.conflict("a magazine has at most {max_pieces} pieces", code: "too_many")
     }
 
-    (id, piece) = (tx.new_id(), Piece { details })
-    state.pieces.insert(viewer.key(id), Private(magazine, piece))
-    Created(view_of(id, piece)).respond()
+    id = tx.new_id()
+    state.pieces.insert(viewer.key(id), Private(magazine, details))
+    Created(view_of(Piece { id, details, fields: Description() })).respond()
   })
 }
 
-data Wanted is http.Query { from: Text = "", limit: PageSize = 50 }
+// `unfilled` keeps just the pieces that have no value in that field.
+data Wanted is http.Query { unfilled: FieldName?, from: Text = "", limit: PageSize = 50 }
 data PieceList is Json { pieces: List<PieceView>, next: Text? }
 
 // Lists the pieces that have waited longest first.
@@ -45,8 +49,12 @@ fn list(caller: SignedIn<Text>, request: Request, magazine: Str, wanted: Wanted)
   database.read(request, state => {
     viewer = access.admit(state, caller.id, magazine, :look)
     rows = state.pieces.all_by(it => it.accepted).under(magazine)
-    page =
-      rows.page(wanted.from, wanted.limit, ((_, id), stored) => view_of(id, viewer.open(stored)))
+    page = rows.page(wanted.from, wanted.limit, ((_, id), _) => {
+      piece = viewer.piece(state, id) else panic("the index has a piece that the table lacks")
+      if wanted.unfilled is some(name) and piece.fields.has(name) { return none }
+      view_of(piece)
+    })
+
     PieceList { pieces: page.items, next: page.next }
   })
 }
@@ -54,7 +62,7 @@ fn list(caller: SignedIn<Text>, request: Request, magazine: Str, wanted: Wanted)
 fn show(caller: SignedIn<Text>, request: Request, magazine: Str, id: Str) -> PieceView {
   database.read(request, state => {
     viewer = access.admit(state, caller.id, magazine, :look)
-    view_of(id, error.found(viewer.piece(state, id)))
+    view_of(error.found(viewer.piece(state, id)))
   })
 }
 
@@ -68,9 +76,11 @@ fn amend(
   database.write(request, caller, (state, tx) => {
     viewer = access.admit(state, tx.user_id, magazine, :manage)
     var piece = error.found(viewer.piece(state, id))
+
+    // allow(mass-assignment): an editor sets all of a piece's details
     piece.details = patch.applied_to(piece.details)
-    state.pieces.put(viewer.key(id), Private(magazine, piece))
-    http.json_of(200, view_of(id, piece))
+    state.pieces.put(viewer.key(id), Private(magazine, piece.details))
+    http.json_of(200, view_of(piece))
   })
 }
 
@@ -79,6 +89,7 @@ fn delete(caller: SignedIn<Text>, request: Request, magazine: Str, id: Str) -> R
     viewer = access.admit(state, tx.user_id, magazine, :manage)
     _ = error.found(viewer.piece(state, id))
     state.pieces.remove(viewer.key(id))
+    state.descriptions.remove(viewer.key(id))
     http.empty(204)
   })
 }

@@ -40,3 +40,17 @@ pub fn Office.accept(
     .put("accepted_on", on)
   @editor.post("{@path}/pieces", details.finish()).text_at("id")
 }
+
+pub fn Office.define_fields(self) {
+  for (name, field) in [
+    ("form", `{"choices":["poem","story","essay"]}`),
+    ("mood", `{"choices":["dark","light"]}`),
+    ("theme", `{"choices":["sea","home","war"],"multiple":true}`),
+  ] {
+    expect @editor.put("{@path}/fields/{name}", field).status() == 200
+  }
+}
+
+pub fn Office.describe(self, id: Str, field: Str, values: List<Text>) -> Reply {
+  @reader.put("{@path}/pieces/{id}/fields/{field}", json.object().put("values", values).finish())
+}

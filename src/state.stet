@@ -3,7 +3,7 @@ import time { Date }
 import server/private_rows { Private }
 import server/saved_state { Tx }
 import server/store
-import ./piece { Piece, Title }
+import ./piece { Description, Details, Field, Title }
 
 pub data Magazine { title: Title, founder: Text }
 
@@ -25,9 +25,9 @@ pub StaffIndexes is store.Indexes<(Text, Text), Role> {
 
 pub data PieceIndexes { accepted: store.Index<(Text, Date)> }
 
-pub PieceIndexes is store.Indexes<(Text, Text), Private<Piece>> {
-  fn add_keys(edit self, key: (Text, Text), stored: Private<Piece>) {
-    @accepted.add((key.0, stored.read_for_index(@accepted).details.accepted_on))
+pub PieceIndexes is store.Indexes<(Text, Text), Private<Details>> {
+  fn add_keys(edit self, key: (Text, Text), stored: Private<Details>) {
+    @accepted.add((key.0, stored.read_for_index(@accepted).accepted_on))
   }
 }
 
@@ -36,8 +36,12 @@ pub type State {
   pub magazines: store.Table<Text, Private<Magazine>, store.InMemory, MagazineIndexes> =
     store.Table(),
   pub staff: store.Table<(Text, Text), Role, store.InMemory, StaffIndexes> = store.Table(),
-  pub pieces: store.Table<(Text, Text), Private<Piece>, store.InMemory, PieceIndexes> =
+  pub pieces: store.Table<(Text, Text), Private<Details>, store.InMemory, PieceIndexes> =
     store.Table(),
+  pub fields: store.Table<(Text, Text), Private<Field>> = store.Table(),
+
+  // These have their pieces' keys. They're the only rows that a reader may change.
+  pub descriptions: store.Table<(Text, Text), Private<Description>> = store.Table(),
 }
 
 pub State is store.Tables
@@ -50,7 +54,7 @@ pub State is saved_state.Stored {
   keeps_members = true
 
   fn rules(before: State, after: State, edit tx: Tx) {
-    State { magazines, staff, pieces } = after
+    State { magazines, staff, pieces, fields, descriptions } = after
 
     magazines_stay = magazines.all_old_rows(before.magazines, _ => false)
     tx.guard_rule("a magazine is never replaced or removed", magazines_stay)
@@ -68,5 +72,19 @@ pub State is saved_state.Stored {
 
     kept_drawer = tx.keeps_rule("only an editor changes a piece", editors_keep_drawer)
     proved require kept_drawer
+
+    editors_define_fields = fields.all_changes(before.fields, ((magazine, _), _, _) => {
+      before.role(magazine, tx.user_id) == :editor
+    })
+
+    kept_fields = tx.keeps_rule("only an editor changes a field", editors_define_fields)
+    proved require kept_fields
+
+    staff_describe = descriptions.all_changes(before.descriptions, ((magazine, _), _, _) => {
+      before.role(magazine, tx.user_id) is not none
+    })
+
+    kept_descriptions = tx.keeps_rule("only the staff describe a piece", staff_describe)
+    proved require kept_descriptions
   }
 }

@@ -1,11 +1,9 @@
 // These tests break each rule in `State.rules` on purpose. The routes never do, so nothing else
 // would notice if a rule were weakened or removed.
 
-import ./piece { Details }
-
-fn stored_piece(pages: piece.Pages) -> Private<Piece> {
+fn stored_piece(pages: piece.Pages) -> Private<Details> {
   accepted_on = Date { year: 2026, month: 1, day: 1 }
-  Private("m", Piece { details: Details { title: "Ode", author: "Bo", pages, accepted_on } })
+  Private("m", Details { title: "Ode", author: "Bo", pages, accepted_on })
 }
 
 // Ann has founded the magazine "m", and Rita is its reader.
@@ -44,4 +42,16 @@ test "only an editor changes a piece" {
   expect not is_allowed("rita", state => state.pieces.put(("m", "ode"), stored_piece(1)))
   expect not is_allowed("rita", state => state.pieces.remove(("m", "ode")))
   expect not is_allowed("bo", state => state.pieces.put(("m", "new"), stored_piece(1)))
+}
+
+test "only an editor changes a field" {
+  mood = Private("m", Field { choices: ["dark"] })
+  expect is_allowed("ann", state => state.fields.put(("m", "mood"), mood))
+  expect not is_allowed("rita", state => state.fields.put(("m", "mood"), mood))
+}
+
+test "only the staff describe a piece" {
+  description = Private("m", Description())
+  expect is_allowed("rita", state => state.descriptions.put(("m", "ode"), description))
+  expect not is_allowed("bo", state => state.descriptions.put(("m", "ode"), description))
 }

@@ -1,0 +1,107 @@
+// The routes for descriptive fields, which editors define and readers fill in.
+import error
+import format { Flat }
+import json { Json }
+import server/http { Request, Response, SignedIn }
+import server/private_rows { Private }
+import server/verbs { Verbs }
+import ./access { Viewer }
+import ./piece { Choices, Field, FieldName }
+import ./state { database, State }
+
+const max_fields = 50
+const max_values_per_piece = 100
+
+pub fn add_routes(edit router: http.Router<Text>) {
+  router.read("GET /magazines/:magazine/fields", list)
+
+  // allow(mass-assignment): an editor sets all of a field's definition
+  router.write("PUT /magazines/:magazine/fields/:name", define)
+  router.write("DELETE /magazines/:magazine/fields/:name", delete)
+  router.write("PUT /magazines/:magazine/pieces/:id/fields/:name", fill_in)
+}
+
+data FieldView is Json { name: Text, field: Flat<Field> }
+data FieldList is Json { fields: List<FieldView> }
+
+fn list(caller: SignedIn<Text>, request: Request, magazine: Str) -> FieldList {
+  database.read(request, state => {
+    viewer = access.admit(state, caller.id, magazine, :look)
+    FieldList {
+      fields: viewer.fields(state).map((name, field) => FieldView { name, field: Flat(field) }),
+    }
+  })
+}
+
+// Adds a field, or replaces its definition.
+fn define(
+  caller: SignedIn<Text>,
+  request: Request,
+  magazine: Str,
+  name: FieldName,
+  field: Field,
+) -> Response {
+  database.write(request, caller, (state, tx) => {
+    viewer = access.admit(state, tx.user_id, magazine, :manage)
+    check_uses(state, viewer, name, field)
+    state.fields.put(viewer.key(name), Private(magazine, field))
+    if state.fields.count_under(magazine) > max_fields {
+      fail error.conflict("a magazine has at most {max_fields} fields", code: "too_many")
+    }
+
+    http.json_of(200, FieldView { name, field: Flat(field) })
+  })
+}
+
+fn delete(caller: SignedIn<Text>, request: Request, magazine: Str, name: FieldName) -> Response {
+  database.write(request, caller, (state, tx) => {
+    viewer = access.admit(state, tx.user_id, magazine, :manage)
+    _ = error.found(viewer.field(state, name))
+    check_uses(state, viewer, name, none)
+    state.fields.remove(viewer.key(name))
+    http.empty(204)
+  })
+}
+
+// Fails if something relies on what the field would lose. `replacement` is none if it's deleted.
+fn check_uses(state: State, viewer: Viewer, name: Str, replacement: Field?) {
+  for row in state.descriptions.all().under(viewer.magazine()) {
+    stored = row.value()
+    values = viewer.open(stored).get(name) else continue
+    if not (replacement is some(field) and field.allows(values)) {
+      fail error.conflict("a piece has values that this would rule out", code: "in_use")
+    }
+  }
+}
+
+data Filling is Json { values: Choices }
+
+// Sets one field of a piece. An empty list clears it.
+fn fill_in(
+  caller: SignedIn<Text>,
+  request: Request,
+  magazine: Str,
+  id: Str,
+  name: FieldName,
+  filling: Filling,
+) -> Response {
+  database.write(request, caller, (state, tx) => {
+    viewer = access.admit(state, tx.user_id, magazine, :describe)
+    var description = error.found(viewer.piece(state, id)).fields
+    if not error.found(viewer.field(state, name)).allows(filling.values) {
+      fail error.with_field(
+        error.bad_request("must be among the field's choices, and only one unless it's multiple"),
+        "values",
+      )
+    }
+
+    description[name] = filling.values
+    description.retain((_, values) => not values.is_empty())
+    if description.values().sum(values => values.size) > max_values_per_piece {
+      fail error.conflict("a piece has at most {max_values_per_piece} values", code: "too_many")
+    }
+
+    state.descriptions.put(viewer.key(id), Private(magazine, description))
+    http.json_of(200, filling)
+  })
+}

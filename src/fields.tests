@@ -1,0 +1,70 @@
+import tasks
+import server/scenarios
+import ./scenes { open_office, with_server }
+
+test "a reader fills in the fields that an editor has defined" with scenarios {
+  with_server(() => {
+    office = open_office()
+    office.define_fields()
+    expect office.reader.get("{office.path}/fields").text_at("fields.1.choices.0") == "dark"
+    expect office.reader.put("{office.path}/fields/era", `{"choices":["old"]}`).status() == 403
+
+    (ode, tale) = (office.accept("Ode", 1), office.accept("Tale", 4))
+    expect office.describe(ode, "theme", ["sea", "home"]).status() == 200
+    expect office.describe(ode, "mood", ["dark"]).status() == 200
+    expect office.describe(tale, "mood", ["light"]).status() == 200
+    expect office.describe(ode, "mood", []).status() == 200
+    expect office.editor.get("{office.path}/pieces/{ode}").json_at("fields")
+      == `{"theme":["sea","home"]}`
+
+    to_read = office.reader.get("{office.path}/pieces?unfilled=mood")
+    expect to_read.int_at("pieces.size") == 1 and to_read.text_at("pieces.0.id") == ode
+  })
+}
+
+test "a value has to suit its field" with scenarios {
+  with_server(() => {
+    office = open_office()
+    office.define_fields()
+    ode = office.accept("Ode", 1)
+    expect office.describe(ode, "mood", ["Dark"]).status() == 400
+    expect office.describe(ode, "mood", ["dark", "light"]).status() == 400
+    expect office.describe(ode, "theme", ["sea", "sea"]).status() == 400
+    expect office.describe(ode, "era", ["old"]).status() == 404
+    expect office.editor.put("{office.path}/fields/era", `{"choices":[]}`).status() == 400
+  })
+}
+
+test "a field can't lose what a piece uses" with scenarios {
+  with_server(() => {
+    office = open_office()
+    office.define_fields()
+    (ode, theme) = (office.accept("Ode", 1), "{office.path}/fields/theme")
+    expect office.describe(ode, "theme", ["sea", "home"]).status() == 200
+    expect office.editor.put(theme, `{"choices":["sea"],"multiple":true}`).status() == 409
+    expect office.editor.put(theme, `{"choices":["sea","home"]}`).status() == 409
+    expect office.editor.put(theme, `{"choices":["sea","home"],"multiple":true}`).status() == 200
+    expect office.editor.delete(theme).text_at("error") == "in_use"
+
+    expect office.editor.delete("{office.path}/pieces/{ode}").status() == 204
+    expect office.editor.delete(theme).status() == 204
+  })
+}
+
+test "two fields that are filled in at once are both kept" with scenarios {
+  with_server(() => {
+    office = open_office()
+    office.define_fields()
+    ode = office.accept("Ode", 1)
+    _ = simulate(
+      only: [],
+      () => tasks.all(
+        () => office.describe(ode, "mood", ["dark"]),
+        () => office.describe(ode, "form", ["poem"]),
+      ),
+    )
+
+    saved = office.editor.get("{office.path}/pieces/{ode}")
+    expect saved.text_at("fields.mood.0") == "dark" and saved.text_at("fields.form.0") == "poem"
+  })
+}
