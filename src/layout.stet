@@ -1,0 +1,85 @@
+// Giving page numbers to a running order. Page 1 is a right page, so the left pages are even.
+import json { Json }
+import ./piece { Pages, Title }
+
+// What a contents list says about a piece.
+pub data Listing {
+  id: Text,
+  title: Title,
+  author: Title,
+  pages: Pages,
+  facing: Bool,
+  pinned_page: Pages?,
+}
+
+// A line of a contents list, which is a piece or a run of blank pages.
+pub data Line { first_page: Int, last_page: Int, piece: Listing? }
+
+pub Line is Json { writes_null = true }
+
+spec fn Listing.may_start_on(self, page: Int) -> Bool {
+  (not @facing or page % 2 == 0) and (@pinned_page is none or @pinned_page == page)
+}
+
+spec fn Line.is_sound(self) -> Bool {
+  @first_page <= @last_page
+    and if @piece is some(piece) {
+      @last_page - @first_page + 1 == piece.pages and piece.may_start_on(@first_page)
+    }
+}
+
+// Each line begins where the last one ended, from page 1 to `last_page`.
+spec fn runs_to(lines: [Line], last_page: Int) -> Bool {
+  if lines.is_empty() { return last_page == 0 }
+  lines[0].first_page == 1
+    and lines[lines.size - 1].last_page == last_page
+    and every i in 1..lines.size { lines[i].first_page == lines[i - 1].last_page + 1 }
+}
+
+pub spec fn is_paginated(lines: [Line], order: [Listing], page_count: Int) -> Bool {
+  runs_to(lines, page_count)
+    and lines.sum(line => line.last_page - line.first_page + 1) == page_count
+    and lines.filter_map(line => line.piece) == order
+    and every line in lines { line.is_sound() }
+}
+
+// The pieces could start on these pages.
+spec fn could_start_on(order: [Listing], starts: [Int], page_count: Int) -> Bool {
+  starts.size == order.size and every i in 0..order.size {
+    starts[i] >= (if i == 0 { 1 } else { starts[i - 1] + order[i - 1].pages })
+      and order[i].may_start_on(starts[i])
+      and starts[i] + order[i].pages - 1 <= page_count
+  }
+}
+
+// Starts each piece as early as it can, and fills the gaps with blank pages. Returns none if the
+// pieces don't fit in this order.
+pub fn paginate(order: [Listing], page_count: Pages) -> List<Line>? {
+  claim if result is some(lines) { is_paginated(lines, order, page_count) }
+  claim every starts: List<Int> {
+    if could_start_on(order, starts, page_count) { result is not none }
+  }
+
+  var lines = List<Line>(), next_page = 1
+  for at, piece in order {
+    invariant 1 <= next_page <= page_count + 1 and is_paginated(lines, order[..at], next_page - 1)
+    invariant every starts: List<Int> {
+      if could_start_on(order, starts, page_count) and at < order.size { next_page <= starts[at] }
+    }
+
+    first_page: Int =
+      piece.pinned_page else (if piece.facing { next_page.round_up(2) } else { next_page })
+    last_page = first_page + piece.pages - 1
+    is_split = piece.facing and first_page % 2 == 1
+    if first_page < next_page or last_page > page_count or is_split { return none }
+
+    if first_page > next_page { lines.push(blank(next_page, first_page - 1)) }
+    lines.push(Line { first_page, last_page, piece })
+    next_page = last_page + 1
+  }
+
+  if next_page <= page_count { lines.push(blank(next_page, page_count)) }
+  lines
+}
+
+fn blank(first_page: Int, last_page: Int) -> Line { Line { first_page, last_page, piece: none } }
