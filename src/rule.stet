@@ -1,0 +1,212 @@
+// What a recipe can ask of an issue, and how far a running order falls short of it.
+import json { Json }
+import unicode
+import ./piece { Choice, FieldName, max_pages, Pages, Piece }
+
+pub type Demand = quota(Quota) | apart(Apart) | blank_pages(BlankPages)
+
+pub Demand is Json { tag = :member("type") }
+
+pub type Count = Int where 0 <= it <= max_pages
+pub type Unit = pieces | pages
+
+pub data Quota {
+  of: Filter = Filter {},
+  unit: Unit = :pieces,
+  at_least: Count = 0,
+  at_most: Count = max_pages,
+} where at_least <= at_most, "at_least can't be more than at_most"
+
+pub data Apart { pairs: Pairs, distance: Distance = :pieces_between(1) }
+pub data BlankPages { at_most: Count }
+
+// A piece matches if it has all of these values, and is the piece that's named, if one is.
+pub data Filter { fields: Map<Text, Choice> = Map(), piece: Text? = none }
+
+// Which pieces clash. With `matching`, one has to match each filter, in either order.
+pub type Pairs = same_author | same_value(FieldName) | matching(Filter, Filter)
+
+// Blank pages don't count as pieces between.
+pub type Distance = pieces_between(Pages) | whole_issue
+
+// ## What the demands mean
+
+pub spec fn Demand.is_met(self, order: [Piece], page_count: Int) -> Bool {
+  match self {
+    :quota(quota) => quota.at_least <= quota.total(order) <= quota.at_most
+    :apart(apart) => every later in 0..order.size {
+      every earlier in 0..later { not apart.is_broken_by(order, earlier, later) }
+    }
+    :blank_pages(limit) => page_count - order.sum(piece => piece.details.pages) <= limit.at_most
+  }
+}
+
+spec fn Filter.selects(self, piece: Piece) -> Bool {
+  (@piece is none or @piece == piece.id) and every name, value in @fields {
+    piece.fields.get(name) is some(values) and values.has(value)
+  }
+}
+
+spec fn Quota.total(self, order: [Piece]) -> Int {
+  order.sum(piece => if not @of.selects(piece) {
+    0
+  } else if @unit is :pages {
+    piece.details.pages
+  } else {
+    1
+  })
+}
+
+spec fn Pairs.includes(self, a: Piece, b: Piece) -> Bool {
+  match self {
+    :same_author => unicode.name_key(a.details.author) == unicode.name_key(b.details.author)
+    :same_value(name) => a.fields.get(name) is some(ours)
+      and b.fields.get(name) is some(theirs)
+      and any value in ours { theirs.has(value) }
+    :matching(one, other) =>
+      (one.selects(a) and other.selects(b)) or (other.selects(a) and one.selects(b))
+  }
+}
+
+spec fn Apart.is_broken_by(self, order: [Piece], earlier: Int, later: Int) -> Bool {
+  0 <= earlier < later < order.size
+    and @pairs.includes(order[earlier], order[later])
+    and if @distance is :pieces_between(needed) { later - earlier - 1 < needed }
+}
+
+// ## Assessing a running order
+
+// `misses` is how many pieces or pages are lacking, in excess, or too close to an earlier one.
+// `found` is what a quota or a limit counted, and `too_close` has pairs of ids.
+pub data Shortfall { misses: Int, found: Int? = none, too_close: List<(Text, Text)> = [] }
+
+pub fn Demand.assess(self, order: [Piece], page_count: Pages) -> Shortfall {
+  claim result.misses >= 0 and (result.misses == 0) == @is_met(order, page_count)
+
+  match self {
+    :quota(quota) => {
+      found = order.sum(piece => quota.share(piece))
+      Shortfall { misses: max(quota.at_least - found, 0) + max(found - quota.at_most, 0), found }
+    }
+    :apart(apart) => {
+      too_close =
+        apart.clashes(order).map(((earlier, later)) => (order[earlier].id, order[later].id))
+      Shortfall { misses: too_close.size, too_close }
+    }
+    :blank_pages(limit) => {
+      found = page_count - order.sum(piece => Int(piece.details.pages))
+      Shortfall { misses: max(found - limit.at_most, 0), found }
+    }
+  }
+}
+
+fn Filter.matches(self, piece: Piece) -> Bool {
+  claim result == @selects(piece)
+
+  if @piece is some(id) and id != piece.id { return false }
+  @fields.all((name, value) => piece.fields.get(name) is some(values) and values.has(value))
+}
+
+// How much a piece adds toward the quota.
+pub fn Quota.share(self, piece: Piece) -> Int {
+  if not @of.matches(piece) { return 0 }
+  match @unit {
+    :pieces => 1
+    :pages => piece.details.pages
+  }
+}
+
+// A piece clashes with one that bears a mark which it shuns. So a running order can be checked in
+// one pass, without comparing every pair.
+pub data Marks { bears: List<Text> = [], shuns: List<Text> = [] }
+
+pub fn Pairs.marks(self, piece: Piece) -> Marks {
+  claim every mark: Text { result.bears.has(mark) == @is_borne(piece, mark) }
+  claim every earlier: Piece {
+    @includes(earlier, piece) == any mark in result.shuns { @is_borne(earlier, mark) }
+  }
+
+  match self {
+    :same_author => {
+      author = unicode.name_key(piece.details.author)
+      Marks { bears: [author], shuns: [author] }
+    }
+    :same_value(name) => {
+      values = piece.fields.get(name) else return Marks {}
+      Marks { bears: values.map(value => value), shuns: values.map(value => value) }
+    }
+    :matching(one, other) => {
+      var marks = Marks {}
+      if one.matches(piece) {
+        marks.bears.push("one")
+        marks.shuns.push("other")
+      }
+
+      if other.matches(piece) {
+        marks.bears.push("other")
+        marks.shuns.push("one")
+      }
+
+      marks
+    }
+  }
+}
+
+spec fn Pairs.is_borne(self, piece: Piece, mark: Str) -> Bool {
+  match self {
+    :same_author => mark == unicode.name_key(piece.details.author)
+    :same_value(name) => piece.fields.get(name) is some(values)
+      and any value in values { value == mark }
+    :matching(one, other) =>
+      (mark == "one" and one.selects(piece)) or (mark == "other" and other.selects(piece))
+  }
+}
+
+// For each piece that comes too soon after one that it clashes with, returns both positions.
+fn Apart.clashes(self, order: [Piece]) -> List<(Size, Size)> {
+  claim every pair in result { @is_broken_by(order, pair.0, pair.1) }
+  claim if result.is_empty() {
+    every later in 0..order.size {
+      every earlier in 0..later { not @is_broken_by(order, earlier, later) }
+    }
+  }
+
+  var last_seen = Map<Text, Size>(), found = List<(Size, Size)>()
+  for later, piece in order {
+    invariant every mark, at in last_seen { at < later and @pairs.is_borne(order[at], mark) }
+    invariant every at in 0..later {
+      every mark: Text {
+        if @pairs.is_borne(order[at], mark) { last_seen.get(mark) is some(last) and at <= last }
+      }
+    }
+
+    invariant every pair in found { @is_broken_by(order, pair.0, pair.1) }
+    invariant if found.is_empty() {
+      every second in 0..later {
+        every first in 0..second { not @is_broken_by(order, first, second) }
+      }
+    }
+
+    marks = @pairs.marks(piece)
+    if marks.shuns.filter_map(mark => last_seen.get(mark)).max() is some(earlier) {
+      is_too_close = match @distance {
+        :pieces_between(needed) => later - earlier <= needed
+        :whole_issue => true
+      }
+
+      if is_too_close { found.push((earlier, later)) }
+    }
+
+    record(edit last_seen, marks.bears, later)
+  }
+
+  found
+}
+
+fn record(edit last_seen: Map<Text, Size>, marks: [Text], at: Size) {
+  claim every mark: Text {
+    last_seen.get(mark) == if marks.has(mark) { some(at) } else { (old last_seen).get(mark) }
+  }
+
+  for mark in marks { last_seen[mark] = at }
+}
