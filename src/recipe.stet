@@ -1,0 +1,106 @@
+// An issue's recipe, and the one way from a running order to a contents list that follows it.
+import format { Flat }
+import json { Json }
+import ./layout { is_paginated, Line, Listing }
+import ./piece { Details, max_pages, Pages, Piece, Title }
+import ./rule { Demand, Shortfall }
+
+// A pin with no page puts its piece in the issue, wherever it fits.
+pub data Pin { piece: Text, page: Pages? = none }
+
+pub type Pins = List<Pin>
+  where it.size <= max_pages and Set.of(it.map(pin => pin.piece)).size == it.size,
+    "can't pin a piece twice, or more than 1000 pieces"
+
+pub type Weight = Int where 1 <= it <= 10
+
+// A rule that isn't firm is a preference, and each miss of it costs its weight.
+pub data Rule { name: Title, firm: Bool, weight: Weight = 1, demand: Flat<Demand> }
+
+pub type Rules = List<Rule> where it.size <= 50, "can have at most 50 rules"
+
+pub data Recipe { pages: Pages, pins: Pins = [], rules: Rules = [] }
+
+pub Recipe is Json
+
+// `rule` is a position in the recipe's list of rules.
+pub data Unmet { rule: Size, name: Title, firm: Bool, shortfall: Flat<Shortfall> }
+
+pub Unmet is Json
+
+pub type Contents { pub readonly lines: List<Line>, pub readonly unmet: List<Unmet> }
+
+// Returns none unless these pieces, in this order, make an issue that the recipe allows.
+pub fn Recipe.compose(self, order: [Piece]) -> Contents? {
+  claim if result is some(contents) {
+    is_paginated(contents.lines, order.map(piece => @listing(piece)), @pages)
+  }
+
+  claim if result is some(contents) {
+    every pin in @pins { pin.is_kept_by(contents.lines) }
+  }
+
+  claim if result is some(contents) { @is_reported_by(contents.unmet, order) }
+  claim if result is not none {
+    every rule in @rules {
+      if rule.firm { rule.demand.value.is_met(order, @pages) }
+    }
+  }
+
+  claim if result is not none {
+    every later in 0..order.size {
+      every earlier in 0..later { order[earlier].id != order[later].id }
+    }
+  }
+
+  listings = order.map(piece => @listing(piece))
+  lines = try layout.paginate(listings, @pages)
+  has_pins = @pins.all(pin => listings.any(it => it.id == pin.piece and it.pinned_page == pin.page))
+  has_repeats = any at in 0..order.size { order[..at].any(earlier => earlier.id == order[at].id) }
+  unmet = @unmet_rules(order)
+  if not has_pins or has_repeats or unmet.any(it => it.firm) { return none }
+  Contents { lines, unmet }
+}
+
+spec fn Pin.is_kept_by(self, lines: [Line]) -> Bool {
+  any line in lines {
+    line.piece?.id == @piece and (@page is none or @page == line.first_page)
+  }
+}
+
+// The list names each rule that isn't met, and no other.
+spec fn Recipe.is_reported_by(self, unmet: [Unmet], order: [Piece]) -> Bool {
+  (every entry in unmet {
+    entry.rule < @rules.size
+      and entry.name == @rules[entry.rule].name
+      and entry.firm == @rules[entry.rule].firm
+  })
+    and every at, rule in @rules {
+      rule.demand.value.is_met(order, @pages) != unmet.any(entry => entry.rule == at)
+    }
+}
+
+pub fn Recipe.unmet_rules(self, order: [Piece]) -> List<Unmet> {
+  claim @is_reported_by(result, order)
+
+  var unmet = List<Unmet>()
+  for at, rule in @rules {
+    shortfall = rule.demand.value.assess(order, @pages)
+    if shortfall.misses > 0 {
+      unmet.push(Unmet { rule: at, name: rule.name, firm: rule.firm, shortfall: Flat(shortfall) })
+    }
+  }
+
+  unmet
+}
+
+pub fn Recipe.pin_of(self, id: Str) -> Pin? { @pins.first_where(pin => pin.piece == id) }
+
+fn Recipe.listing(self, piece: Piece) -> Listing {
+  claim result.id == piece.id
+    and result.pages == piece.details.pages
+    and result.facing == piece.details.facing
+
+  Details { title, author, pages, facing, .. } = piece.details
+  Listing { id: piece.id, title, author, pages, facing, pinned_page: @pin_of(piece.id)?.page }
+}
