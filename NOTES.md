@@ -25,4 +25,6 @@ The spec is a short brief. These are the choices that its owner is most likely t
 - An editor adds anyone who has signed up, by name, without asking them. Accounts and magazines are
   never deleted, and a magazine always keeps one editor.
 - A field's values come from its list of choices, spelled exactly. A field can't be deleted, or lose
-  a choice, while a piece uses it.
+  a choice, while a piece or a recipe uses it.
+- A piece that's in an issue can't be deleted. One that a rule only names can, and the rule's filter
+  then matches nothing.

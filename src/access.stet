@@ -1,8 +1,9 @@
 // Who may do what. Handlers look inside a magazine's rows only through a Viewer.
 import error
 import server/private_rows { Private, Reader }
+import server/saved_state { Tx }
 import ./piece { Description, Field, Piece }
-import ./state { Role, State }
+import ./state { Issue, Role, State }
 
 pub type Action = look | describe | manage
 
@@ -30,6 +31,11 @@ pub fn admit(state: State, member: Str, magazine: Str, action: Action) -> Viewer
   Viewer { reader: private_rows.read_as(magazine) }
 }
 
+// Whoever a change is for, as the store's rules see them.
+pub fn admit_writer(state: State, tx: Tx, magazine: Str) -> Viewer? {
+  admit(state, tx.user_id, magazine, :look) catch _ { none }
+}
+
 pub fn Viewer.magazine(self) -> Str { @reader.owner }
 
 // The key of one of the magazine's rows.
@@ -45,6 +51,20 @@ pub fn Viewer.piece(self, state: State, id: Str) -> Piece? {
   var piece = Piece { id, details: @open(stored), fields: Description() }
   if state.descriptions.get(@key(id)) is some(description) { piece.fields = @open(description) }
   piece
+}
+
+// Returns none if any of them doesn't exist.
+pub fn Viewer.pieces(self, state: State, ids: [Text]) -> List<Piece>? {
+  var pieces = List<Piece>()
+  for id in ids { pieces.push(try @piece(state, id)) }
+  pieces
+}
+
+pub fn Viewer.issue(self, state: State, id: Str) -> Issue? { @open(try state.issues.get(@key(id))) }
+
+// The id of the issue that a piece belongs to.
+pub fn Viewer.holder(self, state: State, piece_id: Str) -> Text? {
+  state.issues.all_with_key(it => it.piece, @key(piece_id)).keys().first()?.1
 }
 
 pub fn Viewer.field(self, state: State, name: Str) -> Field? {

@@ -72,6 +72,15 @@ fn check_uses(state: State, viewer: Viewer, name: Str, replacement: Field?) {
       fail error.conflict("a piece has values that this would rule out", code: "in_use")
     }
   }
+
+  var fields = viewer.fields(state)
+  if replacement is some(field) { fields[name] = field } else { _ = fields.swap_remove(name) }
+  for row in state.issues.all().under(viewer.magazine()) {
+    stored = row.value()
+    if not viewer.open(stored).recipe.rules.all(rule => rule.demand.value.suits(fields)) {
+      fail error.conflict("a recipe names what this would remove", code: "in_use")
+    }
+  }
 }
 
 data Filling is Json { values: Choices }

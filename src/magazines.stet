@@ -39,7 +39,7 @@ fn found(caller: SignedIn<Text>, request: Request, new: NewMagazine) -> Response
 
 pub type PageSize = Int where 1 <= it <= 200
 
-data Paging is http.Query { from: Text = "", limit: PageSize = 50 }
+pub data Paging is http.Query { from: Text = "", limit: PageSize = 50 }
 data MagazineList is Json { magazines: List<MagazineView>, next: Text? }
 
 fn list(caller: SignedIn<Text>, request: Request, paging: Paging) -> MagazineList {

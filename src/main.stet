@@ -13,6 +13,7 @@ import server/saved_state
 import ./access
 import ./accounts
 import ./fields
+import ./issues
 import ./magazines
 import ./pieces
 import ./state { database }
@@ -25,6 +26,7 @@ fn add_routes(edit router: http.Router<Text>) {
   magazines.add_routes(edit router)
   pieces.add_routes(edit router)
   fields.add_routes(edit router)
+  issues.add_routes(edit router)
   router.health("/healthz", () => true)
 }
 

@@ -2,7 +2,7 @@
 import server/access_test { Customer }
 import server/request_search
 import server/scenarios
-import ./scenes { open_office, sign_up, with_server }
+import ./scenes { open_office, pinning, sign_up, with_server }
 
 fn set_up_customer(name: Str) -> Customer {
   office = open_office(name)
@@ -13,6 +13,12 @@ fn set_up_customer(name: Str) -> Customer {
   expect office.describe(ode, "form", ["poem"]).status() == 200
   expect office.describe(ode, "theme", ["sea", "home"]).status() == 200
   expect office.editor.delete("{office.path}/fields/mood").status() == 204
+  expect office.editor.put("{office.path}/fields/era", `{"choices":["old"],"multiple":false}`)
+      .status()
+    == 200
+  _ = office.draft(pinning(6, [(ode, 2)]), "{name} spring")
+  expect office.editor.delete("{office.path}/pieces/{office.accept("{name} draft", 1)}").status()
+    == 204
   Customer {
     people: [office.editor, office.reader],
     refused: [

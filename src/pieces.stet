@@ -21,10 +21,11 @@ pub fn add_routes(edit router: http.Router<Text>) {
   router.write("DELETE /magazines/:magazine/pieces/:id", delete)
 }
 
-data PieceView is Json { id: Text, details: Flat<Details>, fields: Description }
+// `issue` is the one that the piece belongs to.
+data PieceView is Json { id: Text, details: Flat<Details>, fields: Description, issue: Text? }
 
-fn view_of(piece: Piece) -> PieceView {
-  PieceView { id: piece.id, details: Flat(piece.details), fields: piece.fields }
+fn view_of(piece: Piece, issue: Text?) -> PieceView {
+  PieceView { id: piece.id, details: Flat(piece.details), fields: piece.fields, issue }
 }
 
 fn add(caller: SignedIn<Text>, request: Request, magazine: Str, details: Details) -> Response {
@@ -36,12 +37,19 @@ fn add(caller: SignedIn<Text>, request: Request, magazine: Str, details: Details
 
     id = tx.new_id()
     state.pieces.insert(viewer.key(id), Private(magazine, details))
-    Created(view_of(Piece { id, details, fields: Description() })).respond()
+    Created(view_of(Piece { id, details, fields: Description() }, none)).respond()
   })
 }
 
-// `unfilled` keeps just the pieces that have no value in that field.
-data Wanted is http.Query { unfilled: FieldName?, from: Text = "", limit: PageSize = 50 }
+// `unfilled` keeps just the pieces that have no value in that field, and `waiting` those that are
+// in no issue.
+data Wanted is http.Query {
+  waiting: Bool = false,
+  unfilled: FieldName?,
+  from: Text = "",
+  limit: PageSize = 50,
+}
+
 data PieceList is Json { pieces: List<PieceView>, next: Text? }
 
 // Lists the pieces that have waited longest first.
@@ -52,7 +60,9 @@ fn list(caller: SignedIn<Text>, request: Request, magazine: Str, wanted: Wanted)
     page = rows.page(wanted.from, wanted.limit, ((_, id), _) => {
       piece = viewer.piece(state, id) else panic("the index has a piece that the table lacks")
       if wanted.unfilled is some(name) and piece.fields.has(name) { return none }
-      view_of(piece)
+      issue = viewer.holder(state, id)
+      if wanted.waiting and issue is not none { return none }
+      view_of(piece, issue)
     })
 
     PieceList { pieces: page.items, next: page.next }
@@ -62,7 +72,7 @@ fn list(caller: SignedIn<Text>, request: Request, magazine: Str, wanted: Wanted)
 fn show(caller: SignedIn<Text>, request: Request, magazine: Str, id: Str) -> PieceView {
   database.read(request, state => {
     viewer = access.admit(state, caller.id, magazine, :look)
-    view_of(error.found(viewer.piece(state, id)))
+    view_of(error.found(viewer.piece(state, id)), viewer.holder(state, id))
   })
 }
 
@@ -80,7 +90,7 @@ fn amend(
     // allow(mass-assignment): an editor sets all of a piece's details
     piece.details = patch.applied_to(piece.details)
     state.pieces.put(viewer.key(id), Private(magazine, piece.details))
-    http.json_of(200, view_of(piece))
+    http.json_of(200, view_of(piece, viewer.holder(state, id)))
   })
 }
 
@@ -88,6 +98,10 @@ fn delete(caller: SignedIn<Text>, request: Request, magazine: Str, id: Str) -> R
   database.write(request, caller, (state, tx) => {
     viewer = access.admit(state, tx.user_id, magazine, :manage)
     _ = error.found(viewer.piece(state, id))
+    if viewer.holder(state, id) is not none {
+      fail error.conflict("the piece is in an issue", code: "piece_held")
+    }
+
     state.pieces.remove(viewer.key(id))
     state.descriptions.remove(viewer.key(id))
     http.empty(204)

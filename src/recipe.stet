@@ -6,7 +6,7 @@ import ./piece { Details, max_pages, Pages, Piece, Title }
 import ./rule { Demand, Shortfall }
 
 // A pin with no page puts its piece in the issue, wherever it fits.
-pub data Pin { piece: Text, page: Pages? = none }
+pub data Pin is Json { piece: Text, page: Pages? = none }
 
 pub type Pins = List<Pin>
   where it.size <= max_pages and Set.of(it.map(pin => pin.piece)).size == it.size,
@@ -95,6 +95,14 @@ pub fn Recipe.unmet_rules(self, order: [Piece]) -> List<Unmet> {
 }
 
 pub fn Recipe.pin_of(self, id: Str) -> Pin? { @pins.first_where(pin => pin.piece == id) }
+
+// Whether the pinned pieces can have their pages, and the issue is long enough for all of them.
+pub fn Recipe.has_room_for_pins(self, pinned: [Piece]) -> Bool {
+  fixed = pinned.map(piece => @listing(piece)).filter_map(it => (try it.pinned_page, it))
+  in_order = fixed.sorted_by(((page, _)) => page).map(((_, listing)) => listing)
+  layout.paginate(in_order, @pages) is not none
+    and pinned.sum(piece => Int(piece.details.pages)) <= @pages
+}
 
 fn Recipe.listing(self, piece: Piece) -> Listing {
   claim result.id == piece.id

@@ -1,7 +1,7 @@
 // What a recipe can ask of an issue, and how far a running order falls short of it.
 import json { Json }
 import unicode
-import ./piece { Choice, FieldName, max_pages, Pages, Piece }
+import ./piece { Choice, Field, FieldName, max_pages, Pages, Piece }
 
 pub type Demand = quota(Quota) | apart(Apart) | blank_pages(BlankPages)
 
@@ -28,6 +28,22 @@ pub type Pairs = same_author | same_value(FieldName) | matching(Filter, Filter)
 
 // Blank pages don't count as pieces between.
 pub type Distance = pieces_between(Pages) | whole_issue
+
+pub fn Demand.filters(self) -> List<Filter> {
+  match self {
+    :quota(quota) => [quota.of]
+    :apart(apart) => if apart.pairs is :matching(one, other) { [one, other] } else { [] }
+    :blank_pages(_) => []
+  }
+}
+
+// Whether each field and choice that it names is among these.
+pub fn Demand.suits(self, fields: Map<Text, Field>) -> Bool {
+  if self is :apart(apart) and apart.pairs is :same_value(name) { return fields.has(name) }
+  @filters().all(filter => {
+    filter.fields.all((name, value) => fields.get(name) is some(field) and field.choices.has(value))
+  })
+}
 
 // ## What the demands mean
 

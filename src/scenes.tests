@@ -2,6 +2,8 @@
 import json
 import server/scenarios { Reply, TestClient, anonymous, as_user }
 import ./main
+import ./piece { Pages }
+import ./recipe { Pin }
 
 pub fn with_server(scene: fn()) { scenarios.run(main.main, scene) }
 
@@ -53,4 +55,21 @@ pub fn Office.define_fields(self) {
 
 pub fn Office.describe(self, id: Str, field: Str, values: List<Text>) -> Reply {
   @reader.put("{@path}/pieces/{id}/fields/{field}", json.object().put("values", values).finish())
+}
+
+pub fn issue_body(recipe: Str, title: Str = "Spring") -> Text {
+  "\{\"title\":{json.quote(title)},\"recipe\":{recipe}}"
+}
+
+// A recipe that has only pins, each of which is a piece's id and perhaps its page.
+pub fn pinning(pages: Int, pins: List<(Text, Pages?)>) -> Text {
+  json.object()
+    .put("pages", pages)
+    .put("pins", pins.map(((piece, page)) => Pin { piece, page }))
+    .finish()
+}
+
+// Creates an issue, and returns its path.
+pub fn Office.draft(self, recipe: Str, title: Str = "Spring") -> Text {
+  "{@path}/issues/{@editor.post("{@path}/issues", issue_body(recipe, title)).text_at("id")}"
 }

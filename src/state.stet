@@ -3,6 +3,8 @@ import time { Date }
 import server/private_rows { Private }
 import server/saved_state { Tx }
 import server/store
+import ./access
+import ./recipe { Recipe }
 import ./piece { Description, Details, Field, Title }
 
 pub data Magazine { title: Title, founder: Text }
@@ -31,6 +33,20 @@ pub PieceIndexes is store.Indexes<(Text, Text), Private<Details>> {
   }
 }
 
+pub data Issue { title: Title, recipe: Recipe }
+
+// The ids of the pieces that belong to the issue.
+pub fn Issue.held(self) -> List<Text> { @recipe.pins.map(pin => pin.piece) }
+
+pub data IssueIndexes { piece: store.Index<(Text, Text)> }
+
+pub IssueIndexes is store.Indexes<(Text, Text), Private<Issue>> {
+  // The store refuses a change that gives a key to two rows, so no piece belongs to two issues.
+  fn add_keys(edit self, key: (Text, Text), stored: Private<Issue>) {
+    for id in stored.read_for_index(@piece).held() { @piece.add_unique((key.0, id)) }
+  }
+}
+
 // Each key begins with a magazine's id. The owner of each `Private` row is that id too.
 pub type State {
   pub magazines: store.Table<Text, Private<Magazine>, store.InMemory, MagazineIndexes> =
@@ -39,6 +55,8 @@ pub type State {
   pub pieces: store.Table<(Text, Text), Private<Details>, store.InMemory, PieceIndexes> =
     store.Table(),
   pub fields: store.Table<(Text, Text), Private<Field>> = store.Table(),
+  pub issues: store.Table<(Text, Text), Private<Issue>, store.InMemory, IssueIndexes> =
+    store.Table(),
 
   // These have their pieces' keys. They're the only rows that a reader may change.
   pub descriptions: store.Table<(Text, Text), Private<Description>> = store.Table(),
@@ -54,7 +72,7 @@ pub State is saved_state.Stored {
   keeps_members = true
 
   fn rules(before: State, after: State, edit tx: Tx) {
-    State { magazines, staff, pieces, fields, descriptions } = after
+    State { magazines, staff, pieces, fields, issues, descriptions } = after
 
     magazines_stay = magazines.all_old_rows(before.magazines, _ => false)
     tx.guard_rule("a magazine is never replaced or removed", magazines_stay)
@@ -86,5 +104,46 @@ pub State is saved_state.Stored {
 
     kept_descriptions = tx.keeps_rule("only the staff describe a piece", staff_describe)
     proved require kept_descriptions
+
+    editors_make_issues = issues.all_changes(before.issues, ((magazine, _), _, _) => {
+      before.role(magazine, tx.user_id) == :editor
+    })
+
+    kept_issues = tx.keeps_rule("only an editor changes an issue", editors_make_issues)
+    proved require kept_issues
+
+    issues_are_sound = issues.all_changes(before.issues, ((magazine, id), _, _) => {
+      after.is_sound(access.admit_writer(before, tx, magazine), id)
+    })
+
+    tx.guard_rule("an issue follows its recipe", issues_are_sound)
+
+    // The routes that edit a piece leave this refusal to the rule.
+    holders_are_sound = pieces.all_changes(
+      before.pieces,
+      (key, _, _) => spares_holder(before, after, tx, key),
+    )
+      and descriptions.all_changes(
+        before.descriptions,
+        (key, _, _) => spares_holder(before, after, tx, key),
+      )
+    tx.guard_rule(
+      "editing a piece doesn't spoil its issue",
+      holders_are_sound,
+      message: "the issue that has this piece would no longer follow its recipe",
+    )
   }
+}
+
+// Whether the issue that had this piece, if any did, is still sound.
+fn spares_holder(before: State, after: State, tx: Tx, piece: (Text, Text)) -> Bool {
+  ((magazine, id), _) = before.issues.find(it => it.piece, piece) else return true
+  after.is_sound(access.admit_writer(before, tx, magazine), id)
+}
+
+fn State.is_sound(self, writer: access.Viewer?, issue_id: Str) -> Bool {
+  viewer = writer else return false
+  issue = viewer.issue(self, issue_id) else return true
+  pieces = viewer.pieces(self, issue.held()) else return false
+  issue.recipe.has_room_for_pins(pieces)
 }

@@ -1,9 +1,16 @@
 // These tests break each rule in `State.rules` on purpose. The routes never do, so nothing else
 // would notice if a rule were weakened or removed.
 
+import ./recipe { Pin }
+
 fn stored_piece(pages: piece.Pages) -> Private<Details> {
   accepted_on = Date { year: 2026, month: 1, day: 1 }
   Private("m", Details { title: "Ode", author: "Bo", pages, accepted_on })
+}
+
+fn stored_issue(pinned: List<Text>, pages: piece.Pages = 2) -> Private<Issue> {
+  recipe = Recipe { pages, pins: pinned.map(piece => Pin { piece }) }
+  Private("m", Issue { title: "Spring", recipe })
 }
 
 // Ann has founded the magazine "m", and Rita is its reader.
@@ -13,6 +20,8 @@ fn sample_state() -> State {
   state.staff.put(("m", "ann"), :editor)
   state.staff.put(("m", "rita"), :reader)
   state.pieces.put(("m", "ode"), stored_piece(2))
+  state.pieces.put(("m", "tale"), stored_piece(5))
+  state.issues.put(("m", "spring"), stored_issue(["ode"]))
   state
 }
 
@@ -40,7 +49,7 @@ test "only an editor changes the staff" {
 test "only an editor changes a piece" {
   expect is_allowed("ann", state => state.pieces.put(("m", "ode"), stored_piece(1)))
   expect not is_allowed("rita", state => state.pieces.put(("m", "ode"), stored_piece(1)))
-  expect not is_allowed("rita", state => state.pieces.remove(("m", "ode")))
+  expect not is_allowed("rita", state => state.pieces.remove(("m", "tale")))
   expect not is_allowed("bo", state => state.pieces.put(("m", "new"), stored_piece(1)))
 }
 
@@ -54,4 +63,29 @@ test "only the staff describe a piece" {
   description = Private("m", Description())
   expect is_allowed("rita", state => state.descriptions.put(("m", "ode"), description))
   expect not is_allowed("bo", state => state.descriptions.put(("m", "ode"), description))
+}
+
+test "only an editor changes an issue" {
+  expect is_allowed("ann", state => state.issues.remove(("m", "spring")))
+  expect not is_allowed("rita", state => state.issues.remove(("m", "spring")))
+}
+
+test "no piece belongs to two issues" {
+  issues = sample_state().issues
+  expect issues.has_conflict(("m", "summer"), stored_issue(["tale", "ode"], 9))
+  expect not issues.has_conflict(("m", "summer"), stored_issue(["tale"], 9))
+}
+
+test "an issue follows its recipe" {
+  expect is_allowed("ann", state => state.issues.put(("m", "summer"), stored_issue(["tale"], 5)))
+  expect not is_allowed(
+    "ann",
+    state => state.issues.put(("m", "summer"), stored_issue(["tale"], 4)),
+  )
+  expect not is_allowed("ann", state => state.issues.put(("m", "summer"), stored_issue(["lost"])))
+}
+
+test "editing a piece doesn't spoil its issue" {
+  expect not is_allowed("ann", state => state.pieces.put(("m", "ode"), stored_piece(3)))
+  expect not is_allowed("ann", state => state.pieces.remove(("m", "ode")))
 }

@@ -1,0 +1,132 @@
+// The routes for issues and their recipes.
+import error
+import json { Json }
+import server/http { Created, Reply, Request, Response, SignedIn }
+import server/private_rows { Private }
+import server/verbs { Verbs }
+import ./access { Viewer }
+import ./magazines { Paging }
+import ./piece { Title }
+import ./recipe { Recipe }
+import ./state { database, Issue, State }
+
+const max_issues = 1_000
+
+pub fn add_routes(edit router: http.Router<Text>) {
+  router.read("GET /magazines/:magazine/issues", list)
+  router.read("GET /magazines/:magazine/issues/:id", show)
+  router.write("DELETE /magazines/:magazine/issues/:id", delete)
+  router.with(http.Options { max_body: 256 << 10 }, group => {
+    group.write("POST /magazines/:magazine/issues", create)
+    group.write("PUT /magazines/:magazine/issues/:id", revise)
+  })
+}
+
+data IssueView is Json { id: Text, title: Text, recipe: Recipe }
+
+fn view_of(id: Str, issue: Issue) -> IssueView {
+  IssueView { id, title: issue.title, recipe: issue.recipe }
+}
+
+data Summary is Json { id: Text, title: Text, pages: Int }
+data IssueList is Json { issues: List<Summary>, next: Text? }
+
+fn list(caller: SignedIn<Text>, request: Request, magazine: Str, paging: Paging) -> IssueList {
+  database.read(request, state => {
+    viewer = access.admit(state, caller.id, magazine, :look)
+    page = state.issues.all().under(magazine).page(paging.from, paging.limit, ((_, id), stored) => {
+      issue = viewer.open(stored)
+      Summary { id, title: issue.title, pages: issue.recipe.pages }
+    })
+
+    IssueList { issues: page.items, next: page.next }
+  })
+}
+
+fn show(caller: SignedIn<Text>, request: Request, magazine: Str, id: Str) -> IssueView {
+  database.read(request, state => {
+    viewer = access.admit(state, caller.id, magazine, :look)
+    view_of(id, error.found(viewer.issue(state, id)))
+  })
+}
+
+data Draft is Json { title: Title, recipe: Recipe }
+
+fn create(caller: SignedIn<Text>, request: Request, magazine: Str, draft: Draft) -> Response {
+  database.write(request, caller, (state, tx) => {
+    viewer = access.admit(state, tx.user_id, magazine, :manage)
+    if state.issues.count_under(magazine) >= max_issues {
+      fail error.conflict("a magazine has at most {max_issues} issues", code: "too_many")
+    }
+
+    (id, issue) = (tx.new_id(), Issue { title: draft.title, recipe: draft.recipe })
+    check_recipe(state, viewer, id, issue.recipe)
+    state.issues.insert(viewer.key(id), Private(magazine, issue))
+    Created(view_of(id, issue)).respond()
+  })
+}
+
+fn revise(
+  caller: SignedIn<Text>,
+  request: Request,
+  magazine: Str,
+  id: Str,
+  draft: Draft,
+) -> Response {
+  database.write(request, caller, (state, tx) => {
+    viewer = access.admit(state, tx.user_id, magazine, :manage)
+    var issue = error.found(viewer.issue(state, id))
+    issue.title = draft.title
+    if draft.recipe != issue.recipe {
+      check_recipe(state, viewer, id, draft.recipe)
+      issue.recipe = draft.recipe
+    }
+
+    state.issues.put(viewer.key(id), Private(magazine, issue))
+    http.json_of(200, view_of(id, issue))
+  })
+}
+
+fn delete(caller: SignedIn<Text>, request: Request, magazine: Str, id: Str) -> Response {
+  database.write(request, caller, (state, tx) => {
+    viewer = access.admit(state, tx.user_id, magazine, :manage)
+    _ = error.found(viewer.issue(state, id))
+    state.issues.remove(viewer.key(id))
+    http.empty(204)
+  })
+}
+
+// A misspelled value would match nothing, and a rule about it would be met without anyone noticing.
+fn check_recipe(state: State, viewer: Viewer, issue_id: Str, recipe: Recipe) {
+  fields = viewer.fields(state)
+  for at, rule in recipe.rules {
+    demand = rule.demand.value
+    names_real_pieces =
+      demand.filters().filter_map(it => it.piece).all(id => state.pieces.has(viewer.key(id)))
+    if not (demand.suits(fields) and names_real_pieces) {
+      problem = error.bad_request("names a field, a choice or a piece that doesn't exist")
+      fail error.with_field(problem, "recipe.rules[{at}]")
+    }
+  }
+
+  pinned = recipe.pins.map(pin => pin.piece)
+  for at, id in pinned {
+    if viewer.holder(state, id) is some(holder) and holder != issue_id {
+      fail error.with_field(
+        error.conflict("is in another issue", code: "piece_held"),
+        "recipe.pins[{at}]",
+      )
+    }
+  }
+
+  pieces = error.check_field(
+    "recipe.pins",
+    viewer.pieces(state, pinned),
+    "names a piece that doesn't exist",
+  )
+  if not recipe.has_room_for_pins(pieces) {
+    problem =
+      error.bad_request("overlap, don't fit in the issue, or start a facing piece on a right page")
+    fail error.with_field(problem, "recipe.pins")
+  }
+}

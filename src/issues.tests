@@ -1,0 +1,93 @@
+import tasks
+import server/scenarios
+import ./scenes { issue_body, open_office, pinning, with_server }
+
+test "an editor writes, revises and deletes a recipe" with scenarios {
+  with_server(() => {
+    office = open_office()
+    issue = office.draft(`{"pages":8}`)
+    expect office.reader.put(issue, issue_body(`{"pages":12}`)).status() == 403
+    expect office.editor.put(issue, issue_body(`{"pages":0}`)).text_at("field") == "recipe.pages"
+    expect office.editor.put(issue, issue_body(`{"pages":12}`)).status() == 200
+    expect office.reader.get(issue).int_at("recipe.pages") == 12
+    expect office.reader.get("{office.path}/issues").int_at("issues.0.pages") == 12
+    expect office.editor.delete(issue).status() == 204
+    expect office.editor.get(issue).status() == 404
+  })
+}
+
+fn with_rule(demand: Str) -> Text {
+  `{"pages":8,"rules":[{"name":"a","firm":true,` + demand + "}]}"
+}
+
+test "a recipe names only fields, choices and pieces that exist" with scenarios {
+  with_server(() => {
+    office = open_office()
+    office.define_fields()
+    for demand in [
+      `"type":"quota","of":{"fields":{"mood":"drak"}}`,
+      `"type":"quota","of":{"piece":"nothing"}`,
+      `"type":"apart","pairs":{"same_value":"era"}`,
+      `"type":"apart","pairs":{"matching":[{},{"fields":{"era":"old"}}]}`,
+    ] {
+      refusal = office.editor.post("{office.path}/issues", issue_body(with_rule(demand)))
+      expect refusal.status() == 400 and refusal.text_at("field") == "recipe.rules[0]"
+    }
+
+    _ = office.draft(with_rule(`"type":"quota","of":{"fields":{"mood":"dark"}}`))
+    mood = "{office.path}/fields/mood"
+    expect office.editor.delete(mood).text_at("error") == "in_use"
+    expect office.editor.put(mood, `{"choices":["light"]}`).text_at("error") == "in_use"
+    expect office.editor.put(mood, `{"choices":["dark"]}`).status() == 200
+  })
+}
+
+test "pins that can't be honored are refused" with scenarios {
+  with_server(() => {
+    office = open_office()
+    (poem, tale) = (office.accept("Poem", 2, facing: true), office.accept("Tale", 4))
+    for recipe in [
+      pinning(8, [(poem, 3)]),
+      pinning(8, [(tale, 6)]),
+      pinning(8, [(poem, 4), (tale, 1)]),
+      pinning(5, [(poem, none), (tale, none)]),
+      pinning(8, [("nothing", 1)]),
+    ] {
+      refusal = office.editor.post("{office.path}/issues", issue_body(recipe))
+      expect refusal.status() == 400 and refusal.text_at("field") == "recipe.pins"
+    }
+
+    _ = office.draft(pinning(8, [(poem, 6), (tale, 1)]))
+    expect office.editor.patch("{office.path}/pieces/{tale}", `{"pages":6}`).status() == 409
+    expect office.editor.patch("{office.path}/pieces/{tale}", `{"pages":5}`).status() == 200
+  })
+}
+
+test "a pinned piece belongs to its issue until it's let go" with scenarios {
+  with_server(() => {
+    office = open_office()
+    ode = office.accept("Ode", 1)
+    (piece, recipe) = ("{office.path}/pieces/{ode}", pinning(4, [(ode, 1)]))
+    (spring, summer) = (office.draft(recipe), office.draft(`{"pages":4}`))
+    expect spring.ends_with(office.reader.get(piece).text_at("issue"))
+    expect office.reader.get("{office.path}/pieces?waiting=true").int_at("pieces.size") == 0
+    expect office.editor.put(summer, issue_body(recipe)).text_at("error") == "piece_held"
+    expect office.editor.delete(piece).text_at("error") == "piece_held"
+
+    expect office.editor.delete(spring).status() == 204
+    expect office.reader.get("{office.path}/pieces?waiting=true").int_at("pieces.size") == 1
+    expect office.editor.put(summer, issue_body(recipe)).status() == 200
+  })
+}
+
+test "when three issues pin the same piece at once, one gets it" with scenarios {
+  with_server(() => {
+    office = open_office()
+    body = issue_body(pinning(4, [(office.accept("Ode", 1), none)]))
+    statuses = simulate(only: [], () => {
+      tasks.map_index(3, _ => office.editor.post("{office.path}/issues", body).status())
+    })
+
+    expect statuses.sorted() == [201, 409, 409]
+  })
+}
