@@ -1,6 +1,10 @@
-// Pieces for the tests that need no server.
+// Pieces and recipes for the tests that need no server.
+import format { Flat }
+import random { Rng }
 import time { Date }
 import ./piece { Choice, Description, Details, Pages, Piece }
+import ./recipe { Pin, Recipe, Rule }
+import ./rule { Apart, BlankPages, Demand, Distance, Filter, Pairs, Quota }
 
 // The piece's id is also its title and its author.
 pub fn sample(id: Str, pages: Pages = 1) -> Piece {
@@ -20,4 +24,66 @@ pub fn tagged(take piece: Piece, field: Str, values: List<Choice>) -> Piece {
 pub fn written_by(take piece: Piece, author: Str) -> Piece {
   piece.details.author = author
   piece
+}
+
+const forms: List<Choice> = ["poem", "story", "essay"]
+const themes: List<Choice> = ["sea", "home", "war", "love", "work"]
+
+// Poems are short, and some are facing. Each piece's id is its position.
+pub fn random_drawer(edit rng: Rng, size: Size, longest: Int) -> List<Piece> {
+  List.filled_by(size, at => {
+    form = rng.below(forms.size)
+    var piece = sample("{at}", 1 + rng.below(if form == 0 { 2 } else { longest }))
+    piece.details.facing = form == 0 and piece.details.pages == 2 and rng.chance(0.7)
+    piece.details.author = "Author {rng.below(size / 2 + 1)}"
+    if rng.chance(0.9) { piece.fields["form"] = [forms[form]] }
+    piece.fields["theme"] = rng.sample(themes, 1 + rng.below(2))
+    piece
+  })
+}
+
+pub fn random_filter(edit rng: Rng) -> Filter {
+  var filter = Filter {}
+  if rng.chance(0.6) { filter.fields["form"] = forms[rng.below(forms.size)] }
+  if rng.chance(0.5) { filter.fields["theme"] = themes[rng.below(themes.size)] }
+  filter
+}
+
+pub fn random_apart(edit rng: Rng) -> Apart {
+  pairs: Pairs = match rng.below(4) {
+    0 => :same_author
+    1 => :same_value(if rng.chance(0.5) { "form" } else { "theme" })
+    else => :matching(random_filter(edit rng), random_filter(edit rng))
+  }
+
+  distance: Distance = if rng.chance(0.2) { :whole_issue } else { :pieces_between(1 + rng.below(2)) }
+  Apart { pairs, distance }
+}
+
+fn random_demand(edit rng: Rng) -> Demand {
+  match rng.below(5) {
+    0 => :blank_pages(BlankPages { at_most: rng.below(3) })
+    1 | 2 => :apart(random_apart(edit rng))
+    else => {
+      (at_least, unit) = (rng.below(3), if rng.chance(0.5) { rule.Unit.pieces } else { rule.Unit.pages })
+      :quota(Quota { of: random_filter(edit rng), unit, at_least, at_most: at_least + rng.below(4) })
+    }
+  }
+}
+
+// A recipe of up to 12 pages, which may well be impossible.
+pub fn random_recipe(edit rng: Rng, drawer: [Piece]) -> Recipe {
+  pages = 1 + rng.below(12)
+  pins = rng.sample(drawer, min(rng.below(3), drawer.size)).map(piece => {
+    Pin { piece: piece.id, page: if rng.chance(0.6) { 1 + rng.below(pages) } else { none } }
+  })
+
+  rules = List.filled_by(rng.below(5), at => Rule {
+    name: "Rule {at}",
+    firm: rng.chance(0.4),
+    weight: 1 + rng.below(10),
+    demand: Flat(random_demand(edit rng)),
+  })
+
+  Recipe { pages, pins, rules }
 }

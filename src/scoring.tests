@@ -1,0 +1,26 @@
+import random
+import ./samples { random_drawer, random_recipe }
+
+test "a score agrees with the recipe's own judgment, and is never under the floor" (seed: u32) {
+  var rng = random.new(seed)
+  drawer = random_drawer(edit rng, 8, 4)
+  recipe = random_recipe(edit rng, drawer)
+  var scorer = Scorer(recipe, drawer)
+  for _ in 0..20 {
+    order = rng.sample(List.filled_by(drawer.size, at => Size(at)), rng.below(7))
+    (pieces, cost) = (order.map(at => drawer[at]), scorer.score(order))
+    expect scorer.floor(order.first_items(rng.below(7)).reversed()) <= cost
+
+    // The search never leaves a pinned piece out, so the score doesn't look for that.
+    if recipe.pins.all(pin => pieces.any(piece => piece.id == pin.piece)) {
+      expect (cost.breaches() == 0) == (recipe.compose(pieces) is not none)
+    }
+
+    if cost.overflow > 0 { continue }
+    unmet = recipe.unmet_rules(pieces)
+    expect cost.firm == unmet.filter(it => it.firm).sum(it => it.shortfall.value.misses)
+    expect cost.preference == unmet
+      .filter(it => not it.firm)
+      .sum(it => it.shortfall.value.misses * recipe.rules[it.rule].weight)
+  }
+}
