@@ -56,7 +56,12 @@ pub fn random_apart(edit rng: Rng) -> Apart {
     else => :matching(random_filter(edit rng), random_filter(edit rng))
   }
 
-  distance: Distance = if rng.chance(0.2) { :whole_issue } else { :pieces_between(1 + rng.below(2)) }
+  distance: Distance = if rng.chance(0.2) {
+    :whole_issue
+  } else {
+    :pieces_between(1 + rng.below(2))
+  }
+
   Apart { pairs, distance }
 }
 
@@ -65,8 +70,14 @@ fn random_demand(edit rng: Rng) -> Demand {
     0 => :blank_pages(BlankPages { at_most: rng.below(3) })
     1 | 2 => :apart(random_apart(edit rng))
     else => {
-      (at_least, unit) = (rng.below(3), if rng.chance(0.5) { rule.Unit.pieces } else { rule.Unit.pages })
-      :quota(Quota { of: random_filter(edit rng), unit, at_least, at_most: at_least + rng.below(4) })
+      (at_least, unit) =
+        (rng.below(3), if rng.chance(0.5) { rule.Unit.pieces } else { rule.Unit.pages })
+      :quota(Quota {
+        of: random_filter(edit rng),
+        unit,
+        at_least,
+        at_most: at_least + rng.below(4),
+      })
     }
   }
 }

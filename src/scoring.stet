@@ -6,13 +6,13 @@ import ./piece { Piece }
 import ./recipe { Recipe }
 import ./rule { Apart, Demand }
 
-// Lower is better, and each field counts before the next. `overflow` is in pages, `firm` in misses
-// of firm rules, and `preference` in weighted misses of the others.
-pub data Cost { overflow: Int = 0, firm: Int = 0, preference: Int = 0 }
+// Lower is better, and `firm` counts first. It has the misses of firm rules, and the pages that run
+// into a pinned piece or past the end. `preference` has the other rules' misses, by their weights.
+pub data Cost { firm: Int = 0, preference: Int = 0 }
 
 pub Cost is Ordered
 
-pub fn Cost.breaches(self) -> Int { @overflow + @firm }
+const worst = Cost { firm: Int.max_value() }
 
 data Shape { pages: Int, facing: Bool, pinned_page: Int? }
 
@@ -51,10 +51,13 @@ pub fn Scorer.new(recipe: Recipe, candidates: [Piece]) -> Scorer {
     pinned_page: pinned_pages.get(piece.id) else none,
   })
 
-  rules = recipe.rules.map(rule => Scored {
+  var rules = recipe.rules.map(rule => Scored {
     measure: measure_of(rule.demand.value, candidates, recipe.pages),
     weight: if rule.firm { none } else { rule.weight },
   })
+
+  // Firm rules and quick ones go first, so that a bad order is given up on sooner.
+  rules.sort_by(rule => (rule.weight is not none, rule.measure is :spacing(_)))
 
   var last_seen = List<Int>()
   for rule in rules {
@@ -74,7 +77,7 @@ fn measure_of(demand: Demand, candidates: [Piece], page_count: Int) -> Measure {
     :blank_pages(limit) => :total(Total {
       shares: candidates.map(piece => Int(piece.details.pages)),
       at_least: page_count - limit.at_most,
-      at_most: page_count,
+      at_most: Int.max_value(),
     })
     :apart(apart) => :spacing(spacing_of(apart, candidates))
   }
@@ -112,10 +115,13 @@ pub fn Scorer.room(self, order: [Size]) -> Int {
   @page_count - order.sum(candidate => @pages_of(candidate))
 }
 
-pub fn Scorer.score(edit self, order: [Size]) -> Cost {
-  var cost = Cost { overflow: @overflow(order) }
-  @steps += (order.size + 1) * (@rules.size + 1)
+// Gives up once the cost is over `ceiling`, and returns what it has counted by then.
+pub fn Scorer.score(edit self, order: [Size], ceiling: Cost = worst) -> Cost {
+  var cost = Cost { firm: @overflow(order) }
+  @steps += 4 * (order.size + 10)  // This covers making the order, too.
   for rule in @rules {
+    if cost > ceiling { break }
+    @steps += order.size + 1
     misses = match rule.measure {
       :total(total) => {
         found = order.sum(candidate => total.shares[candidate])
@@ -133,7 +139,7 @@ pub fn Scorer.score(edit self, order: [Size]) -> Cost {
 // No issue that has all of these pieces can cost less, whatever is added and in whatever order.
 pub fn Scorer.floor(edit self, chosen: [Size]) -> Cost {
   room = @room(chosen)
-  if room < 0 { return Cost { overflow: -room } }
+  if room < 0 { return Cost { firm: -room } }
 
   var cost = Cost {}
   @steps += (chosen.size + 1) * (@rules.size + 1)

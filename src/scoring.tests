@@ -1,5 +1,8 @@
+import format { Flat }
 import random
-import ./samples { random_drawer, random_recipe }
+import ./recipe { Rule }
+import ./rule { BlankPages }
+import ./samples { random_drawer, random_recipe, sample }
 
 test "a score agrees with the recipe's own judgment, and is never under the floor" (seed: u32) {
   var rng = random.new(seed)
@@ -13,14 +16,29 @@ test "a score agrees with the recipe's own judgment, and is never under the floo
 
     // The search never leaves a pinned piece out, so the score doesn't look for that.
     if recipe.pins.all(pin => pieces.any(piece => piece.id == pin.piece)) {
-      expect (cost.breaches() == 0) == (recipe.compose(pieces) is not none)
+      expect (cost.firm == 0) == (recipe.compose(pieces) is not none)
     }
 
-    if cost.overflow > 0 { continue }
+    ceiling = Cost { firm: rng.below(3), preference: rng.below(10) }
+    early = scorer.score(order, ceiling)
+    expect early == cost or ceiling < early <= cost
+
     unmet = recipe.unmet_rules(pieces)
-    expect cost.firm == unmet.filter(it => it.firm).sum(it => it.shortfall.value.misses)
+    expect cost.firm - scorer.overflow(order)
+      == unmet.filter(it => it.firm).sum(it => it.shortfall.value.misses)
     expect cost.preference == unmet
       .filter(it => not it.firm)
       .sum(it => it.shortfall.value.misses * recipe.rules[it.rule].weight)
   }
+}
+
+test "pieces that run past the end don't miss a limit on blank pages" {
+  limit = Rule {
+    name: "full",
+    firm: false,
+    demand: Flat(Demand.blank_pages(BlankPages { at_most: 0 })),
+  }
+
+  var scorer = Scorer(Recipe { pages: 2, rules: [limit] }, [sample("a", 3)])
+  expect scorer.score([0]) == Cost { firm: 1 }
 }

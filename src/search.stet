@@ -1,0 +1,275 @@
+// A bounded search for a selection and a running order. It looks first for one that breaks no firm
+// rule, and then for the one that misses the preferences by least. Then it offers each candidate a
+// place, oldest first, which is kept if newer pieces can make way without the issue getting worse.
+//
+// The same recipe and candidates always give the same answer.
+import random { Rng }
+import ./piece { Piece }
+import ./recipe { Recipe }
+import ./scoring { Cost, Scorer }
+
+// This is a second or two of work.
+pub const usual_steps = 1_500_000_000
+
+// This is more than any recipe's preferences can cost.
+const any_preferences = Cost { preference: 1 << 40 }
+
+// Returns the best order that was found, which breaks the recipe if none was found that doesn't.
+// The candidates have to be oldest first, and to include the pinned pieces.
+pub fn best_order(
+  recipe: Recipe,
+  candidates: [Piece],
+  max_steps: Int = usual_steps,
+) -> List<Piece> {
+  var search = Search(recipe, candidates)
+  thorough_moves = 10_000 * (candidates.size + 10)
+  search.improve(any_preferences, max_steps / 4 * 3, thorough_moves)
+  if search.best.cost.firm == 0 {
+    search.improve(Cost {}, (max_steps - search.scorer.steps) / 3, thorough_moves)
+    search.seat_oldest(max_steps / 10 * 9)
+    search.swap_in_older(max_steps)
+  }
+
+  search.best.order.map(candidate => candidates[candidate])
+}
+
+data Attempt { order: List<Size>, cost: Cost }
+
+type Search {
+  scorer: Scorer,
+  rng: Rng,
+  best: Attempt,
+  is_pinned: List<Bool>,
+  is_kept: List<Bool>,  // No move takes these candidates out of the issue.
+  by_length: Map<Int, List<Size>>,
+  sought: List<List<Size>>,  // The candidates that count toward each quota that has a minimum.
+  heaviest_weight: Int,
+}
+
+fn Search.new(recipe: Recipe, candidates: [Piece]) -> Search {
+  var scorer = Scorer(recipe, candidates)
+  everyone = List.filled_by(candidates.size, at => Size(at))
+  positions = Map.of(everyone, at => (candidates[at].id, at))
+  order = recipe.pins.sorted_by(pin => pin.page else recipe.pages + 1).map(pin => {
+    positions.get(pin.piece) else panic("a pinned piece isn't among the candidates")
+  })
+
+  var is_pinned = List.filled(candidates.size, false)
+  for candidate in order { is_pinned[candidate] = true }
+
+  sought = recipe.rules.filter_map(rule => {
+    :quota(quota) = rule.demand.value else return none
+    counted = everyone.filter(at => quota.share(candidates[at]) > 0)
+    if quota.at_least > 0 and not counted.is_empty() { counted } else { none }
+  })
+
+  cost = scorer.score(order)
+  by_length = everyone.group_by(at => scorer.pages_of(at))
+  heaviest_weight =
+    recipe.rules.filter(rule => not rule.firm).map(rule => Int(rule.weight)).max() else 1
+  Search {
+    scorer,
+    rng: random.new(1),
+    best: Attempt { order, cost },
+    is_kept: is_pinned,
+    is_pinned,
+    by_length,
+    sought,
+    heaviest_weight,
+  }
+}
+
+// Tries to get the best attempt's cost down to the goal.
+fn Search.improve(edit self, goal: Cost, steps: Int, moves: Int) {
+  @best = @anneal(copy @best, goal, Allowance { until_step: @scorer.steps + steps, moves })
+}
+
+fn Search.seat_oldest(edit self, max_steps: Int) {
+  var refusals = 0
+  for newcomer in 0..@is_kept.size {
+    steps_left = max_steps - @scorer.steps
+    if steps_left <= 0 { return }
+    if @best.order.has(newcomer) {
+      @is_kept[newcomer] = true
+      continue
+    }
+
+    chosen = @best.order.filter(candidate => @is_kept[candidate]) + [newcomer]
+    if @scorer.floor(chosen) > @best.cost { continue }
+
+    // The oldest get the most effort, and this leaves some for the last of any number of them.
+    until_step = @scorer.steps + steps_left / (4 * (refusals + 20))
+    @is_kept[newcomer] = true
+    start = @with_newcomer(newcomer)
+    found =
+      @anneal(start, @best.cost, Allowance { until_step, moves: 3_000 * (start.order.size + 5) })
+
+    if found.cost <= @best.cost {
+      @best = found
+    } else {
+      @is_kept[newcomer] = false
+      refusals += 1
+    }
+  }
+}
+
+// An offer can fail for lack of time, and a later one succeed. So this ends by giving each place to
+// the oldest piece of its length that does as well there.
+fn Search.swap_in_older(edit self, max_steps: Int) {
+  var has_changed = true
+  while has_changed {
+    has_changed = false
+    for at in 0..@best.order.size {
+      if @swap_in_older_at(at, max_steps) { has_changed = true }
+    }
+  }
+}
+
+fn Search.swap_in_older_at(edit self, at: Size, max_steps: Int) -> Bool {
+  seated = @best.order[at]
+  if @is_pinned[seated] { return false }
+  var order = copy @best.order
+  for rival in @by_length.get(@scorer.pages_of(seated)) else panic("every length is listed") {
+    if rival >= seated or @scorer.steps >= max_steps { break }
+    if @best.order.has(rival) { continue }
+    order[at] = rival
+    cost = @scorer.score(order, @best.cost)
+    if cost <= @best.cost {
+      @best = Attempt { order, cost }
+      return true
+    }
+  }
+
+  false
+}
+
+fn Search.with_newcomer(edit self, newcomer: Size) -> Attempt {
+  var order = copy @best.order
+  order.insert(@rng.below(order.size + 1), newcomer)
+  while @scorer.room(order) < 0 and @evict(edit order) is not none {}
+  Attempt { cost: @scorer.score(order), order }
+}
+
+data Allowance { until_step: Int, moves: Int }
+
+// The heat is about how many misses of the heaviest preference a move may add. These were tuned on
+// the planted recipes in search.tests.
+const first_heat = 0.45
+const short_order_heat = 10.0
+const final_heat = 0.08
+
+// Simulated annealing, which ends as soon as it reaches the goal. Each round starts from the best
+// attempt so far, and cools half as fast as the one before, so an easy goal is reached quickly.
+fn Search.anneal(edit self, take start: Attempt, goal: Cost, allowance: Allowance) -> Attempt {
+  var best = start, trial = List<Size>(), moves_left = allowance.moves, round_length = 32
+  loop {
+    // A short order is soon rebuilt, and may have to pass through worse ones to get anywhere.
+    var current = copy best, heat = max(first_heat, short_order_heat / F64(best.order.size + 1))
+    cooling = (final_heat / heat).pow(1.0 / F64(round_length))
+    for _ in 0..round_length {
+      if best.cost <= goal or moves_left == 0 or @scorer.steps >= allowance.until_step {
+        return best
+      }
+
+      moves_left -= 1
+      heat *= cooling
+
+      trial.clear()
+      trial.extend(current.order)
+      @shake(edit trial)
+      ceiling = @ceiling(current.cost, goal, heat)
+      cost = @scorer.score(trial, ceiling)
+      if cost <= ceiling {
+        swap(edit current.order, edit trial)
+        current.cost = cost
+        if cost < best.cost { best = current }
+      }
+    }
+
+    round_length *= 2
+  }
+}
+
+// The highest cost that the next move may have. A preference only counts against it for what it
+// costs beyond the goal, and a miss of a firm rule counts as two of the heaviest preference.
+fn Search.ceiling(edit self, current: Cost, goal: Cost, heat: F64) -> Cost {
+  slack = -heat * (1.0 - @rng.float()).ln()
+  Cost {
+    firm: current.firm + whole(slack / 2.0),
+    preference: max(current.preference, goal.preference) + whole(slack * F64(@heaviest_weight)),
+  }
+}
+
+fn whole(slack: F64) -> Int {
+  slack.floor().to_int() else panic("the slack is under a thousand")
+}
+
+// Makes one random move. None takes out a kept piece, or puts a piece in twice.
+fn Search.shake(edit self, edit order: List<Size>) {
+  match @rng.below(10) {
+    0 | 1 if order.size > 1 => {
+      moved = order.remove(@rng.below(order.size))
+      order.insert(@rng.below(order.size + 1), moved)
+    }
+    2 | 3 if order.size > 1 => {
+      // Two pieces of the same length can change places without disturbing any other's page.
+      (first, second) = (@rng.below(order.size), @rng.below(order.size))
+      pages = @scorer.pages_of(order[first])
+      further = order[second..].find_where(other => @scorer.pages_of(other) == pages)
+      order.swap(
+        first,
+        if further is some(offset) and @rng.chance(0.7) { second + offset } else { second },
+      )
+    }
+    else => @exchange(edit order)
+  }
+}
+
+// Takes out up to two pieces, and puts up to two others in, usually where those were.
+fn Search.exchange(edit self, edit order: List<Size>) {
+  var gap: Size? = none
+  for _ in 0..@rng.below(3) { gap = @evict(edit order) }
+  for _ in 0..@rng.below(3) {
+    candidate = @pick(@scorer.room(order)) else return
+    if order.has(candidate) { continue }
+    order.insert(gap else @rng.below(order.size + 1), candidate)
+  }
+
+  while @scorer.room(order) < 0 and @evict(edit order) is not none {}
+}
+
+// Takes out a random piece that isn't kept, if there is one, and returns where it was.
+fn Search.evict(edit self, edit order: List<Size>) -> Size? {
+  loose = order.count(candidate => not @is_kept[candidate])
+  if loose == 0 { return none }
+  var to_skip = @rng.below(loose)
+  for at in 0..order.size {
+    if @is_kept[order[at]] { continue }
+    if to_skip == 0 {
+      _ = order.remove(at)
+      return at
+    }
+
+    to_skip -= 1
+  }
+
+  panic("a piece that was just counted is missing")
+}
+
+// A random candidate, which is often one that fills the room exactly, or that a quota asks for.
+fn Search.pick(edit self, room: Int) -> Size? {
+  if @is_kept.is_empty() { return none }
+  match @rng.below(3) {
+    0 if @by_length.get(room) is some(exact) => exact[early(edit @rng, exact.size)]
+    1 if not @sought.is_empty() => {
+      counted = @sought[@rng.below(@sought.size)]
+      counted[early(edit @rng, counted.size)]
+    }
+    else => early(edit @rng, @is_kept.size)
+  }
+}
+
+// Any position in a list, with the early ones likelier, since those candidates are older.
+fn early(edit rng: Rng, size: Size) -> Size {
+  if rng.chance(0.5) { rng.below(size) } else { rng.below(1 + rng.below(1 + rng.below(size))) }
+}

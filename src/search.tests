@@ -1,0 +1,134 @@
+import format { Flat }
+import json
+import ./recipe { Contents, Pin, Rule }
+import ./rule { Apart, BlankPages, Demand, Quota }
+import ./samples { random_drawer, random_filter, random_recipe, sample, tagged }
+
+// The ids that the search chooses, sorted. The drawer is oldest first.
+fn chosen(recipe_json: Str, drawer: [Piece]) -> Text? {
+  recipe = json.decode_strict<Recipe>(recipe_json)
+  order = best_order(recipe, drawer)
+  _ = try recipe.compose(order)
+  order.map(piece => piece.id).sorted().join("")
+}
+
+test "the oldest work that fits goes in, even if that leaves a page blank" {
+  drawer = [sample("a", 3), sample("b", 4), sample("c", 2), sample("d", 2)]
+  expect chosen(`{"pages":4}`, drawer) == "a"
+  expect chosen(`{"pages":5}`, drawer) == "ac"
+  expect chosen(`{"pages":2}`, []) == ""
+  expect chosen(
+    `{"pages":4,"rules":[{"name":"full","firm":true,"type":"blank_pages","at_most":0}]}`,
+    drawer,
+  ) == "b"
+}
+
+test "a preference or a pin comes before waiting" {
+  drawer = [sample("a", 2), sample("b", 2), tagged(sample("c", 2), "form", ["poem"])]
+  poem =
+    `{"name":"a poem","firm":false,"type":"quota","of":{"fields":{"form":"poem"}},"at_least":1}`
+  expect chosen("\{\"pages\":4,\"rules\":[{poem}]}", drawer) == "ac"
+  expect chosen(`{"pages":4,"pins":[{"piece":"c","page":2}]}`, drawer) == "c"
+}
+
+fn preference_cost(recipe: Recipe, contents: Contents) -> Int {
+  contents.unmet.sum(it => it.shortfall.value.misses * recipe.rules[it.rule].weight)
+}
+
+// Lower is better: what the preferences cost, and then who is left out, from the oldest on.
+fn rank(recipe: Recipe, drawer: [Piece], order: [Piece]) -> (Int, List<Bool>)? {
+  contents = try recipe.compose(order)
+  (preference_cost(recipe, contents), drawer.map(piece => not order.any(it => it.id == piece.id)))
+}
+
+// Tries every running order that begins with `order`.
+fn best_rank(recipe: Recipe, drawer: [Piece], edit order: List<Piece>) -> (Int, List<Bool>)? {
+  if order.sum(piece => Int(piece.details.pages)) > recipe.pages { return none }
+  var best = rank(recipe, drawer, order)
+  for piece in drawer {
+    if order.any(it => it.id == piece.id) { continue }
+    order.push(piece)
+    if best_rank(recipe, drawer, edit order) is some(found)
+        and found < (best else (Int.max_value(), [])) {
+      best = found
+    }
+
+    _ = order.pop()
+  }
+
+  best
+}
+
+// A bounded search doesn't promise this of every drawer, so the seeds are fixed. Of the first
+// 10,000, it falls short on one, 3322, where its preferences cost 16 and 11 is possible.
+test "in these small drawers, it finds the very best issue whenever there is one" {
+  set_time_limit(120s)
+  var rng = random.new(each(0..500)), nothing = List<Piece>()
+  drawer = random_drawer(edit rng, 7, 5)
+  recipe = random_recipe(edit rng, drawer)
+  expect rank(recipe, drawer, best_order(recipe, drawer)) == best_rank(recipe, drawer, edit nothing)
+}
+
+// Hides a full issue in the drawer, and returns a recipe that it only just meets. The rules that
+// aren't firm can all be met too.
+fn planted_recipe(edit rng: Rng, drawer: [Piece], pieces: Size, rules: Size) -> Recipe {
+  var aparts: List<Demand> = [
+    :apart(Apart { pairs: :same_author }),
+    :apart(Apart { pairs: :same_value("form") }),
+  ]
+  while aparts.size < rules / 3 {
+    (one, other) = (random_filter(edit rng), random_filter(edit rng))
+    if one.fields.size + other.fields.size > 2 {
+      aparts.push(:apart(Apart { pairs: :matching(one, other) }))
+    }
+  }
+
+  var hidden = List<Piece>(), pins = List<Pin>(), pages = 0
+  for piece in rng.sample(drawer, drawer.size) {
+    if hidden.size == pieces { break }
+    if piece.details.facing and pages % 2 == 0 { continue }
+    if aparts.any(it => it.assess(copy hidden.last_items(1) + [piece], 1).misses > 0) { continue }
+    if rng.chance(0.1) { pins.push(Pin { piece: piece.id, page: pages + 1 }) }
+    hidden.push(piece)
+    pages += piece.details.pages
+  }
+
+  var demands = aparts + [Demand.blank_pages(BlankPages { at_most: 0 })]
+  while demands.size < rules {
+    quota = Quota { of: random_filter(edit rng) }
+    found = hidden.sum(piece => quota.share(piece))
+    demands.push(:quota(Quota { ..quota, at_least: max(found - 1, 0), at_most: found + 1 }))
+  }
+
+  Recipe {
+    pages,
+    pins,
+    rules: demands.map(it => Rule { name: "Rule", firm: rng.chance(0.6), demand: Flat(it) }),
+  }
+}
+
+test "a tight recipe of a real size is met in full, and no older piece could be swapped in" {
+  set_time_limit(120s)
+  var rng = random.new(each(0..8))
+  drawer = random_drawer(edit rng, 300, 10)
+  recipe = planted_recipe(edit rng, drawer, 30, 15)
+  order = best_order(recipe, drawer)
+  expect recipe.compose(order)?.unmet == some([])
+
+  for at, seated in order {
+    for older in drawer {
+      if older.id == seated.id { break }
+      var swapped = copy order
+      swapped[at] = older
+      expect recipe.compose(swapped)?.unmet != some([])
+    }
+  }
+}
+
+test "a search that's cut short keeps its pins, and repeats no piece" (seed: u32, max_steps: u16) {
+  var rng = random.new(seed)
+  drawer = random_drawer(edit rng, 20, 5)
+  recipe = random_recipe(edit rng, drawer)
+  ids = best_order(recipe, drawer, max_steps).map(piece => piece.id)
+  expect Set.of(ids).size == ids.size and recipe.pins.all(pin => ids.has(pin.piece))
+}
