@@ -28,3 +28,9 @@ The spec is a short brief. These are the choices that its owner is most likely t
   a choice, while a piece or a recipe uses it.
 - A piece that's in an issue can't be deleted. One that a rule only names can, and the rule's filter
   then matches nothing.
+- Pieces that were accepted on the same day rank in the order that they were entered. A date may be
+  in the future.
+- An allowed edit to a proposed piece shows in the contents at once, and may move the pages of
+  pieces that aren't pinned. The running order stays.
+- An empty drawer gives an issue of blank pages, unless a firm rule forbids that.
+- A search that finds nothing leaves the earlier proposal in place.

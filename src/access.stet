@@ -67,6 +67,11 @@ pub fn Viewer.holder(self, state: State, piece_id: Str) -> Text? {
   state.issues.all_with_key(it => it.piece, @key(piece_id)).keys().first()?.1
 }
 
+pub fn Viewer.is_free_for(self, state: State, piece_id: Str, issue_id: Str) -> Bool {
+  holder = @holder(state, piece_id)
+  holder is none or holder == issue_id
+}
+
 pub fn Viewer.field(self, state: State, name: Str) -> Field? {
   @open(try state.fields.get(@key(name)))
 }

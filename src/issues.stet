@@ -5,9 +5,10 @@ import server/http { Created, Reply, Request, Response, SignedIn }
 import server/private_rows { Private }
 import server/verbs { Verbs }
 import ./access { Viewer }
+import ./layout { Line }
 import ./magazines { Paging }
 import ./piece { Title }
-import ./recipe { Recipe }
+import ./recipe { Contents, Recipe, Unmet }
 import ./state { database, Issue, State }
 
 const max_issues = 1_000
@@ -22,13 +23,42 @@ pub fn add_routes(edit router: http.Router<Text>) {
   })
 }
 
-data IssueView is Json { id: Text, title: Text, recipe: Recipe }
+pub type Status = draft | proposed
 
-fn view_of(id: Str, issue: Issue) -> IssueView {
-  IssueView { id, title: issue.title, recipe: issue.recipe }
+fn status_of(issue: Issue) -> Status {
+  if issue.order is none { :draft } else { :proposed }
 }
 
-data Summary is Json { id: Text, title: Text, pages: Int }
+// A draft has no `contents` or `unmet`.
+pub data IssueView is Json {
+  id: Text,
+  title: Text,
+  status: Status,
+  recipe: Recipe,
+  contents: List<Line>?,
+  unmet: List<Unmet>?,
+}
+
+pub fn view_of(id: Str, issue: Issue, contents: Contents?) -> IssueView {
+  IssueView {
+    id,
+    title: issue.title,
+    status: status_of(issue),
+    recipe: issue.recipe,
+    contents: contents?.lines,
+    unmet: contents?.unmet,
+  }
+}
+
+// This is worked out each time, so it shows the pieces as they are now.
+fn contents_of(state: State, viewer: Viewer, issue: Issue) -> Contents? {
+  pieces =
+    viewer.pieces(state, try issue.order) else panic("a piece that's in an issue is never deleted")
+  contents = issue.recipe.compose(pieces) else panic("the store's rules keep each issue sound")
+  contents
+}
+
+data Summary is Json { id: Text, title: Text, status: Status, pages: Int }
 data IssueList is Json { issues: List<Summary>, next: Text? }
 
 fn list(caller: SignedIn<Text>, request: Request, magazine: Str, paging: Paging) -> IssueList {
@@ -36,7 +66,7 @@ fn list(caller: SignedIn<Text>, request: Request, magazine: Str, paging: Paging)
     viewer = access.admit(state, caller.id, magazine, :look)
     page = state.issues.all().under(magazine).page(paging.from, paging.limit, ((_, id), stored) => {
       issue = viewer.open(stored)
-      Summary { id, title: issue.title, pages: issue.recipe.pages }
+      Summary { id, title: issue.title, status: status_of(issue), pages: issue.recipe.pages }
     })
 
     IssueList { issues: page.items, next: page.next }
@@ -46,7 +76,8 @@ fn list(caller: SignedIn<Text>, request: Request, magazine: Str, paging: Paging)
 fn show(caller: SignedIn<Text>, request: Request, magazine: Str, id: Str) -> IssueView {
   database.read(request, state => {
     viewer = access.admit(state, caller.id, magazine, :look)
-    view_of(id, error.found(viewer.issue(state, id)))
+    issue = error.found(viewer.issue(state, id))
+    view_of(id, issue, contents_of(state, viewer, issue))
   })
 }
 
@@ -62,10 +93,11 @@ fn create(caller: SignedIn<Text>, request: Request, magazine: Str, draft: Draft)
     (id, issue) = (tx.new_id(), Issue { title: draft.title, recipe: draft.recipe })
     check_recipe(state, viewer, id, issue.recipe)
     state.issues.insert(viewer.key(id), Private(magazine, issue))
-    Created(view_of(id, issue)).respond()
+    Created(view_of(id, issue, none)).respond()
   })
 }
 
+// A new recipe withdraws the proposal that was made for the old one.
 fn revise(
   caller: SignedIn<Text>,
   request: Request,
@@ -80,10 +112,11 @@ fn revise(
     if draft.recipe != issue.recipe {
       check_recipe(state, viewer, id, draft.recipe)
       issue.recipe = draft.recipe
+      issue.order = none
     }
 
     state.issues.put(viewer.key(id), Private(magazine, issue))
-    http.json_of(200, view_of(id, issue))
+    http.json_of(200, view_of(id, issue, contents_of(state, viewer, issue)))
   })
 }
 
@@ -111,7 +144,7 @@ fn check_recipe(state: State, viewer: Viewer, issue_id: Str, recipe: Recipe) {
 
   pinned = recipe.pins.map(pin => pin.piece)
   for at, id in pinned {
-    if viewer.holder(state, id) is some(holder) and holder != issue_id {
+    if not viewer.is_free_for(state, id, issue_id) {
       fail error.with_field(
         error.conflict("is in another issue", code: "piece_held"),
         "recipe.pins[{at}]",

@@ -16,6 +16,7 @@ import ./fields
 import ./issues
 import ./magazines
 import ./pieces
+import ./proposals
 import ./state { database }
 
 // A magazine's rows can only be read for someone whom `admit` has found on its staff.
@@ -27,6 +28,7 @@ fn add_routes(edit router: http.Router<Text>) {
   pieces.add_routes(edit router)
   fields.add_routes(edit router)
   issues.add_routes(edit router)
+  proposals.add_routes(edit router)
   router.health("/healthz", () => true)
 }
 

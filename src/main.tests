@@ -2,7 +2,7 @@
 import server/access_test { Customer }
 import server/request_search
 import server/scenarios
-import ./scenes { open_office, pinning, sign_up, with_server }
+import ./scenes { issue_body, open_office, sign_up, with_server }
 
 fn set_up_customer(name: Str) -> Customer {
   office = open_office(name)
@@ -16,7 +16,16 @@ fn set_up_customer(name: Str) -> Customer {
   expect office.editor.put("{office.path}/fields/era", `{"choices":["old"],"multiple":false}`)
       .status()
     == 200
-  _ = office.draft(pinning(6, [(ode, 2)]), "{name} spring")
+  _ = office.accept("{name} tale", 3)
+  recipe = """
+    \{"pages":6,"pins":[\{"piece":"{ode}","page":2},\{"piece":"{office.accept("{name} note", 1)}"}],"rules":[
+    \{"name":"poem","firm":true,"type":"quota","of":\{"fields":\{"form":"poem"}},"at_least":1},
+    \{"name":"forms","firm":true,"type":"apart","pairs":\{"same_value":"form"}},
+    \{"name":"alone","firm":false,"type":"apart","pairs":\{"matching":[\{"piece":"{ode}"},\{}]}}]}
+    """
+  issue = office.draft(recipe, "{name} spring")
+  expect office.editor.put(issue, issue_body(recipe, "{name} summer")).status() == 200
+  expect office.propose(issue).status() == 200
   expect office.editor.delete("{office.path}/pieces/{office.accept("{name} draft", 1)}").status()
     == 204
   Customer {

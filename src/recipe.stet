@@ -53,13 +53,17 @@ pub fn Recipe.compose(self, order: [Piece]) -> Contents? {
     }
   }
 
+  lines = try @paginate(order)
   listings = order.map(piece => @listing(piece))
-  lines = try layout.paginate(listings, @pages)
   has_pins = @pins.all(pin => listings.any(it => it.id == pin.piece and it.pinned_page == pin.page))
   has_repeats = any at in 0..order.size { order[..at].any(earlier => earlier.id == order[at].id) }
   unmet = @unmet_rules(order)
   if not has_pins or has_repeats or unmet.any(it => it.firm) { return none }
   Contents { lines, unmet }
+}
+
+pub fn Recipe.paginate(self, order: [Piece]) -> List<Line>? {
+  layout.paginate(order.map(piece => @listing(piece)), @pages)
 }
 
 spec fn Pin.is_kept_by(self, lines: [Line]) -> Bool {
@@ -94,7 +98,7 @@ pub fn Recipe.unmet_rules(self, order: [Piece]) -> List<Unmet> {
   unmet
 }
 
-pub fn Recipe.pin_of(self, id: Str) -> Pin? { @pins.first_where(pin => pin.piece == id) }
+fn Recipe.pin_of(self, id: Str) -> Pin? { @pins.first_where(pin => pin.piece == id) }
 
 // Whether the pinned pieces can have their pages, and the issue is long enough for all of them.
 pub fn Recipe.has_room_for_pins(self, pinned: [Piece]) -> Bool {

@@ -73,3 +73,5 @@ pub fn pinning(pages: Int, pins: List<(Text, Pages?)>) -> Text {
 pub fn Office.draft(self, recipe: Str, title: Str = "Spring") -> Text {
   "{@path}/issues/{@editor.post("{@path}/issues", issue_body(recipe, title)).text_at("id")}"
 }
+
+pub fn Office.propose(self, issue: Str) -> Reply { @editor.post("{issue}/proposal", "") }

@@ -33,10 +33,11 @@ pub PieceIndexes is store.Indexes<(Text, Text), Private<Details>> {
   }
 }
 
-pub data Issue { title: Title, recipe: Recipe }
+// `order` is the proposed running order, as pieces' ids. The page numbers follow from it.
+pub data Issue { title: Title, recipe: Recipe, order: List<Text>? = none }
 
-// The ids of the pieces that belong to the issue.
-pub fn Issue.held(self) -> List<Text> { @recipe.pins.map(pin => pin.piece) }
+// The ids of the pieces that belong to the issue. A running order includes the pinned ones.
+pub fn Issue.held(self) -> List<Text> { @order else @recipe.pins.map(pin => pin.piece) }
 
 pub data IssueIndexes { piece: store.Index<(Text, Text)> }
 
@@ -145,5 +146,6 @@ fn State.is_sound(self, writer: access.Viewer?, issue_id: Str) -> Bool {
   viewer = writer else return false
   issue = viewer.issue(self, issue_id) else return true
   pieces = viewer.pieces(self, issue.held()) else return false
-  issue.recipe.has_room_for_pins(pieces)
+  if issue.order is none { return issue.recipe.has_room_for_pins(pieces) }
+  issue.recipe.compose(pieces) is not none
 }

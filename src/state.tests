@@ -89,3 +89,20 @@ test "editing a piece doesn't spoil its issue" {
   expect not is_allowed("ann", state => state.pieces.put(("m", "ode"), stored_piece(3)))
   expect not is_allowed("ann", state => state.pieces.remove(("m", "ode")))
 }
+
+fn proposed(order: List<Text>) -> Private<Issue> {
+  Private("m", Issue {
+    title: "Spring",
+    recipe: Recipe { pages: 6, pins: [Pin { piece: "ode" }] },
+    order,
+  })
+}
+
+test "a proposal is only saved if its recipe allows it" {
+  expect is_allowed("ann", state => state.issues.put(("m", "spring"), proposed(["ode"])))
+  for order in [proposed(["tale"]), proposed(["ode", "tale"]), proposed(["ode", "ode"])] {
+    expect not is_allowed("ann", state => state.issues.put(("m", "spring"), order))
+  }
+
+  expect sample_state().issues.has_conflict(("m", "summer"), proposed(["ode"]))
+}

@@ -1,0 +1,152 @@
+import tasks
+import server/scenarios { kill, Reply, start }
+import ./scenes { issue_body, open_office, pinning, with_server }
+
+// The contents list in short, as in "1-1 Ode, 2-3 blank".
+fn contents(issue: Reply) -> Text {
+  List
+    .filled_by(issue.int_at("contents.size"), at => {
+      line = "contents.{at}"
+      title = if issue.json_at("{line}.piece") == "null" {
+        "blank"
+      } else {
+        issue.text_at("{line}.piece.title")
+      }
+
+      "{issue.int_at("{line}.first_page")}-{issue.int_at("{line}.last_page")} {title}"
+    })
+    .join(", ")
+}
+
+test "a proposal fits around its pins, favors the oldest work and outlasts a crash" with scenarios {
+  with_server(() => {
+    office = open_office()
+    _ = office.accept("New tale", 3, "2026-09-01")
+    _ = office.accept("Old tale", 3, "2024-02-29")
+    _ = office.accept("Spread", 2, "2025-01-01", facing: true)
+    issue = office.draft(pinning(7, [(office.accept("Letter", 1, "9999-12-31"), 4)]))
+    expect office.reader.post("{issue}/proposal", "").status() == 403
+
+    expect contents(office.propose(issue)) is "1-1 blank, 2-3 Spread, 4-4 Letter, 5-7 Old tale"
+      | "1-3 Old tale, 4-4 Letter, 5-5 blank, 6-7 Spread"
+    before = office.reader.get(issue).body
+    kill()
+    start([])
+    expect office.reader.get(issue).body == before
+      and office.reader.get(issue).text_at("status") == "proposed"
+  })
+}
+
+const no_dark_work = """
+  \{"pages":2,"rules":[
+  \{"name":"nothing dark","firm":true,"type":"quota","of":\{"fields":\{"mood":"dark"}},"at_most":0},
+  \{"name":"an essay","firm":false,"type":"quota","of":\{"fields":\{"form":"essay"}},"at_least":1}]}
+  """
+
+test "unmet preferences are named, and no later edit can break a firm rule" with scenarios {
+  with_server(() => {
+    office = open_office()
+    office.define_fields()
+    (dirge, ode) = (office.accept("Dirge", 2, "2020-01-01"), office.accept("Ode", 2))
+    expect office.describe(dirge, "mood", ["dark"]).status() == 200
+    issue = office.draft(no_dark_work)
+    proposed = office.propose(issue)
+    expect contents(proposed) == "1-2 Ode"
+    expect proposed.json_at("unmet")
+      == `[{"rule":1,"name":"an essay","firm":false,"misses":1,"found":0,"too_close":[]}]`
+
+    piece = "{office.path}/pieces/{ode}"
+    expect office.describe(ode, "mood", ["dark"]).status() == 409
+    expect office.editor.patch(piece, `{"pages":3}`).status() == 409
+    expect office.editor.patch(piece, `{"facing":true}`).status() == 409
+    expect office.editor.delete(piece).status() == 409
+
+    // Edits that the recipe allows show in the proposal at once.
+    expect office.describe(ode, "form", ["essay"]).status() == 200
+    expect office.editor.patch(piece, `{"pages":1}`).status() == 200
+    expect contents(office.reader.get(issue)) == "1-1 Ode, 2-2 blank"
+    expect office.reader.get(issue).json_at("unmet") == "[]"
+  })
+}
+
+test "when nothing fits, the reply says what stood in the way, and nothing is held" with scenarios {
+  with_server(() => {
+    office = open_office()
+    spread = office.accept("Spread", 2, facing: true)
+    issue = office.draft(
+      `{"pages":4,"rules":[{"name":"a crowd","firm":true,"type":"quota","at_least":3}]}`
+    )
+    refusal = office.propose(issue)
+    expect refusal.status() == 422 and refusal.text_at("error") == "no_fit"
+    expect refusal.text_at("broken.0.name") == "a crowd" and refusal.int_at("broken.0.found") == 1
+    expect office.editor.get(issue).text_at("status") == "draft"
+
+    expect office.propose(office.draft(pinning(2, [(spread, none)]))).json_at("pages_fit")
+      == "false"
+  })
+}
+
+test "a proposal holds its pieces until it's withdrawn, or its recipe changes" with scenarios {
+  with_server(() => {
+    office = open_office()
+    _ = office.accept("Ode", 1)
+    (spring, summer) = (office.draft(`{"pages":1}`), office.draft(`{"pages":1}`))
+    for _ in 0..2 { expect contents(office.propose(spring)) == "1-1 Ode" }
+    expect contents(office.propose(summer)) == "1-1 blank"
+
+    expect office.editor.delete("{spring}/proposal").status() == 204
+    expect contents(office.propose(summer)) == "1-1 Ode"
+    expect contents(office.editor.put(summer, issue_body(`{"pages":1}`, "June"))) == "1-1 Ode"
+    expect office.editor.put(summer, issue_body(`{"pages":2}`)).text_at("status") == "draft"
+    expect contents(office.propose(spring)) == "1-1 Ode"
+  })
+}
+
+test "whatever fails, two issues that are proposed at once share no piece" with scenarios {
+  set_time_limit(5m)
+  with_server(() => {
+    office = open_office()
+    for title in ["First", "Second"] { _ = office.accept(title, 1) }
+    issues = [office.draft(`{"pages":1}`), office.draft(`{"pages":1}`)]
+    replies = simulate(() => tasks.map_index(2, i => office.propose(issues[i])))
+
+    for i, reply in replies {
+      if reply.end is :status(200) {
+        expect contents(office.editor.get(issues[i])) == contents(reply)
+      }
+    }
+
+    expect issues.map(issue => contents(office.propose(issue))).sorted()
+      == ["1-1 First", "1-1 Second"]
+  })
+}
+
+test "a piece that's described during the search can't break the proposal" with scenarios {
+  with_server(() => {
+    office = open_office()
+    office.define_fields()
+    ode = office.accept("Ode", 2)
+    issue = office.draft(no_dark_work)
+    (proposed, described) = simulate(
+      only: [],
+      () => tasks.all(() => office.propose(issue), () => office.describe(ode, "mood", ["dark"])),
+    )
+
+    if described.status() == 409 {
+      expect contents(proposed) == "1-2 Ode"
+    } else if proposed.status() == 409 {
+      expect described.status() == 200 and proposed.text_at("error") == "changed"
+    } else {
+      expect described.status() == 200 and contents(proposed) == "1-2 blank"
+    }
+  })
+}
+
+test "one person gets 30 searches a minute" with scenarios {
+  with_server(() => {
+    office = open_office()
+    issue = office.draft(`{"pages":1}`)
+    for _ in 0..30 { expect office.propose(issue).status() == 200 }
+    expect office.propose(issue).status() == 429
+  })
+}
