@@ -20,6 +20,7 @@ The spec is a short brief. These are the choices that its owner is most likely t
 4. A two-page poem that's marked as facing starts on a left page.
 5. No piece belongs to two issues, or appears twice in one.
 6. Only a magazine's staff see its work, and its readers change nothing but a piece's field values.
+7. A published issue never changes, and its pieces never return to the drawer.
 
 ## Other rules
 - An editor adds anyone who has signed up, by name, without asking them. Accounts and magazines are

@@ -17,16 +17,17 @@ pub fn add_routes(edit router: http.Router<Text>) {
   router.read("GET /magazines/:magazine/issues", list)
   router.read("GET /magazines/:magazine/issues/:id", show)
   router.write("DELETE /magazines/:magazine/issues/:id", delete)
+  router.write("POST /magazines/:magazine/issues/:id/publish", publish)
   router.with(http.Options { max_body: 256 << 10 }, group => {
     group.write("POST /magazines/:magazine/issues", create)
     group.write("PUT /magazines/:magazine/issues/:id", revise)
   })
 }
 
-pub type Status = draft | proposed
+pub type Status = draft | proposed | published
 
 fn status_of(issue: Issue) -> Status {
-  if issue.order is none { :draft } else { :proposed }
+  if issue.is_published { :published } else if issue.order is none { :draft } else { :proposed }
 }
 
 // A draft has no `contents` or `unmet`.
@@ -107,7 +108,7 @@ fn revise(
 ) -> Response {
   database.write(request, caller, (state, tx) => {
     viewer = access.admit(state, tx.user_id, magazine, :manage)
-    var issue = error.found(viewer.issue(state, id))
+    var issue = unpublished(state, viewer, id)
     issue.title = draft.title
     if draft.recipe != issue.recipe {
       check_recipe(state, viewer, id, draft.recipe)
@@ -123,10 +124,34 @@ fn revise(
 fn delete(caller: SignedIn<Text>, request: Request, magazine: Str, id: Str) -> Response {
   database.write(request, caller, (state, tx) => {
     viewer = access.admit(state, tx.user_id, magazine, :manage)
-    _ = error.found(viewer.issue(state, id))
+    _ = unpublished(state, viewer, id)
     state.issues.remove(viewer.key(id))
     http.empty(204)
   })
+}
+
+// Makes the proposal final, so that its pieces can never return to the drawer and be printed again.
+fn publish(caller: SignedIn<Text>, request: Request, magazine: Str, id: Str) -> Response {
+  database.write(request, caller, (state, tx) => {
+    viewer = access.admit(state, tx.user_id, magazine, :manage)
+    var issue = unpublished(state, viewer, id)
+    if issue.order is none {
+      fail error.conflict("the issue has no proposal", code: "not_proposed")
+    }
+
+    issue.is_published = true
+    state.issues.put(viewer.key(id), Private(magazine, issue))
+    http.json_of(200, view_of(id, issue, contents_of(state, viewer, issue)))
+  })
+}
+
+pub fn unpublished(state: State, viewer: Viewer, id: Str) -> Issue {
+  issue = error.found(viewer.issue(state, id))
+  if issue.is_published {
+    fail error.conflict("the issue is published", code: "published")
+  }
+
+  issue
 }
 
 // A misspelled value would match nothing, and a rule about it would be met without anyone noticing.

@@ -91,3 +91,27 @@ test "when three issues pin the same piece at once, one gets it" with scenarios 
     expect statuses.sorted() == [201, 409, 409]
   })
 }
+
+test "a published issue and its pieces never change" with scenarios {
+  with_server(() => {
+    office = open_office()
+    office.define_fields()
+    ode = office.accept("Ode", 1)
+    issue = office.draft(`{"pages":2}`)
+    expect office.editor.post("{issue}/publish", "").text_at("error") == "not_proposed"
+    expect office.propose(issue).status() == 200
+    published = office.editor.post("{issue}/publish", "")
+    expect published.text_at("status") == "published"
+
+    expect office.propose(issue).text_at("error") == "published"
+    expect office.editor.put(issue, issue_body(`{"pages":3}`)).text_at("error") == "published"
+    for path in [issue, "{issue}/proposal"] {
+      expect office.editor.delete(path).text_at("error") == "published"
+    }
+
+    expect office.editor.patch("{office.path}/pieces/{ode}", `{"pages":2}`).text_at("error")
+      == "conflict"
+    expect office.describe(ode, "mood", ["dark"]).status() == 409
+    expect office.reader.get(issue).body == published.body
+  })
+}

@@ -19,13 +19,16 @@ fn set_up_customer(name: Str) -> Customer {
   _ = office.accept("{name} tale", 3)
   recipe = """
     \{"pages":6,"pins":[\{"piece":"{ode}","page":2},\{"piece":"{office.accept("{name} note", 1)}"}],"rules":[
-    \{"name":"poem","firm":true,"type":"quota","of":\{"fields":\{"form":"poem"}},"at_least":1},
+    \{"name":"poem","firm":true,"type":"quota","of":\{"fields":\{"form":"poem","theme":"sea"}},"at_least":1},
     \{"name":"forms","firm":true,"type":"apart","pairs":\{"same_value":"form"}},
     \{"name":"alone","firm":false,"type":"apart","pairs":\{"matching":[\{"piece":"{ode}"},\{}]}}]}
     """
   issue = office.draft(recipe, "{name} spring")
   expect office.editor.put(issue, issue_body(recipe, "{name} summer")).status() == 200
   expect office.propose(issue).status() == 200
+  printed = office.draft(`{"pages":1}`, "{name} winter")
+  expect office.propose(printed).status() == 200
+  expect office.editor.post("{printed}/publish", "").status() == 200
   expect office.editor.delete("{office.path}/pieces/{office.accept("{name} draft", 1)}").status()
     == 204
   Customer {

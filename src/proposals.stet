@@ -24,7 +24,7 @@ pub fn add_routes(edit router: http.Router<Text>) {
 fn propose(caller: SignedIn<Text>, request: Request, magazine: Str, id: Str) -> Response {
   (recipe, candidates) = database.read(request, state => {
     viewer = access.admit(state, caller.id, magazine, :manage)
-    (error.found(viewer.issue(state, id)).recipe, candidates_for(state, viewer, id))
+    (issues.unpublished(state, viewer, id).recipe, candidates_for(state, viewer, id))
   })
 
   rate.enforce(searches, caller.id)
@@ -32,7 +32,7 @@ fn propose(caller: SignedIn<Text>, request: Request, magazine: Str, id: Str) -> 
 
   database.write(request, caller, (state, tx) => {
     viewer = access.admit(state, tx.user_id, magazine, :manage)
-    var issue = error.found(viewer.issue(state, id))
+    var issue = issues.unpublished(state, viewer, id)
     ids = order.map(piece => piece.id)
     is_current = issue.recipe == recipe
       and viewer.pieces(state, ids) == some(order)
@@ -76,7 +76,7 @@ fn no_fit(recipe: Recipe, closest: [Piece]) -> Response {
 fn withdraw(caller: SignedIn<Text>, request: Request, magazine: Str, id: Str) -> Response {
   database.write(request, caller, (state, tx) => {
     viewer = access.admit(state, tx.user_id, magazine, :manage)
-    var issue = error.found(viewer.issue(state, id))
+    var issue = issues.unpublished(state, viewer, id)
     issue.order = none
     state.issues.put(viewer.key(id), Private(magazine, issue))
     http.empty(204)

@@ -34,7 +34,12 @@ pub PieceIndexes is store.Indexes<(Text, Text), Private<Details>> {
 }
 
 // `order` is the proposed running order, as pieces' ids. The page numbers follow from it.
-pub data Issue { title: Title, recipe: Recipe, order: List<Text>? = none }
+pub data Issue {
+  title: Title,
+  recipe: Recipe,
+  order: List<Text>? = none,
+  is_published: Bool = false,
+} where not is_published or order is not none
 
 // The ids of the pieces that belong to the issue. A running order includes the pinned ones.
 pub fn Issue.held(self) -> List<Text> { @order else @recipe.pins.map(pin => pin.piece) }
@@ -119,6 +124,12 @@ pub State is saved_state.Stored {
 
     tx.guard_rule("an issue follows its recipe", issues_are_sound)
 
+    published_stay = issues.all_changes(before.issues, ((magazine, id), _, _) => {
+      not before.is_published(access.admit_writer(before, tx, magazine), id)
+    })
+
+    tx.guard_rule("a published issue never changes", published_stay)
+
     // The routes that edit a piece leave this refusal to the rule.
     holders_are_sound = pieces.all_changes(
       before.pieces,
@@ -131,15 +142,20 @@ pub State is saved_state.Stored {
     tx.guard_rule(
       "editing a piece doesn't spoil its issue",
       holders_are_sound,
-      message: "the issue that has this piece would no longer follow its recipe",
+      message: "the issue that has this piece is published, or would no longer follow its recipe",
     )
   }
 }
 
-// Whether the issue that had this piece, if any did, is still sound.
+// Whether the issue that had this piece, if any did, is unpublished and still sound.
 fn spares_holder(before: State, after: State, tx: Tx, piece: (Text, Text)) -> Bool {
   ((magazine, id), _) = before.issues.find(it => it.piece, piece) else return true
-  after.is_sound(access.admit_writer(before, tx, magazine), id)
+  writer = access.admit_writer(before, tx, magazine)
+  not before.is_published(writer, id) and after.is_sound(writer, id)
+}
+
+fn State.is_published(self, writer: access.Viewer?, issue_id: Str) -> Bool {
+  writer is some(viewer) and viewer.issue(self, issue_id)?.is_published == true
 }
 
 fn State.is_sound(self, writer: access.Viewer?, issue_id: Str) -> Bool {

@@ -26,7 +26,10 @@ fn sample_state() -> State {
 }
 
 fn is_allowed(user_id: Str, make_edit: fn(edit State)) -> Bool {
-  before = sample_state()
+  is_allowed_from(sample_state(), user_id, make_edit)
+}
+
+fn is_allowed_from(before: State, user_id: Str, make_edit: fn(edit State)) -> Bool {
   var after = copy before, tx = saved_state.fake_tx(user_id, Moment.epoch())
   make_edit(edit after)
   saved_state.run_rules(before, after, edit tx)
@@ -105,4 +108,20 @@ test "a proposal is only saved if its recipe allows it" {
   }
 
   expect sample_state().issues.has_conflict(("m", "summer"), proposed(["ode"]))
+}
+
+test "a published issue never changes" {
+  var before = sample_state()
+  issue = Issue { title: "Spring", recipe: Recipe { pages: 2 }, order: ["ode"], is_published: true }
+  before.issues.put(("m", "spring"), Private("m", issue))
+  expect not is_allowed_from(before, "ann", state => state.issues.remove(("m", "spring")))
+  expect not is_allowed_from(before, "ann", state => state.issues.put(("m", "spring"), proposed([
+    "ode",
+  ])))
+  expect not is_allowed_from(
+    before,
+    "ann",
+    state => state.pieces.put(("m", "ode"), stored_piece(1)),
+  )
+  expect is_allowed_from(before, "ann", state => state.pieces.put(("m", "tale"), stored_piece(1)))
 }
