@@ -6,7 +6,7 @@ import server/http { Request, Response, SignedIn }
 import server/private_rows { Private }
 import server/verbs { Verbs }
 import ./access { Viewer }
-import ./piece { Choices, Field, FieldName }
+import ./piece { Choices, Field, FieldName, max_values_per_field }
 import ./state { database, State }
 
 const max_fields = 50
@@ -99,7 +99,9 @@ fn fill_in(
     var description = error.found(viewer.piece(state, id)).fields
     if not error.found(viewer.field(state, name)).allows(filling.values) {
       fail error.with_field(
-        error.bad_request("must be among the field's choices, and only one unless it's multiple"),
+        error.bad_request(
+          "must be one of the field's choices, or up to {max_values_per_field} if it's multiple"
+        ),
         "values",
       )
     }

@@ -68,3 +68,17 @@ test "two fields that are filled in at once are both kept" with scenarios {
     expect saved.text_at("fields.mood.0") == "dark" and saved.text_at("fields.form.0") == "poem"
   })
 }
+
+test "a piece has at most 10 values in a field, and 100 in all" with scenarios {
+  with_server(() => {
+    office = open_office()
+    (ode, choices) = (office.accept("Ode", 1), List.filled_by(11, number => "{number}"))
+    definition = json.object().put("choices", choices).put("multiple", true).finish()
+    for name in choices {
+      expect office.editor.put("{office.path}/fields/{name}", definition).status() == 200
+      expect office.describe(ode, name, choices).status() == 400
+      expect office.describe(ode, name, copy choices[..10]).status()
+        == if name == "10" { 409 } else { 200 }
+    }
+  })
+}

@@ -34,12 +34,16 @@ pub type Choice = Text
 pub type Choices = List<Choice>
   where it.size <= 100 and Set.of(it).size == it.size, "must be at most 100 values, all different"
 
-// A piece takes one of a field's choices, or any number of them if it's `multiple`.
+// A search's time and memory grow with this.
+pub const max_values_per_field = 10
+
+// A piece takes one of a field's choices, or several of them if it's `multiple`.
 pub data Field is Json { choices: Choices, multiple: Bool = false }
   where not choices.is_empty(), "a field needs at least one choice"
 
 pub fn Field.allows(self, values: [Choice]) -> Bool {
-  (@multiple or values.size <= 1) and values.all(value => @choices.has(value))
+  values.size <= (if @multiple { max_values_per_field } else { 1 })
+    and values.all(value => @choices.has(value))
 }
 
 // A piece's values, by the field's name. A field that isn't filled in has no entry.

@@ -15,7 +15,10 @@ import ./state { database, State }
 const searches = rate.Rate { name: "searches", n: 30, per: 1m }
 
 pub fn add_routes(edit router: http.Router<Text>) {
-  router.write("POST /magazines/:magazine/issues/:id/proposal", propose)
+  router.with(http.Options { time_limit: 2m, memory: 512 << 20 }, group => {
+    group.write("POST /magazines/:magazine/issues/:id/proposal", propose)
+  })
+
   router.write("DELETE /magazines/:magazine/issues/:id/proposal", withdraw)
 }
 

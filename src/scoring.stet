@@ -34,6 +34,7 @@ pub type Scorer {
   pub readonly page_count: Int,
   shapes: List<Shape>,
   rules: List<Scored>,
+  pub skips_preferences: Bool = false,
 
   // The work done so far, which is about one step for each piece or mark that a rule looked at.
   pub readonly steps: Int = 0,
@@ -56,7 +57,7 @@ pub fn Scorer.new(recipe: Recipe, candidates: [Piece]) -> Scorer {
     weight: if rule.firm { none } else { rule.weight },
   })
 
-  // Firm rules and quick ones go first, so that a bad order is given up on sooner.
+  // Firm rules and quick ones go first, so that `score` can stop early.
   rules.sort_by(rule => (rule.weight is not none, rule.measure is :spacing(_)))
 
   var last_seen = List<Int>()
@@ -120,7 +121,7 @@ pub fn Scorer.score(edit self, order: [Size], ceiling: Cost = worst) -> Cost {
   var cost = Cost { firm: @overflow(order) }
   @steps += 4 * (order.size + 10)  // This covers making the order, too.
   for rule in @rules {
-    if cost > ceiling { break }
+    if cost > ceiling or (@skips_preferences and rule.weight is not none) { break }
     @steps += order.size + 1
     misses = match rule.measure {
       :total(total) => {
@@ -199,7 +200,7 @@ fn Spacing.misses(
     too_recent = start + max(at - reach, 0)
     if @shuns.of(candidate).any(mark => last_seen[mark] >= too_recent) { misses += 1 }
     for mark in @bears.of(candidate) { last_seen[mark] = start + at }
-    steps += 1 + 2 * @bears.of(candidate).size
+    steps += 1 + 4 * @bears.of(candidate).size
   }
 
   clock += order.size

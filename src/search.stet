@@ -8,11 +8,8 @@ import ./piece { Piece }
 import ./recipe { Recipe }
 import ./scoring { Cost, Scorer }
 
-// This is a second or two of work.
+// This is about a second of work, or several seconds for the largest issue and drawer.
 pub const usual_steps = 1_500_000_000
-
-// This is more than any recipe's preferences can cost.
-const any_preferences = Cost { preference: 1 << 40 }
 
 // Returns the best order that was found, which breaks the recipe if none was found that doesn't.
 // The candidates have to be oldest first, and to include the pinned pieces.
@@ -22,10 +19,9 @@ pub fn best_order(
   max_steps: Int = usual_steps,
 ) -> List<Piece> {
   var search = Search(recipe, candidates)
-  thorough_moves = 10_000 * (candidates.size + 10)
-  search.improve(any_preferences, max_steps / 4 * 3, thorough_moves)
+  search.improve(max_steps / 4 * 3, skips_preferences: true)
   if search.best.cost.firm == 0 {
-    search.improve(Cost {}, (max_steps - search.scorer.steps) / 3, thorough_moves)
+    search.improve((max_steps - search.scorer.steps) / 3, skips_preferences: false)
     search.seat_oldest(max_steps / 10 * 9)
     search.swap_in_older(max_steps)
   }
@@ -79,9 +75,12 @@ fn Search.new(recipe: Recipe, candidates: [Piece]) -> Search {
   }
 }
 
-// Tries to get the best attempt's cost down to the goal.
-fn Search.improve(edit self, goal: Cost, steps: Int, moves: Int) {
-  @best = @anneal(copy @best, goal, Allowance { until_step: @scorer.steps + steps, moves })
+// Tries to get the best attempt's cost down to nothing.
+fn Search.improve(edit self, steps: Int, skips_preferences: Bool) {
+  @scorer.skips_preferences = skips_preferences
+  start = Attempt { order: @best.order, cost: @scorer.score(@best.order) }
+  allowance = Allowance { until_step: @scorer.steps + steps, moves: 10_000 * (@is_kept.size + 10) }
+  @best = @anneal(start, Cost {}, allowance)
 }
 
 fn Search.seat_oldest(edit self, max_steps: Int) {

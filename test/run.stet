@@ -1,32 +1,150 @@
-// Tries the built server, with real sockets and files. It runs in an empty folder, with the
-// program's path in PROGRAM and its address in URL.
+// Runs the built server at its limits: a drawer of 10,000 pieces with as many values as they may
+// have, and an issue of 1,000 pages with 50 rules. Most pieces have one page, and most rules look
+// at a field with many values, since that takes the most work.
+//
+// It starts in an empty folder, with the program's path in PROGRAM and its address in URL.
 import exec
 import json { Json }
+import random
 import settings
+import tasks
 import unix
 import web
 
-data Login is Json { name: Text, password: Text }
-data Joined is Json { token: Text }
-data Magazine is Json { id: Text, title: Text }
+const drawer_size = 10_000
+const page_count = 1_000
+const values_per_field = 10
+const field_count = 10
 
-// Starts the server, and waits until it says that it's ready.
+data Joined is Json { token: Text }
+data Made is Json { id: Text }
+data Listing is Json { id: Text, pages: Int, facing: Bool }
+data Line is Json { first_page: Int, last_page: Int, piece: Listing? }
+data Issue is Json { contents: List<Line> }
+
+// Starts the server, and waits until it says that it's ready. Its log would have a line for each of
+// 110,000 writes, so that's discarded.
 fn start() -> exec.Child {
   program = settings.program("PROGRAM") else panic("PROGRAM isn't set")
-  options = exec.Start { output: :pipe, error: :inherit, overrides: exec.any_environment() }
+  options = exec.Start { output: :pipe, error: :discard, overrides: exec.any_environment() }
   :started(server) = exec.start(program, options) else panic("the server didn't start")
   if Exec.stream(server, :output)?.next() is none { panic("the server didn't start") }
   server
 }
 
+fn put(api: web.Client, path: Url, body: json.Whole) {
+  _ = api.request(path, web.Request { method: "PUT", body: :json(body) })
+}
+
+fn add_piece(api: web.Client, magazine: Str, choices: [Text], number: Int) -> Text {
+  is_spread = number % 50 == 1
+  details = json.object()
+    .put("title", "Piece {number}")
+    .put("author", "Author {number % 3_000}")
+    .put("pages", if is_spread { 2 } else { 1 })
+    .put("facing", is_spread)
+    .put("accepted_on", "{1990 + number / 300}-01-01")
+  id = api.post_json<Made>("/magazines/{magazine}/pieces", details.finish()).id
+
+  var rng = random.new(number)
+  for field in 0..field_count {
+    values = json.object().put("values", rng.sample(choices, values_per_field)).finish()
+    put(api, "/magazines/{magazine}/pieces/{id}/fields/f{field}", values)
+  }
+
+  id
+}
+
+data Pin is Json { piece: Text, page: Int }
+
+fn issue_body(pin: Pin) -> Text {
+  var rules: List<Text> = [
+    `{"name":"full","firm":true,"type":"blank_pages","at_most":0}`,
+    `{"name":"voices","firm":true,"type":"apart","pairs":"same_author","distance":"whole_issue"}`,
+  ]
+
+  while rules.size < 50 {
+    pairs = json.object().put("same_value", "f{rules.size % field_count}")
+    rules.push(
+      json.object()
+        .put("name", "varied")
+        .put("firm", false)
+        .put("type", "apart")
+        .object("pairs", pairs)
+        .finish()
+    )
+  }
+
+  recipe = "\{\"pages\":{page_count},\"pins\":[{json.encode(pin)}],\"rules\":[{rules.join(",")}]}"
+  "\{\"title\":\"Omnibus\",\"recipe\":{recipe}}"
+}
+
+fn check_contents(lines: [Line], pin: Pin) {
+  var next_page = 1, seen = Set<Text>()
+  for line in lines {
+    piece = line.piece else panic("a page is blank")
+    if line.first_page != next_page { panic("the pages have a gap or an overlap") }
+    if piece.facing and next_page % 2 == 1 { panic("a facing poem starts on a right page") }
+    if (piece.id == pin.piece) != (next_page == pin.page) { panic("the pinned piece has moved") }
+    if not seen.add(piece.id) { panic("a piece appears twice") }
+    next_page += piece.pages
+  }
+
+  if next_page != page_count + 1 { panic("the pages don't add up") }
+}
+
+fn timed<T: Owned, E>(what: Literal, step: fn() -> T fails E) -> T fails E {
+  began = Clock.monotonic()
+  outcome = step()
+  Console.print("{what}: {Clock.monotonic() - began}")
+  outcome
+}
+
 fn main() {
   url = settings.url("URL") else panic("URL isn't set")
-  var api = web.Client { site: web.site(url) }, server = start()
-  login = Login { name: "ann", password: "a long password" }
-  token = api.post_json<Joined>("/join", json.encode(login)).token
-  api.auth = web.bearer_from_secret(copy token, url)
-  magazine = api.post_json<Magazine>("/magazines", json.object().put("title", "Lantern").finish())
-  if magazine.title != "Lantern" { panic("the magazine has the wrong title") }
+  var api = web.Client { site: web.site(url), timeout: 2m }, server = start()
+  login = json.object().put("name", "ann").put("password", "a long password").finish()
+  api.auth = web.bearer_from_secret(api.post_json<Joined>("/join", login).token, url)
+  magazine = api.post_json<Made>("/magazines", json.object().put("title", "Lantern").finish()).id
+
+  choices = List.filled_by(100, number => "{number}".pad_end(40, '.'))
+  definition = json.object().put("choices", choices).put("multiple", true).finish()
+  for field in 0..field_count {
+    put(api, "/magazines/{magazine}/fields/f{field}", definition)
+  }
+
+  ids = timed(
+    "filling the drawer",
+    () => tasks.map_index(
+      drawer_size,
+      max_tasks: 64,
+      number => add_piece(api, magazine, choices, number),
+    ),
+  )
+  timed("redefining a field", () => put(api, "/magazines/{magazine}/fields/f0", definition))
+
+  pin = Pin { piece: ids[drawer_size - 1], page: 500 }
+  body = web.Body.bytes("application/json", issue_body(pin))
+  issue = json.decode<Made>(api.post("/magazines/{magazine}/issues", body).body).id
+  proposal =
+    timed("proposing", () => api.post("/magazines/{magazine}/issues/{issue}/proposal", :empty))
+  proposed = json.decode<Issue>(proposal.body)
+  check_contents(proposed.contents, pin)
+  timed(
+    "describing",
+    () => put(
+      api,
+      "/magazines/{magazine}/pieces/{pin.piece}/fields/f0",
+      json.object().put("values", choices[..1]).finish(),
+    ),
+  )
+  _ = timed("publishing", () => api.post("/magazines/{magazine}/issues/{issue}/publish", :empty))
+
+  // The issue is really on the disk.
+  _ = exec.stop(server, :kill, 0s)
+  server = timed("restarting", () => start())
+  saved = timed("showing", () => api.get_json<Issue>("/magazines/{magazine}/issues/{issue}"))
+  if saved != proposed { panic("the issue is lost") }
 
   // On Windows, :term is a kill.
   stopped = exec.stop(server, :term, 10s)
