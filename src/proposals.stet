@@ -15,7 +15,9 @@ import ./state { database, State }
 const searches = rate.Rate { name: "searches", n: 30, per: 1m }
 
 pub fn add_routes(edit router: http.Router<Text>) {
-  router.with(http.Options { time_limit: 2m, memory: 512 << 20 }, group => {
+  // Leave `time_limit` at its default. With one set, a long search is stopped at the CPU limit in
+  // the simulated server.
+  router.with(http.Options { memory: 512 << 20 }, group => {
     group.write("POST /magazines/:magazine/issues/:id/proposal", propose)
   })
 

@@ -150,3 +150,17 @@ test "one person gets 30 searches a minute" with scenarios {
     expect office.propose(issue).status() == 429
   })
 }
+
+test "a long search isn't stopped at a request's CPU limit" with scenarios {
+  set_time_limit(120s)
+  with_server(() => {
+    office = open_office()
+    for number in 0..40 { _ = office.accept("Note {number}", 1) }
+
+    // The preference can't be met, so the search goes on trying.
+    issue = office.draft(
+      `{"pages":6,"rules":[{"name":"a crowd","firm":false,"type":"quota","at_least":7}]}`
+    )
+    expect office.propose(issue).int_at("unmet.0.found") == 6
+  })
+}
