@@ -72,16 +72,20 @@ spec fn Pin.is_kept_by(self, lines: [Line]) -> Bool {
   }
 }
 
-// The list names each rule that isn't met, and no other.
+// The list names each rule that isn't met, once and with the right numbers, and no other.
 spec fn Recipe.is_reported_by(self, unmet: [Unmet], order: [Piece]) -> Bool {
-  (every entry in unmet {
-    entry.rule < @rules.size
-      and entry.name == @rules[entry.rule].name
-      and entry.firm == @rules[entry.rule].firm
-  })
+  (every entry in unmet { @is_described_by(entry, order) })
+    and (every at in 1..unmet.size { unmet[at - 1].rule < unmet[at].rule })
     and every at, rule in @rules {
       rule.demand.value.is_met(order, @pages) != unmet.any(entry => entry.rule == at)
     }
+}
+
+spec fn Recipe.is_described_by(self, entry: Unmet, order: [Piece]) -> Bool {
+  @rules.get(entry.rule) is some(rule)
+    and entry.name == rule.name
+    and entry.firm == rule.firm
+    and rule.demand.value.is_measured_by(entry.shortfall.value, order, @pages)
 }
 
 pub fn Recipe.unmet_rules(self, order: [Piece]) -> List<Unmet> {
@@ -89,6 +93,12 @@ pub fn Recipe.unmet_rules(self, order: [Piece]) -> List<Unmet> {
 
   var unmet = List<Unmet>()
   for at, rule in @rules {
+    invariant every entry in unmet { entry.rule < at and @is_described_by(entry, order) }
+    invariant every i in 1..unmet.size { unmet[i - 1].rule < unmet[i].rule }
+    invariant every done in 0..at {
+      @rules[done].demand.value.is_met(order, @pages) != unmet.any(entry => entry.rule == done)
+    }
+
     shortfall = rule.demand.value.assess(order, @pages)
     if shortfall.misses > 0 {
       unmet.push(Unmet { rule: at, name: rule.name, firm: rule.firm, shortfall: Flat(shortfall) })

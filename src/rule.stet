@@ -90,6 +90,65 @@ spec fn Apart.is_broken_by(self, order: [Piece], earlier: Int, later: Int) -> Bo
     and if @distance is :pieces_between(needed) { later - earlier - 1 < needed }
 }
 
+// The piece comes too soon after one that it clashes with.
+spec fn Apart.is_crowded(self, order: [Piece], later: Int) -> Bool {
+  any earlier in 0..later { @is_broken_by(order, earlier, later) }
+}
+
+// The positions of such pieces, up to `end`.
+spec fn Apart.crowded(self, order: [Piece], end: Int) -> [Int] {
+  range_list(0, end).filter(later => @is_crowded(order, later))
+}
+
+// Of the pieces that the later one comes too soon after, this is the last.
+spec fn Apart.is_nearest_clash(self, order: [Piece], earlier: Int, later: Int) -> Bool {
+  @is_broken_by(order, earlier, later)
+    and every between in earlier + 1..later { not @is_broken_by(order, between, later) }
+}
+
+// What each number in a shortfall has to be.
+pub spec fn Demand.is_measured_by(
+  self,
+  shortfall: Shortfall,
+  order: [Piece],
+  page_count: Int,
+) -> Bool {
+  opaque
+  Shortfall { misses, found, too_close } = shortfall
+  match self {
+    :quota(quota) => {
+      total = quota.total(order)
+      excess = if total < quota.at_least {
+        quota.at_least - total
+      } else if total > quota.at_most {
+        total - quota.at_most
+      } else {
+        0
+      }
+
+      found is some(counted) and counted == total and misses == excess and too_close.is_empty()
+    }
+    :apart(apart) => {
+      crowded = apart.crowded(order, order.size)
+      found is none
+        and misses == crowded.size
+        and too_close.size == crowded.size
+        and every at, later in crowded {
+          any earlier in 0..later {
+            apart.is_nearest_clash(order, earlier, later)
+              and too_close[at].0 == order[earlier].id
+              and too_close[at].1 == order[later].id
+          }
+        }
+    }
+    :blank_pages(limit) => {
+      blank = page_count - order.sum(piece => piece.details.pages)
+      excess = if blank > limit.at_most { blank - limit.at_most } else { 0 }
+      found is some(counted) and counted == blank and misses == excess and too_close.is_empty()
+    }
+  }
+}
+
 // ## Assessing a running order
 
 // `misses` is how many pieces or pages are lacking, in excess, or too close to an earlier one.
@@ -98,6 +157,7 @@ pub data Shortfall { misses: Int, found: Int? = none, too_close: List<(Text, Tex
 
 pub fn Demand.assess(self, order: [Piece], page_count: Pages) -> Shortfall {
   claim result.misses >= 0 and (result.misses == 0) == @is_met(order, page_count)
+  claim @is_measured_by(result, order, page_count)
 
   match self {
     :quota(quota) => {
@@ -178,14 +238,11 @@ spec fn Pairs.is_borne(self, piece: Piece, mark: Str) -> Bool {
   }
 }
 
-// For each piece that comes too soon after one that it clashes with, returns both positions.
+// For each piece that comes too soon after one that it clashes with, returns the position of the
+// nearest such piece, and its own.
 fn Apart.clashes(self, order: [Piece]) -> List<(Size, Size)> {
-  claim every pair in result { @is_broken_by(order, pair.0, pair.1) }
-  claim if result.is_empty() {
-    every later in 0..order.size {
-      every earlier in 0..later { not @is_broken_by(order, earlier, later) }
-    }
-  }
+  claim every pair in result { @is_nearest_clash(order, pair.0, pair.1) }
+  claim result.map(pair => Int(pair.1)) == @crowded(order, order.size)
 
   var last_seen = Map<Text, Size>(), found = List<(Size, Size)>()
   for later, piece in order {
@@ -196,27 +253,50 @@ fn Apart.clashes(self, order: [Piece]) -> List<(Size, Size)> {
       }
     }
 
-    invariant every pair in found { @is_broken_by(order, pair.0, pair.1) }
-    invariant if found.is_empty() {
-      every second in 0..later {
-        every first in 0..second { not @is_broken_by(order, first, second) }
-      }
-    }
+    invariant every pair in found { @is_nearest_clash(order, pair.0, pair.1) }
+    invariant found.map(pair => Int(pair.1)) == @crowded(order, later)
 
     marks = @pairs.marks(piece)
-    if marks.shuns.filter_map(mark => last_seen.get(mark)).max() is some(earlier) {
-      is_too_close = match @distance {
-        :pieces_between(needed) => later - earlier <= needed
-        :whole_issue => true
-      }
+    nearest = latest(last_seen, marks.shuns)
+    prove if nearest is some(earlier) { earlier < later and @pairs.includes(order[earlier], piece) }
+    prove every at in 0..later {
+      if @pairs.includes(order[at], piece) { nearest is some(earlier) and at <= earlier }
+    }
 
-      if is_too_close { found.push((earlier, later)) }
+    if nearest is some(earlier) and @distance.reaches(later - earlier) {
+      prove @is_nearest_clash(order, earlier, later)
+      prove @is_crowded(order, later)
+      prove @crowded(order, later + 1) == @crowded(order, later) + [later]
+      found.push((earlier, later))
+    } else {
+      prove not @is_crowded(order, later)
+      prove @crowded(order, later + 1) == @crowded(order, later)
     }
 
     record(edit last_seen, marks.bears, later)
   }
 
   found
+}
+
+// Whether two pieces whose positions differ by this much are too close.
+fn Distance.reaches(self, places: Int) -> Bool {
+  match self {
+    :pieces_between(needed) => places <= needed
+    :whole_issue => true
+  }
+}
+
+fn latest(last_seen: Map<Text, Size>, marks: [Text]) -> Size? {
+  claim if result is some(at) {
+    any mark in marks { last_seen.get(mark) == at }
+  }
+
+  claim every mark in marks {
+    if last_seen.get(mark) is some(seen) { result is some(at) and seen <= at }
+  }
+
+  marks.filter_map(mark => last_seen.get(mark)).max()
 }
 
 fn record(edit last_seen: Map<Text, Size>, marks: [Text], at: Size) {

@@ -36,6 +36,17 @@ test "a distance counts the pieces between" {
   expect assess(demand, [a, sample("c"), sample("d"), b]).misses == 0
 }
 
+test "a piece that clashes with several is one miss, and is paired with the nearest" {
+  demand = `{"type":"apart","pairs":{"same_value":"theme"},"distance":"whole_issue"}`
+  order = [
+    tagged(sample("a"), "theme", ["sea"]),
+    tagged(sample("b"), "theme", ["war"]),
+    tagged(sample("c"), "theme", ["sea", "war"]),
+    tagged(sample("d"), "theme", ["war", "sea"]),
+  ]
+  expect assess(demand, order) == Shortfall { misses: 2, too_close: [("b", "c"), ("c", "d")] }
+}
+
 test "an author is the same whatever the case of their name" {
   demand = `{"type":"apart","pairs":"same_author","distance":"whole_issue"}`
   order = [written_by(sample("a"), "Éva Kun"), sample("b"), written_by(sample("c"), " éva kun")]
