@@ -44,7 +44,7 @@ pub spec fn is_paginated(lines: [Line], order: [Listing], page_count: Int) -> Bo
 }
 
 // The pieces could start on these pages.
-spec fn could_start_on(order: [Listing], starts: [Int], page_count: Int) -> Bool {
+pub spec fn could_start_on(order: [Listing], starts: [Int], page_count: Int) -> Bool {
   starts.size == order.size and every i in 0..order.size {
     starts[i] >= (if i == 0 { 1 } else { starts[i - 1] + order[i - 1].pages })
       and order[i].may_start_on(starts[i])

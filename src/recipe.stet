@@ -1,7 +1,7 @@
 // An issue's recipe, and the one way from a running order to a contents list that follows it.
 import format { Flat }
 import json { Json }
-import ./layout { is_paginated, Line, Listing }
+import ./layout { could_start_on, is_paginated, Line, Listing }
 import ./piece { Details, max_pages, Pages, Piece, Title }
 import ./rule { Demand, Shortfall }
 
@@ -32,6 +32,10 @@ pub type Contents { pub readonly lines: List<Line>, pub readonly unmet: List<Unm
 
 // Returns none unless these pieces, in this order, make an issue that the recipe allows.
 pub fn Recipe.compose(self, order: [Piece]) -> Contents? {
+  claim every starts: List<Int> {
+    if @allows(order, starts) { result is not none }
+  }
+
   claim if result is some(contents) {
     is_paginated(contents.lines, order.map(piece => @listing(piece)), @pages)
   }
@@ -53,6 +57,12 @@ pub fn Recipe.compose(self, order: [Piece]) -> Contents? {
     }
   }
 
+  prove every starts: List<Int> {
+    if @allows(order, starts) {
+      could_start_on(order.map(piece => @listing(piece)), starts, @pages)
+    }
+  }
+
   lines = try @paginate(order)
   listings = order.map(piece => @listing(piece))
   has_pins = @pins.all(pin => listings.any(it => it.id == pin.piece and it.pinned_page == pin.page))
@@ -64,6 +74,26 @@ pub fn Recipe.compose(self, order: [Piece]) -> Contents? {
 
 pub fn Recipe.paginate(self, order: [Piece]) -> List<Line>? {
   layout.paginate(order.map(piece => @listing(piece)), @pages)
+}
+
+// These pieces, starting on these pages, would make an issue that keeps the recipe. This is written
+// from the recipe's own terms, and uses none of the code that `compose` does.
+spec fn Recipe.allows(self, order: [Piece], starts: [Int]) -> Bool {
+  starts.size == order.size
+    and (every at, piece in order {
+      starts[at] >= (if at == 0 { 1 } else { starts[at - 1] + order[at - 1].details.pages })
+        and starts[at] + piece.details.pages - 1 <= @pages
+        and (not piece.details.facing or starts[at] % 2 == 0)
+    })
+    and order.all_distinct(piece => piece.id)
+    and (every pin in @pins {
+      any at, piece in order {
+        piece.id == pin.piece and (pin.page is none or pin.page == starts[at])
+      }
+    })
+    and every rule in @rules {
+      if rule.firm { rule.demand.value.is_met(order, @pages) }
+    }
 }
 
 spec fn Pin.is_kept_by(self, lines: [Line]) -> Bool {
@@ -122,6 +152,13 @@ fn Recipe.listing(self, piece: Piece) -> Listing {
   claim result.id == piece.id
     and result.pages == piece.details.pages
     and result.facing == piece.details.facing
+    and result.title == piece.details.title
+    and result.author == piece.details.author
+  claim every pin in @pins {
+    if pin.piece == piece.id { result.pinned_page == pin.page }
+  }
+
+  claim result.pinned_page is none or any pin in @pins { pin.piece == piece.id }
 
   Details { title, author, pages, facing, .. } = piece.details
   Listing { id: piece.id, title, author, pages, facing, pinned_page: @pin_of(piece.id)?.page }
