@@ -52,10 +52,28 @@ pub spec fn could_start_on(order: [Listing], starts: [Int], page_count: Int) -> 
   }
 }
 
+spec fn Listing.fits_pin(self, page_count: Int) -> Bool {
+  if @pinned_page is some(page) { @may_start_on(page) and page + @pages - 1 <= page_count }
+}
+
+spec fn Listing.avoids(self, other: Listing) -> Bool {
+  if @pinned_page is some(ours) and other.pinned_page is some(theirs) {
+    ours + @pages <= theirs or theirs + other.pages <= ours
+  }
+}
+
+// Each piece that's pinned to a page could start there, and no two of them would share a page.
+spec fn pins_agree(pieces: [Listing], page_count: Int) -> Bool {
+  (every piece in pieces { piece.fits_pin(page_count) }) and every later in 0..pieces.size {
+    every earlier in 0..later { pieces[earlier].avoids(pieces[later]) }
+  }
+}
+
 // Starts each piece as early as it can, and fills the gaps with blank pages. Returns none if the
 // pieces don't fit in this order.
 pub fn paginate(order: [Listing], page_count: Pages) -> List<Line>? {
   claim if result is some(lines) { is_paginated(lines, order, page_count) }
+  claim if result is not none { pins_agree(order, page_count) }
   claim every starts: List<Int> {
     if could_start_on(order, starts, page_count) { result is not none }
   }
@@ -63,6 +81,7 @@ pub fn paginate(order: [Listing], page_count: Pages) -> List<Line>? {
   var lines = List<Line>(), next_page = 1
   for at, piece in order {
     invariant 1 <= next_page <= page_count + 1 and is_paginated(lines, order[..at], next_page - 1)
+    invariant pins_agree(order[..at], next_page - 1)
     invariant every starts: List<Int> {
       if could_start_on(order, starts, page_count) and at < order.size { next_page <= starts[at] }
     }
@@ -83,3 +102,19 @@ pub fn paginate(order: [Listing], page_count: Pages) -> List<Line>? {
 }
 
 fn blank(first_page: Int, last_page: Int) -> Line { Line { first_page, last_page, piece: none } }
+
+// Whether the pinned pages can be kept, and the issue is long enough for all of the pieces.
+pub fn has_room_for(pieces: [Listing], page_count: Pages) -> Bool {
+  claim result
+    == (pins_agree(pieces, page_count) and pieces.sum(piece => piece.pages) <= page_count)
+
+  fixed = pieces.filter(piece => piece.pinned_page is not none)
+  prove pins_agree(fixed, page_count) == pins_agree(pieces, page_count)
+  in_order = fixed.sorted_by(piece => piece.pinned_page else 1)
+  prove pins_agree(in_order, page_count) == pins_agree(pieces, page_count)
+  prove if pins_agree(in_order, page_count) {
+    could_start_on(in_order, in_order.map(piece => Int(piece.pinned_page else 1)), page_count)
+  }
+
+  paginate(in_order, page_count) is not none and pieces.sum(piece => Int(piece.pages)) <= page_count
+}

@@ -28,3 +28,11 @@ test "a pinned piece stays on its page" {
   expect drawn([listing("a", 4), listing("b", 2, pinned_page: 4)], 9) is none
   expect drawn([listing("p", 2, facing: true, pinned_page: 3)], 9) is none
 }
+
+test "pins have room in whatever order they're listed, if they share no page" {
+  (early, late) = (listing("a", 2, pinned_page: 1), listing("b", 2, pinned_page: 3))
+  expect has_room_for([late, listing("c", 1), early], 5)
+  expect not has_room_for([late, listing("c", 2), early], 5)
+  expect not has_room_for([late, listing("c", 1, pinned_page: 4)], 9)
+  expect not has_room_for([late, listing("c", 1, pinned_page: 3)], 9)
+}

@@ -142,10 +142,7 @@ fn Recipe.pin_of(self, id: Str) -> Pin? { @pins.first_where(pin => pin.piece == 
 
 // Whether the pinned pieces can have their pages, and the issue is long enough for all of them.
 pub fn Recipe.has_room_for_pins(self, pinned: [Piece]) -> Bool {
-  fixed = pinned.map(piece => @listing(piece)).filter_map(it => (try it.pinned_page, it))
-  in_order = fixed.sorted_by(((page, _)) => page).map(((_, listing)) => listing)
-  layout.paginate(in_order, @pages) is not none
-    and pinned.sum(piece => Int(piece.details.pages)) <= @pages
+  layout.has_room_for(pinned.map(piece => @listing(piece)), @pages)
 }
 
 fn Recipe.listing(self, piece: Piece) -> Listing {
