@@ -98,12 +98,11 @@ fn dismiss(caller: SignedIn<Text>, request: Request, magazine: Str, id: Str) -> 
 }
 
 fn check_staff(state: State, magazine: Str) {
-  roles = state.staff.all().under(magazine).values()
-  if not roles.has(:editor) {
+  if not state.has_editor(magazine) {
     fail error.conflict("a magazine needs at least one editor", code: "last_editor")
   }
 
-  if roles.size > max_staff {
+  if state.staff.count_under(magazine) > max_staff {
     fail error.conflict("a magazine has at most {max_staff} people", code: "too_many")
   }
 }

@@ -33,6 +33,17 @@ test "an editor appoints and dismisses staff, and a reader can't" with scenarios
   })
 }
 
+test "the last editor can leave only once there's another" with scenarios {
+  with_server(() => {
+    office = open_office()
+    seat = "{office.path}/staff/{office.appoint("ann", "editor").text_at("id")}"
+    expect office.editor.delete(seat).text_at("error") == "last_editor"
+    expect office.appoint("ann", "reader").text_at("error") == "last_editor"
+    expect office.appoint("ann-reader", "editor").status() == 200
+    expect office.editor.delete(seat).status() == 204
+  })
+}
+
 test "when both editors step down at once, one is refused" with scenarios {
   with_server(() => {
     (office, bo) = (open_office(), sign_up("bo"))

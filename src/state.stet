@@ -74,6 +74,14 @@ pub const database = saved_state.Database<State>.new()
 
 pub fn State.role(self, magazine: Str, member: Str) -> Role? { @staff.get((magazine, member)) }
 
+pub fn State.has_editor(self, magazine: Str) -> Bool {
+  claim result == any member: Text { @staff.row((magazine, member)) == :editor }
+
+  seats = @staff.all().under(magazine).to_list()
+  prove every (key, role) in seats { key.0 == magazine and @staff.row((magazine, key.1)) == role }
+  seats.any(((_, role)) => role is :editor)
+}
+
 pub State is saved_state.Stored {
   keeps_members = true
 
@@ -81,7 +89,8 @@ pub State is saved_state.Stored {
     State { magazines, staff, pieces, fields, issues, descriptions } = after
 
     magazines_stay = magazines.all_old_rows(before.magazines, _ => false)
-    tx.guard_rule("a magazine is never replaced or removed", magazines_stay)
+    kept_magazines = tx.keeps_rule("a magazine is never replaced or removed", magazines_stay)
+    proved require kept_magazines
 
     editors_choose_staff = staff.all_changes(before.staff, ((magazine, _), _, _) => {
       before.role(magazine, tx.user_id) == :editor or not before.magazines.has(magazine)
@@ -89,6 +98,13 @@ pub State is saved_state.Stored {
 
     kept_staff = tx.keeps_rule("only an editor changes the staff", editors_choose_staff)
     proved require kept_staff
+
+    editor_remains = staff.all_changes(
+      before.staff,
+      ((magazine, _), _, _) => after.has_editor(magazine),
+    ) and magazines.all_changes(before.magazines, (magazine, _, _) => after.has_editor(magazine))
+    kept_editor = tx.keeps_rule("a magazine always has an editor", editor_remains)
+    proved require kept_editor
 
     editors_keep_drawer = pieces.all_changes(before.pieces, ((magazine, _), _, _) => {
       before.role(magazine, tx.user_id) == :editor

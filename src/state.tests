@@ -38,7 +38,11 @@ fn is_allowed_from(before: State, user_id: Str, make_edit: fn(edit State)) -> Bo
 
 test "a magazine is never replaced or removed" {
   other = Private("n", Magazine { title: "Moth", founder: "bo" })
-  expect is_allowed("bo", state => state.magazines.put("n", other))
+  expect is_allowed("bo", state => {
+    state.magazines.put("n", other)
+    state.staff.put(("n", "bo"), :editor)
+  })
+
   expect not is_allowed("bo", state => state.magazines.put("m", other))
   expect not is_allowed("ann", state => state.magazines.remove("m"))
 }
@@ -47,6 +51,19 @@ test "only an editor changes the staff" {
   expect is_allowed("ann", state => state.staff.put(("m", "rita"), :editor))
   expect not is_allowed("rita", state => state.staff.put(("m", "rita"), :editor))
   expect not is_allowed("bo", state => state.staff.put(("m", "bo"), :reader))
+}
+
+test "a magazine always has an editor" {
+  expect not is_allowed("ann", state => state.staff.remove(("m", "ann")))
+  expect not is_allowed("ann", state => state.staff.put(("m", "ann"), :reader))
+  expect is_allowed("ann", state => {
+    state.staff.remove(("m", "ann"))
+    state.staff.put(("m", "rita"), :editor)
+  })
+
+  // An editor of "m" is no editor of "m2".
+  unstaffed = Private("m2", Magazine { title: "Moth", founder: "ann" })
+  expect not is_allowed("ann", state => state.magazines.put("m2", unstaffed))
 }
 
 test "only an editor changes a piece" {
