@@ -48,9 +48,11 @@ pub fn Viewer.open<T>(self, stored: Private<T>) -> read T {
 
 pub fn Viewer.piece(self, state: State, id: Str) -> Piece? {
   stored = try state.pieces.get(@key(id))
-  var piece = Piece { id, details: @open(stored), fields: Description() }
-  if state.descriptions.get(@key(id)) is some(description) { piece.fields = @open(description) }
-  piece
+  Piece { id, details: @open(stored), fields: @description(state, id) }
+}
+
+pub fn Viewer.description(self, state: State, piece_id: Str) -> Description {
+  @open(state.descriptions.get(@key(piece_id)) else return Description())
 }
 
 // Returns none if any of them doesn't exist.

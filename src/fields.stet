@@ -6,7 +6,7 @@ import server/http { Request, Response, SignedIn }
 import server/private_rows { Private }
 import server/verbs { Verbs }
 import ./access { Viewer }
-import ./piece { Choices, Field, FieldName, max_values_per_field }
+import ./piece { Choices, Description, Field, FieldName, max_values_per_field }
 import ./state { database, State }
 
 const max_fields = 50
@@ -43,8 +43,8 @@ fn define(
 ) -> Response {
   database.write(request, caller, (state, tx) => {
     viewer = access.admit(state, tx.user_id, magazine, :manage)
-    check_uses(state, viewer, name, field)
     state.fields.put(viewer.key(name), Private(magazine, field))
+    check_uses(state, viewer, name)
     if state.fields.count_under(magazine) > max_fields {
       fail error.conflict("a magazine has at most {max_fields} fields", code: "too_many")
     }
@@ -57,24 +57,19 @@ fn delete(caller: SignedIn<Text>, request: Request, magazine: Str, name: FieldNa
   database.write(request, caller, (state, tx) => {
     viewer = access.admit(state, tx.user_id, magazine, :manage)
     _ = error.found(viewer.field(state, name))
-    check_uses(state, viewer, name, none)
     state.fields.remove(viewer.key(name))
+    check_uses(state, viewer, name)
     http.empty(204)
   })
 }
 
-// Fails if something relies on what the field would lose. `replacement` is none if it's deleted.
-fn check_uses(state: State, viewer: Viewer, name: Str, replacement: Field?) {
-  for row in state.descriptions.all().under(viewer.magazine()) {
-    stored = row.value()
-    values = viewer.open(stored).get(name) else continue
-    if not (replacement is some(field) and field.allows(values)) {
-      fail error.conflict("a piece has values that this would rule out", code: "in_use")
-    }
+// Fails if something relies on what the field has just lost.
+fn check_uses(state: State, viewer: Viewer, name: Str) {
+  if not state.suits_pieces(viewer, name) {
+    fail error.conflict("a piece has values that this would rule out", code: "in_use")
   }
 
-  var fields = viewer.fields(state)
-  if replacement is some(field) { fields[name] = field } else { _ = fields.swap_remove(name) }
+  fields = viewer.fields(state)
   for row in state.issues.all().under(viewer.magazine()) {
     stored = row.value()
     if not viewer.open(stored).recipe.rules.all(rule => rule.demand.value.suits(fields)) {
@@ -106,8 +101,7 @@ fn fill_in(
       )
     }
 
-    description[name] = filling.values
-    description.retain((_, values) => not values.is_empty())
+    set_values(edit description, name, filling.values)
     if description.values().sum(values => values.size) > max_values_per_piece {
       fail error.conflict("a piece has at most {max_values_per_piece} values", code: "too_many")
     }
@@ -115,4 +109,17 @@ fn fill_in(
     state.descriptions.put(viewer.key(id), Private(magazine, description))
     http.json_of(200, filling)
   })
+}
+
+fn set_values(edit description: Description, name: Str, values: Choices) {
+  claim description.get(name) == if values.is_empty() { none } else { some(values) }
+  claim every other: Text {
+    other == name or description.get(other) == (old description).get(other)
+  }
+
+  if values.is_empty() {
+    description.retain((key, _) => key != name)
+  } else {
+    description[name] = values
+  }
 }

@@ -42,6 +42,11 @@ pub data Field is Json { choices: Choices, multiple: Bool = false }
   where not choices.is_empty(), "a field needs at least one choice"
 
 pub fn Field.allows(self, values: [Choice]) -> Bool {
+  claim result
+    == ((values.size <= 1 or (@multiple and values.size <= 10)) and every value in values {
+      any choice in @choices { choice == value }
+    })
+
   values.size <= (if @multiple { max_values_per_field } else { 1 })
     and values.all(value => @choices.has(value))
 }

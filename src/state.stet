@@ -127,6 +127,35 @@ pub State is saved_state.Stored {
     kept_descriptions = tx.keeps_rule("only the staff describe a piece", staff_describe)
     proved require kept_descriptions
 
+    // This can be broken by describing a piece, or by changing a field, so it looks at both.
+    values_suit = descriptions.all_changes(before.descriptions, ((magazine, _), earlier, later) => {
+      viewer = access.admit_writer(before, tx, magazine) else return false
+      stored = later else return true
+      viewer.open(stored).all((name, values) => {
+        (earlier is some(was) and viewer.open(was).get(name) == values)
+          or (viewer.field(after, name) is some(field) and field.allows(values))
+      })
+    })
+      and fields.all_changes(before.fields, ((magazine, name), _, _) => {
+        access.admit_writer(before, tx, magazine) is some(viewer)
+          and after.suits_pieces(viewer, name)
+      })
+
+    kept_values = tx.keeps_rule("a piece's values suit their fields", values_suit)
+    proved require kept_values
+
+    // Values that were left behind would keep their fields in use for good.
+    descriptions_have_pieces = descriptions.all_changes(
+      before.descriptions,
+      (key, _, new) => new is none or pieces.has(key),
+    )
+      and pieces.all_changes(
+        before.pieces,
+        (key, _, new) => new is not none or not descriptions.has(key),
+      )
+    kept_described = tx.keeps_rule("only a piece that exists has values", descriptions_have_pieces)
+    proved require kept_described
+
     editors_make_issues = issues.all_changes(before.issues, ((magazine, _), _, _) => {
       before.role(magazine, tx.user_id) == :editor
     })
@@ -161,6 +190,25 @@ pub State is saved_state.Stored {
       message: "the issue that has this piece is published, or would no longer follow its recipe",
     )
   }
+}
+
+// Whether a field, as it's now defined or not defined, allows the values that pieces have in it.
+pub fn State.suits_pieces(self, viewer: access.Viewer, name: Str) -> Bool {
+  claim result == every id: Text {
+    if viewer.description(self, id).get(name) is some(values) {
+      viewer.field(self, name) is some(field) and field.allows(values)
+    }
+  }
+
+  definition = viewer.field(self, name)
+  @descriptions.all().under(viewer.magazine()).keys().all(key => {
+    suits = @descriptions.read(key, stored => {
+      values = viewer.open(stored).get(name) else return true
+      definition is some(field) and field.allows(values)
+    })
+
+    suits == true
+  })
 }
 
 // Whether the issue that had this piece, if any did, is unpublished and still sound.

@@ -1,6 +1,7 @@
 // These tests break each rule in `State.rules` on purpose. The routes never do, so nothing else
 // would notice if a rule were weakened or removed.
 
+import ./piece { Choice }
 import ./recipe { Pin }
 
 fn stored_piece(pages: piece.Pages) -> Private<Details> {
@@ -83,6 +84,58 @@ test "only the staff describe a piece" {
   description = Private("m", Description())
   expect is_allowed("rita", state => state.descriptions.put(("m", "ode"), description))
   expect not is_allowed("bo", state => state.descriptions.put(("m", "ode"), description))
+}
+
+fn stored_moods(choices: List<Choice>, multiple: Bool = true) -> Private<Field> {
+  Private("m", Field { choices, multiple })
+}
+
+fn in_mood(values: List<Choice>) -> Private<Description> {
+  Private("m", Map.of_pairs([("mood", values)]))
+}
+
+// The tale is both dark and wry.
+fn described_state() -> State {
+  var state = sample_state()
+  state.fields.put(("m", "mood"), stored_moods(["dark", "light", "wry"]))
+  state.descriptions.put(("m", "tale"), in_mood(["dark", "wry"]))
+  state
+}
+
+test "a piece's new values suit their field" {
+  before = described_state()
+  key = ("m", each("ode", "tale"))
+  expect is_allowed_from(before, "rita", state => state.descriptions.put(key, in_mood(["light"])))
+  expect not is_allowed_from(before, "rita", state => state.descriptions.put(key, in_mood(["Wry"])))
+  expect not is_allowed("rita", state => state.descriptions.put(key, in_mood(["dark"])))
+}
+
+test "a field keeps allowing its pieces' values" {
+  before = described_state()
+  key = ("m", "mood")
+  expect is_allowed_from(before, "ann", state => state.fields.put(key, stored_moods([
+    "wry", "dark",
+  ])))
+  expect not is_allowed_from(before, "ann", state => state.fields.remove(key))
+  for narrowed in [
+    stored_moods(["dark", "light"]),
+    stored_moods(["dark", "wry"], multiple: false),
+  ] {
+    expect not is_allowed_from(before, "ann", state => state.fields.put(key, narrowed))
+  }
+}
+
+test "only a piece that exists has values" {
+  before = described_state()
+  tale = ("m", "tale")
+  expect not is_allowed_from(before, "ann", state => state.descriptions.put(("m", "lost"), in_mood([
+    "dark",
+  ])))
+  expect not is_allowed_from(before, "ann", state => state.pieces.remove(tale))
+  expect is_allowed_from(before, "ann", state => {
+    state.pieces.remove(tale)
+    state.descriptions.remove(tale)
+  })
 }
 
 test "only an editor changes an issue" {

@@ -121,7 +121,10 @@ fn main() {
       number => add_piece(api, magazine, choices, number),
     ),
   )
-  timed("redefining a field", () => put(api, "/magazines/{magazine}/fields/f0", definition))
+
+  // The store's rules only look at a field that really changes.
+  reordered = json.object().put("choices", choices.reversed()).put("multiple", true).finish()
+  timed("redefining a field", () => put(api, "/magazines/{magazine}/fields/f0", reordered))
 
   pin = Pin { piece: ids[drawer_size - 1], page: 500 }
   body = web.Body.bytes("application/json", issue_body(pin))
