@@ -79,8 +79,20 @@ pub fn Viewer.field(self, state: State, name: Str) -> Field? {
 }
 
 pub fn Viewer.fields(self, state: State) -> Map<Text, Field> {
-  Map.of(
-    state.fields.all().under(@magazine()).to_list(),
-    (((_, name), stored)) => (name, @open(stored)),
-  )
+  claim every name: Text { identical(result.get(name), @field(state, name)) }
+
+  names = state.fields.all().under(@magazine()).keys()
+  prove every name: Text {
+    state.fields.row(@key(name)) is none or names.has(@key(name))
+  }
+
+  var fields = Map<Text, Field>()
+  for at, (_, name) in names {
+    invariant every known, field in fields { identical(some(field), @field(state, known)) }
+    invariant every done in 0..at { fields.has(names[done].1) }
+
+    fields[name] = @field(state, name) else panic("a field that was just listed is missing")
+  }
+
+  fields
 }

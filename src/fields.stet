@@ -69,12 +69,8 @@ fn check_uses(state: State, viewer: Viewer, name: Str) {
     fail error.conflict("a piece has values that this would rule out", code: "in_use")
   }
 
-  fields = viewer.fields(state)
-  for row in state.issues.all().under(viewer.magazine()) {
-    stored = row.value()
-    if not viewer.open(stored).recipe.rules.all(rule => rule.demand.value.suits(fields)) {
-      fail error.conflict("a recipe names what this would remove", code: "in_use")
-    }
+  if not state.suits_recipes(viewer, name) {
+    fail error.conflict("a recipe names what this would remove", code: "in_use")
   }
 }
 

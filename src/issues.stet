@@ -156,12 +156,14 @@ pub fn unpublished(state: State, viewer: Viewer, id: Str) -> Issue {
 
 // A misspelled value would match nothing, and a rule about it would be met without anyone noticing.
 fn check_recipe(state: State, viewer: Viewer, issue_id: Str, recipe: Recipe) {
-  fields = viewer.fields(state)
+  claim if succeeds { state.first_unsuited(viewer, recipe.rules) is none }
+
+  unsuited = state.first_unsuited(viewer, recipe.rules)
   for at, rule in recipe.rules {
-    demand = rule.demand.value
-    names_real_pieces =
-      demand.filters().filter_map(it => it.piece).all(id => state.pieces.has(viewer.key(id)))
-    if not (demand.suits(fields) and names_real_pieces) {
+    invariant if unsuited is some(first) { at <= first }
+
+    named = rule.demand.value.filters().filter_map(it => it.piece)
+    if unsuited == at or not named.all(id => state.pieces.has(viewer.key(id))) {
       problem = error.bad_request("names a field, a choice or a piece that doesn't exist")
       fail error.with_field(problem, "recipe.rules[{at}]")
     }

@@ -39,10 +39,31 @@ pub fn Demand.filters(self) -> List<Filter> {
 
 // Whether each field and choice that it names is among these.
 pub fn Demand.suits(self, fields: Map<Text, Field>) -> Bool {
+  claim result == every name: Text { @suits_field(name, fields.get(name)) }
+
   if self is :apart(apart) and apart.pairs is :same_value(name) { return fields.has(name) }
   @filters().all(filter => {
     filter.fields.all((name, value) => fields.get(name) is some(field) and field.choices.has(value))
   })
+}
+
+// The same for just one field. `definition` is none if there's no such field.
+pub fn Demand.suits_field(self, name: Str, definition: Field?) -> Bool {
+  match self {
+    :quota(quota) => quota.of.suits_field(name, definition)
+    :apart(apart) => match apart.pairs {
+      :same_author => true
+      :same_value(compared) => compared != name or definition is not none
+      :matching(one, other) =>
+        one.suits_field(name, definition) and other.suits_field(name, definition)
+    }
+    :blank_pages(_) => true
+  }
+}
+
+fn Filter.suits_field(self, name: Str, definition: Field?) -> Bool {
+  value = @fields.get(name) else return true
+  definition is some(field) and field.choices.has(value)
 }
 
 // ## What the demands mean

@@ -4,7 +4,7 @@ import server/private_rows { Private }
 import server/saved_state { Tx }
 import server/store
 import ./access
-import ./recipe { Recipe }
+import ./recipe { Recipe, Rule }
 import ./piece { Description, Details, Field, Title }
 
 pub data Magazine { title: Title, founder: Text }
@@ -163,6 +163,23 @@ pub State is saved_state.Stored {
     kept_issues = tx.keeps_rule("only an editor changes an issue", editors_make_issues)
     proved require kept_issues
 
+    recipes_suit = issues.all_changes(before.issues, ((magazine, _), earlier, later) => {
+      viewer = access.admit_writer(before, tx, magazine) else return false
+      stored = later else return true
+      if after.first_unsuited(viewer, viewer.open(stored).recipe.rules) is none { return true }
+
+      // No recipe is ever like this, but a proof starts from any rows at all.
+      earlier is some(was)
+        and before.first_unsuited(viewer, viewer.open(was).recipe.rules) is not none
+    })
+      and fields.all_changes(before.fields, ((magazine, name), _, _) => {
+        access.admit_writer(before, tx, magazine) is some(viewer)
+          and after.suits_recipes(viewer, name)
+      })
+
+    kept_recipes = tx.keeps_rule("a recipe names only fields and choices that exist", recipes_suit)
+    proved require kept_recipes
+
     issues_are_sound = issues.all_changes(before.issues, ((magazine, id), _, _) => {
       after.is_sound(access.admit_writer(before, tx, magazine), id)
     })
@@ -205,6 +222,39 @@ pub fn State.suits_pieces(self, viewer: access.Viewer, name: Str) -> Bool {
     suits = @descriptions.read(key, stored => {
       values = viewer.open(stored).get(name) else return true
       definition is some(field) and field.allows(values)
+    })
+
+    suits == true
+  })
+}
+
+// The position of the first rule that names a field or a choice that doesn't exist.
+pub fn State.first_unsuited(self, viewer: access.Viewer, rules: [Rule]) -> Size? {
+  claim if result is some(at) { at < rules.size }
+  claim (result is none) == every rule in rules {
+    every name: Text {
+      rule.demand.value.suits_field(name, viewer.field(self, name))
+    }
+  }
+
+  fields = viewer.fields(self)
+  rules.find_where(rule => not rule.demand.value.suits(fields))
+}
+
+// Whether a field, as it's now defined or not defined, has all that the recipes name in it.
+pub fn State.suits_recipes(self, viewer: access.Viewer, name: Str) -> Bool {
+  claim result == every id: Text {
+    if viewer.issue(self, id) is some(issue) {
+      every rule in issue.recipe.rules {
+        rule.demand.value.suits_field(name, viewer.field(self, name))
+      }
+    }
+  }
+
+  definition = viewer.field(self, name)
+  @issues.all().under(viewer.magazine()).keys().all(key => {
+    suits = @issues.read(key, stored => {
+      viewer.open(stored).recipe.rules.all(rule => rule.demand.value.suits_field(name, definition))
     })
 
     suits == true

@@ -1,8 +1,10 @@
 // These tests break each rule in `State.rules` on purpose. The routes never do, so nothing else
 // would notice if a rule were weakened or removed.
 
+import format { Flat }
 import ./piece { Choice }
 import ./recipe { Pin }
+import ./rule { Demand, Filter, Quota }
 
 fn stored_piece(pages: piece.Pages) -> Private<Details> {
   accepted_on = Date { year: 2026, month: 1, day: 1 }
@@ -141,6 +143,28 @@ test "only a piece that exists has values" {
 test "only an editor changes an issue" {
   expect is_allowed("ann", state => state.issues.remove(("m", "spring")))
   expect not is_allowed("rita", state => state.issues.remove(("m", "spring")))
+}
+
+fn asking_for(mood: Str) -> Private<Issue> {
+  quota = Quota { of: Filter { fields: Map.of_pairs([("mood", mood)]) } }
+  rule = Rule { name: "A mood", firm: false, demand: Flat(Demand.quota(quota)) }
+  Private("m", Issue { title: "Summer", recipe: Recipe { pages: 2, rules: [rule] } })
+}
+
+test "a recipe names only fields and choices that exist" {
+  var before = sample_state()
+  mood = ("m", "mood")
+  key = ("m", each("spring", "summer"))
+  expect not is_allowed_from(before, "ann", state => state.issues.put(key, asking_for("wry")))
+
+  before.fields.put(mood, stored_moods(["dark", "wry"]))
+  expect is_allowed_from(before, "ann", state => state.issues.put(key, asking_for("wry")))
+  expect not is_allowed_from(before, "ann", state => state.issues.put(key, asking_for("grim")))
+
+  before.issues.put(key, asking_for("wry"))
+  expect is_allowed_from(before, "ann", state => state.fields.put(mood, stored_moods(["wry"])))
+  expect not is_allowed_from(before, "ann", state => state.fields.put(mood, stored_moods(["dark"])))
+  expect not is_allowed_from(before, "ann", state => state.fields.remove(mood))
 }
 
 test "no piece belongs to two issues" {
