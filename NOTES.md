@@ -20,11 +20,15 @@ The spec is a short brief. These are the choices that its owner is most likely t
 4. A two-page poem that's marked as facing starts on a left page.
 5. No piece belongs to two issues, or appears twice in one.
 6. Only a magazine's staff see its work, and its readers change nothing but a piece's field values.
-7. A published issue never changes, and its pieces never return to the drawer.
+7. A published issue never changes, and its pieces never return to the drawer. That includes its
+   page numbers and unmet preferences, whatever a later release does to pagination.
+8. A piece's values suit their fields, and a recipe names only fields and choices that exist.
+9. A magazine always has an editor.
+10. A running order that keeps its recipe is never refused.
 
 ## Other rules
 - An editor adds anyone who has signed up, by name, without asking them. Accounts and magazines are
-  never deleted, and a magazine always keeps one editor.
+  never deleted.
 - A field's values come from its list of choices, spelled exactly. A field can't be deleted, or lose
   a choice, while a piece or a recipe uses it.
 - A piece that's in an issue can't be deleted. One that a rule only names can, and the rule's filter
@@ -35,3 +39,5 @@ The spec is a short brief. These are the choices that its owner is most likely t
   pieces that aren't pinned. The running order stays.
 - An empty drawer gives an issue of blank pages, unless a firm rule forbids that.
 - A search that finds nothing leaves the earlier proposal in place.
+- At startup, a published issue that has no saved contents gets them. Once any are saved, going back
+  to the first release takes a backup.

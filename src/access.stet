@@ -3,6 +3,7 @@ import error
 import server/private_rows { Private, Reader }
 import server/saved_state { Tx }
 import ./piece { Description, Field, Piece }
+import ./recipe { Contents }
 import ./state { Issue, Role, State }
 
 pub type Action = look | describe | manage
@@ -63,6 +64,16 @@ pub fn Viewer.pieces(self, state: State, ids: [Text]) -> List<Piece>? {
 }
 
 pub fn Viewer.issue(self, state: State, id: Str) -> Issue? { @open(try state.issues.get(@key(id))) }
+
+// Works out the contents from the pieces as they are now. Returns none for a draft, or if the
+// running order doesn't keep the recipe.
+pub fn Viewer.compose(self, state: State, issue: Issue) -> Contents? {
+  issue.recipe.compose(try @pieces(state, try issue.order))
+}
+
+pub fn Viewer.printed(self, state: State, issue_id: Str) -> Contents? {
+  @open(try state.printed.get(@key(issue_id)))
+}
 
 // The id of the issue that a piece belongs to.
 pub fn Viewer.holder(self, state: State, piece_id: Str) -> Text? {

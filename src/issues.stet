@@ -3,6 +3,8 @@ import error
 import json { Json }
 import server/http { Created, Reply, Request, Response, SignedIn }
 import server/private_rows { Private }
+import server/rules
+import server/saved_state { Operator }
 import server/verbs { Verbs }
 import ./access { Viewer }
 import ./layout { Line }
@@ -51,12 +53,18 @@ pub fn view_of(id: Str, issue: Issue, contents: Contents?) -> IssueView {
   }
 }
 
-// This is worked out each time, so it shows the pieces as they are now.
-fn contents_of(state: State, viewer: Viewer, issue: Issue) -> Contents? {
-  pieces =
-    viewer.pieces(state, try issue.order) else panic("a piece that's in an issue is never deleted")
-  contents = issue.recipe.compose(pieces) else panic("the store's rules keep each issue sound")
-  contents
+// A proposal's contents are worked out each time, so they show the pieces as they are now.
+fn contents_of(state: State, viewer: Viewer, id: Str, issue: Issue) -> Contents? {
+  claim if issue.is_published { identical(result, viewer.printed(state, id)) }
+
+  if issue.order is none { return none }
+  contents = if issue.is_published {
+    viewer.printed(state, id)
+  } else {
+    viewer.compose(state, issue)
+  }
+
+  some(contents else panic("the store's rules keep each issue sound"))
 }
 
 data Summary is Json { id: Text, title: Text, status: Status, pages: Int }
@@ -78,7 +86,7 @@ fn show(caller: SignedIn<Text>, request: Request, magazine: Str, id: Str) -> Iss
   database.read(request, state => {
     viewer = access.admit(state, caller.id, magazine, :look)
     issue = error.found(viewer.issue(state, id))
-    view_of(id, issue, contents_of(state, viewer, issue))
+    view_of(id, issue, contents_of(state, viewer, id, issue))
   })
 }
 
@@ -117,7 +125,7 @@ fn revise(
     }
 
     state.issues.put(viewer.key(id), Private(magazine, issue))
-    http.json_of(200, view_of(id, issue, contents_of(state, viewer, issue)))
+    http.json_of(200, view_of(id, issue, contents_of(state, viewer, id, issue)))
   })
 }
 
@@ -135,14 +143,37 @@ fn publish(caller: SignedIn<Text>, request: Request, magazine: Str, id: Str) -> 
   database.write(request, caller, (state, tx) => {
     viewer = access.admit(state, tx.user_id, magazine, :manage)
     var issue = unpublished(state, viewer, id)
-    if issue.order is none {
-      fail error.conflict("the issue has no proposal", code: "not_proposed")
-    }
-
+    contents = contents_of(state, viewer, id, issue)
+      else fail error.conflict("the issue has no proposal", code: "not_proposed")
     issue.is_published = true
     state.issues.put(viewer.key(id), Private(magazine, issue))
-    http.json_of(200, view_of(id, issue, contents_of(state, viewer, issue)))
+    state.printed.insert(viewer.key(id), Private(magazine, contents))
+    http.json_of(200, view_of(id, issue, contents))
   })
+}
+
+// The first release saved only the running order of an issue that it published. This saves the
+// contents of any such issue, and has to run before the server takes requests. It relies on
+// pagination being as it was in that release, which test/upgrade.stet checks.
+pub fn save_missing_contents(operator: Operator) {
+  saved = database.state()
+  for magazine in saved.magazines.all().keys() {
+    editor = saved.first_editor(magazine) else panic("a magazine always has an editor")
+    viewer = access.admit(saved, editor, magazine, :manage)
+    for (_, id) in saved.issues.all().under(magazine).keys() {
+      if saved.printed.has(viewer.key(id)) or not saved.is_published(viewer, id) { continue }
+      issue = error.found(viewer.issue(saved, id))
+      contents = viewer.compose(saved, issue) else {
+        Log.line("published issue {id} no longer follows its recipe, so it can't be shown")
+        continue
+      }
+
+      database.change(rules.no_caller(), (state, tx) => {
+        tx.act_for(operator, editor)
+        state.printed.insert((magazine, id), Private(magazine, contents))
+      })
+    }
+  }
 }
 
 pub fn unpublished(state: State, viewer: Viewer, id: Str) -> Issue {

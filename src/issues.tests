@@ -1,5 +1,7 @@
 import tasks
-import server/scenarios
+import server/scenarios { kill, start }
+import ./recipe { Pin }
+import ./samples { sample }
 import ./scenes { issue_body, open_office, pinning, with_server }
 
 test "an editor writes, revises and deletes a recipe" with scenarios {
@@ -112,6 +114,46 @@ test "a published issue and its pieces never change" with scenarios {
     expect office.editor.patch("{office.path}/pieces/{ode}", `{"pages":2}`).text_at("error")
       == "conflict"
     expect office.describe(ode, "mood", ["dark"]).status() == 409
+    kill()
+    start([])
     expect office.reader.get(issue).body == published.body
+  })
+}
+
+test "a published issue shows its saved pages, even if pagination would now give others" {
+  var state = State {}
+  state.staff.put(("m", "ann"), :editor)
+  state.pieces.put(("m", "ode"), Private("m", sample("ode").details))
+  viewer = access.admit(state, "ann", "m", :look)
+
+  // This stands for an older pagination, which put the ode on page 2.
+  recipe = Recipe { pages: 2, pins: [Pin { piece: "ode", page: 2 }] }
+  printed = recipe.compose([sample("ode")]) else panic("the ode fits")
+  state.printed.put(("m", "spring"), Private("m", printed))
+
+  var issue = Issue { title: "Spring", recipe: Recipe { pages: 2 }, order: ["ode"] }
+  expect contents_of(state, viewer, "spring", issue) != printed
+  issue.is_published = true
+  expect contents_of(state, viewer, "spring", issue) == printed
+}
+
+test "whatever fails, an issue that's published while its piece is edited shows that piece as it is"
+    with scenarios {
+  set_time_limit(5m)
+  with_server(() => {
+    office = open_office()
+    piece = "{office.path}/pieces/{office.accept("Ode", 1)}"
+    issue = office.draft(`{"pages":2}`)
+    expect office.propose(issue).status() == 200
+    (published, _) = simulate(
+      () => tasks.all(
+        () => office.editor.post("{issue}/publish", ""),
+        () => office.editor.patch(piece, `{"pages":2}`),
+      )
+    )
+
+    shown = office.reader.get(issue)
+    expect shown.int_at("contents.0.last_page") == office.reader.get(piece).int_at("pages")
+    if published.end is :status(200) { expect shown.body == published.body }
   })
 }

@@ -46,7 +46,10 @@ pub fn main() {
 
   // Check the settings first, since opening the data may upgrade it, and that can't be undone.
   http_config.validate(host)
-  with saved_state.Store = database.open() {
+  opened = database.open()
+  operator = opened.operator()
+  with saved_state.Store = take opened {
+    issues.save_missing_contents(operator)
     cores.each(config.core_count(port), _ => {
       http.serve(
         host,

@@ -1,6 +1,7 @@
 // An issue's recipe, and the one way from a running order to a contents list that follows it.
 import format { Flat }
 import json { Json }
+import server/store
 import ./layout { could_start_on, is_paginated, Line, Listing }
 import ./piece { Details, max_pages, Pages, Piece, Title }
 import ./rule { Demand, Shortfall }
@@ -29,6 +30,9 @@ pub data Unmet { rule: Size, name: Title, firm: Bool, shortfall: Flat<Shortfall>
 pub Unmet is Json
 
 pub type Contents { pub readonly lines: List<Line>, pub readonly unmet: List<Unmet> }
+
+pub Contents is Equal
+pub Contents is store.Row
 
 // Returns none unless these pieces, in this order, make an issue that the recipe allows.
 pub fn Recipe.compose(self, order: [Piece]) -> Contents? {

@@ -4,7 +4,7 @@ import server/private_rows { Private }
 import server/saved_state { Tx }
 import server/store
 import ./access
-import ./recipe { Recipe, Rule }
+import ./recipe { Contents, Recipe, Rule }
 import ./piece { Description, Details, Field, Title }
 
 pub data Magazine { title: Title, founder: Text }
@@ -33,7 +33,8 @@ pub PieceIndexes is store.Indexes<(Text, Text), Private<Details>> {
   }
 }
 
-// `order` is the proposed running order, as pieces' ids. The page numbers follow from it.
+// `order` is the proposed running order, as pieces' ids. The page numbers follow from it, until the
+// issue is published and they're saved.
 pub data Issue {
   title: Title,
   recipe: Recipe,
@@ -66,6 +67,10 @@ pub type State {
 
   // These have their pieces' keys. They're the only rows that a reader may change.
   pub descriptions: store.Table<(Text, Text), Private<Description>> = store.Table(),
+
+  // The contents of published issues, under the issues' keys. They're in print, so they mustn't
+  // move if pagination or the meaning of a rule ever changes.
+  pub printed: store.Table<(Text, Text), Private<Contents>> = store.Table(),
 }
 
 pub State is store.Tables
@@ -82,11 +87,17 @@ pub fn State.has_editor(self, magazine: Str) -> Bool {
   seats.any(((_, role)) => role is :editor)
 }
 
+pub fn State.first_editor(self, magazine: Str) -> Text? {
+  ((_, member), _) =
+    try @staff.all().under(magazine).to_list().first_where(((_, role)) => role is :editor)
+  member
+}
+
 pub State is saved_state.Stored {
   keeps_members = true
 
   fn rules(before: State, after: State, edit tx: Tx) {
-    State { magazines, staff, pieces, fields, issues, descriptions } = after
+    State { magazines, staff, pieces, fields, issues, descriptions, printed } = after
 
     magazines_stay = magazines.all_old_rows(before.magazines, _ => false)
     kept_magazines = tx.keeps_rule("a magazine is never replaced or removed", magazines_stay)
@@ -188,9 +199,26 @@ pub State is saved_state.Stored {
 
     published_stay = issues.all_changes(before.issues, ((magazine, id), _, _) => {
       not before.is_published(access.admit_writer(before, tx, magazine), id)
+    }) and printed.all_old_rows(before.printed, _ => false)
+
+    kept_published = tx.keeps_rule("a published issue never changes", published_stay)
+    proved require kept_published
+
+    published_are_printed = issues.all_changes(before.issues, ((magazine, id), _, _) => {
+      printed.has((magazine, id))
+        or not after.is_published(access.admit_writer(before, tx, magazine), id)
     })
 
-    tx.guard_rule("a published issue never changes", published_stay)
+    kept_printed = tx.keeps_rule("publishing an issue saves its contents", published_are_printed)
+    proved require kept_printed
+
+    printed_are_true = printed.all_changes(before.printed, ((magazine, id), _, _) => {
+      viewer = access.admit_writer(before, tx, magazine) else return false
+      issue = viewer.issue(after, id) else return false
+      issue.is_published and viewer.printed(after, id) == viewer.compose(after, issue)
+    })
+
+    tx.guard_rule("the contents that are saved are the published issue's", printed_are_true)
 
     // The routes that edit a piece leave this refusal to the rule.
     holders_are_sound = pieces.all_changes(
@@ -268,14 +296,13 @@ fn spares_holder(before: State, after: State, tx: Tx, piece: (Text, Text)) -> Bo
   not before.is_published(writer, id) and after.is_sound(writer, id)
 }
 
-fn State.is_published(self, writer: access.Viewer?, issue_id: Str) -> Bool {
+pub fn State.is_published(self, writer: access.Viewer?, issue_id: Str) -> Bool {
   writer is some(viewer) and viewer.issue(self, issue_id)?.is_published == true
 }
 
 fn State.is_sound(self, writer: access.Viewer?, issue_id: Str) -> Bool {
   viewer = writer else return false
   issue = viewer.issue(self, issue_id) else return true
-  pieces = viewer.pieces(self, issue.held()) else return false
-  if issue.order is none { return issue.recipe.has_room_for_pins(pieces) }
-  issue.recipe.compose(pieces) is not none
+  if issue.order is not none { return viewer.compose(self, issue) is not none }
+  viewer.pieces(self, issue.held()) is some(pinned) and issue.recipe.has_room_for_pins(pinned)
 }

@@ -5,6 +5,7 @@ import format { Flat }
 import ./piece { Choice }
 import ./recipe { Pin }
 import ./rule { Demand, Filter, Quota }
+import ./samples
 
 fn stored_piece(pages: piece.Pages) -> Private<Details> {
   accepted_on = Date { year: 2026, month: 1, day: 1 }
@@ -218,4 +219,39 @@ test "a published issue never changes" {
     state => state.pieces.put(("m", "ode"), stored_piece(1)),
   )
   expect is_allowed_from(before, "ann", state => state.pieces.put(("m", "tale"), stored_piece(1)))
+}
+
+const spring = ("m", "spring")
+
+fn ode_in(is_published: Bool) -> Private<Issue> {
+  Private("m", Issue { title: "Spring", recipe: Recipe { pages: 2 }, order: ["ode"], is_published })
+}
+
+// The contents of an issue of this many pages that has just the ode.
+fn printed_in(pages: piece.Pages) -> Private<Contents> {
+  var ode = samples.written_by(samples.sample("ode", 2), "Bo")
+  ode.details.title = "Ode"
+  Private("m", Recipe { pages }.compose([ode]) else panic("the ode fits"))
+}
+
+fn publish(edit state: State, take contents: Private<Contents>) {
+  state.issues.put(spring, ode_in(is_published: true))
+  state.printed.put(spring, contents)
+}
+
+test "publishing an issue saves its own contents, and nothing else saves any" {
+  expect is_allowed("ann", state => publish(edit state, printed_in(2)))
+  expect not is_allowed("ann", state => publish(edit state, printed_in(3)))
+  expect not is_allowed("ann", state => state.issues.put(spring, ode_in(is_published: true)))
+  expect not is_allowed("ann", state => {
+    state.issues.put(spring, ode_in(is_published: false))
+    state.printed.put(spring, printed_in(2))
+  })
+}
+
+test "saved contents never change, even to what pagination would now give" {
+  var before = sample_state()
+  publish(edit before, printed_in(3))
+  expect not is_allowed_from(before, "ann", state => state.printed.put(spring, printed_in(2)))
+  expect not is_allowed_from(before, "ann", state => state.printed.remove(spring))
 }
