@@ -1,0 +1,243 @@
+// Takes random steps on the real server and on a plain model of a magazine, and compares them after
+// each one. This covers what lies between the proved functions and a reply, and that a request
+// which breaks no rule is accepted. The model shares no code with the server.
+import json { Json }
+import random { Rng }
+import server/scenarios { kill, start }
+import ./scenes { issue_body, Office, open_office, with_server }
+
+// ## The model
+
+data Work { id: Text, author: Text, pages: Int, facing: Bool = false, is_dark: Bool = false }
+
+// Each recipe has the same rules. At most one piece is dark, and it prefers that no page is blank
+// and that no author comes twice in a row.
+data Plan {
+  path: Text,
+  pages: Int,
+  pin: (Text, Int)? = none,
+  order: List<Text>? = none,
+  is_published: Bool = false,
+}
+
+data Model { works: Map<Text, Work> = Map(), plans: List<Plan> = [] }
+
+fn Plan.recipe(self) -> Text {
+  pins = if @pin is some((id, page)) { "\{\"piece\":\"{id}\",\"page\":{page}}" } else { "" }
+  """
+    \{"pages":{@pages},"pins":[{pins}],"rules":[
+    \{"name":"dark","firm":true,"type":"quota","of":\{"fields":\{"mood":"dark"}},"at_most":1},
+    \{"name":"full","firm":false,"type":"blank_pages","at_most":0},
+    \{"name":"voices","firm":false,"type":"apart","pairs":"same_author"}]}
+    """
+}
+
+fn Plan.held(self) -> List<Text> {
+  @order else if @pin is some((id, _)) { [id] } else { [] }
+}
+
+fn Model.holder(self, id: Str) -> Plan? { @plans.first_where(plan => plan.held().has(id)) }
+
+// The id of the piece on each page, or "" for a blank one. Returns none if the pieces don't fit.
+fn Model.pages_of(self, plan: Plan) -> List<Text>? {
+  var pages = List<Text>()
+  for id in plan.held() {
+    work = @works[id]
+    if plan.pin is some((pinned, page)) and pinned == id {
+      if pages.size >= page or (work.facing and page % 2 == 1) { return none }
+      pages.grow_to(page - 1, "")
+    } else if work.facing and pages.size % 2 == 0 {
+      pages.push("")
+    }
+
+    pages.grow_by(work.pages, id)
+  }
+
+  if pages.size > plan.pages { return none }
+  pages.grow_to(plan.pages, "")
+  pages
+}
+
+fn Model.is_sound(self, plan: Plan) -> Bool {
+  held = plan.held()
+  @pages_of(plan) is not none
+    and held.count(id => @works[id].is_dark) <= 1
+    and held.all(id => @plans.sum(other => other.held().count(it => it == id)) == 1)
+    and if plan.pin is some((id, _)) { held.has(id) } else { true }
+}
+
+fn Model.unmet(self, plan: Plan, pages: [Text]) -> List<Unmet> {
+  var unmet = List<Unmet>(), too_close = List<(Text, Text)>()
+  blank = pages.count(id => id == "")
+  if blank > 0 {
+    unmet.push(Unmet { name: "full", misses: blank, found: blank, too_close: [] })
+  }
+
+  order = plan.held()
+  for at in 1..order.size {
+    (earlier, later) = (@works[order[at - 1]], @works[order[at]])
+    if earlier.author == later.author { too_close.push((earlier.id, later.id)) }
+  }
+
+  if not too_close.is_empty() {
+    unmet.push(Unmet { name: "voices", misses: too_close.size, found: none, too_close })
+  }
+
+  unmet
+}
+
+// ## What the server shows
+
+data Listing { id: Text, pages: Int }
+data Line { first_page: Int, last_page: Int, piece: Listing? }
+data Unmet { name: Text, misses: Int, found: Int?, too_close: List<(Text, Text)> }
+data Issue is Json { status: Text, contents: List<Line> = [], unmet: List<Unmet> = [] }
+data Piece { id: Text, pages: Int, fields: Map<Text, List<Text>>, issue: Text? }
+data Drawer is Json { pieces: List<Piece> }
+
+fn Model.compare(self, office: Office) {
+  drawer = json.decode<Drawer>(office.reader.get("{office.path}/pieces").body).pieces
+  expect drawer.map(piece => piece.id) == @works.keys()
+  for piece in drawer {
+    work = @works[piece.id]
+    expect piece.pages == work.pages and piece.fields.has("mood") == work.is_dark
+    expect piece.issue.map(id => "{office.path}/issues/{id}") == @holder(piece.id)?.path
+  }
+
+  for plan in @plans {
+    expect @is_sound(plan)
+    issue = json.decode<Issue>(office.reader.get(plan.path).body)
+    expect (issue.status == "draft") == (plan.order is none)
+    expect (issue.status == "published") == plan.is_published
+    if plan.order is none { continue }
+
+    var pages = List<Text>()
+    for line in issue.contents {
+      expect line.first_page == pages.size + 1
+      pages.grow_to(line.last_page, line.piece?.id else "")
+    }
+
+    expect @pages_of(plan) == pages and issue.unmet == @unmet(plan, pages)
+  }
+}
+
+// ## The steps
+
+fn Model.accept(edit self, office: Office, edit rng: Rng) {
+  (author, pages) = (if rng.chance(0.5) { "Bo" } else { "Cy" }, 1 + rng.below(3))
+  facing = pages == 2 and rng.chance(0.6)
+  details = json.object()
+    .put("title", "Piece")
+    .put("author", author)
+    .put("pages", pages)
+    .put("facing", facing)
+    .put("accepted_on", "2026-01-01")
+  id = office.editor.post("{office.path}/pieces", details.finish()).text_at("id")
+  @works[id] = Work { id, author, pages, facing }
+}
+
+// Makes the edit if it spoils no issue, and returns the status that the server should give.
+fn Model.try_edit(edit self, work: Work) -> Int {
+  var edited = copy self
+  edited.works[work.id] = work
+  if @holder(work.id) is some(plan) and (plan.is_published or not edited.is_sound(plan)) {
+    return 409
+  }
+
+  self = edited
+  200
+}
+
+fn Model.change_piece(edit self, office: Office, edit rng: Rng) {
+  var work = rng.choice(@works.values()) else return
+  path = "{office.path}/pieces/{work.id}"
+  match rng.below(5) {
+    0 | 1 => {
+      work.pages = 1 + (work.pages + rng.below(2)) % 3
+      work.facing = work.pages == 2 and rng.chance(0.6)
+      patch = json.object().put("pages", work.pages).put("facing", work.facing).finish()
+      expect office.editor.patch(path, patch).status() == @try_edit(work)
+    }
+    2 | 3 => {
+      work.is_dark = not work.is_dark
+      described = office.describe(work.id, "mood", if work.is_dark { ["dark"] } else { [] })
+      expect described.status() == @try_edit(work)
+    }
+    else => {
+      is_free = @holder(work.id) is none
+      expect office.editor.delete(path).status() == if is_free { 204 } else { 409 }
+      if is_free { @works.retain((id, _) => id != work.id) }
+    }
+  }
+}
+
+fn Model.revise(edit self, office: Office, at: Size, edit rng: Rng) {
+  var plan = Plan { path: @plans[at].path, pages: 2 + rng.below(7) }
+  if rng.choice(@works.keys()) is some(id) and rng.chance(0.7) { plan.pin = (id, 1 + rng.below(4)) }
+  status = office.editor.put(plan.path, issue_body(plan.recipe())).status()
+
+  is_taken = plan.held().any(id => @holder(id) is some(holder) and holder.path != plan.path)
+  if @plans[at].is_published or is_taken {
+    expect status == 409
+  } else if @pages_of(plan) is none {
+    expect status == 400
+  } else {
+    expect status == 200
+    if plan.recipe() != @plans[at].recipe() { @plans[at] = plan }
+  }
+}
+
+fn Model.change_issue(edit self, office: Office, edit rng: Rng) {
+  at = rng.below(@plans.size)
+  edit plan = @plans[at]
+  match rng.below(8) {
+    0 | 1 | 2 => {
+      // The pinned piece alone keeps these recipes, so there's always something to propose.
+      reply = office.propose(plan.path)
+      expect reply.status() == if plan.is_published { 409 } else { 200 }
+      if not plan.is_published {
+        plan.order = json.decode<Issue>(reply.body).contents.filter_map(line => line.piece?.id)
+      }
+    }
+    3 => {
+      status = office.editor.delete("{plan.path}/proposal").status()
+      expect status == if plan.is_published { 409 } else { 204 }
+      if not plan.is_published { plan.order = none }
+    }
+    4 => {
+      is_ready = plan.order is not none and not plan.is_published
+      expect office.editor.post("{plan.path}/publish", "").status()
+        == if is_ready { 200 } else { 409 }
+      if is_ready { plan.is_published = true }
+    }
+    else => @revise(office, at, edit rng)
+  }
+}
+
+test "the server agrees with a plain model of a magazine" (seed: u32) with scenarios {
+  set_time_limit(5m)
+  with_server(() => {
+    var rng = random.new(seed), model = Model {}
+    office = open_office()
+    office.define_fields()
+    for _ in 0..5 { model.accept(office, edit rng) }
+    for pages in [4, 7] {
+      plan = Plan { path: "", pages }
+      model.plans.push(Plan { ..plan, path: office.draft(plan.recipe()) })
+    }
+
+    for _ in 0..30 {
+      match rng.below(16) {
+        0 => model.accept(office, edit rng)
+        1 => {
+          kill()
+          start([])
+        }
+        2..=8 => model.change_piece(office, edit rng)
+        else => model.change_issue(office, edit rng)
+      }
+
+      model.compare(office)
+    }
+  })
+}
