@@ -2,6 +2,7 @@
 import server/access_test { Customer }
 import server/request_search
 import server/scenarios
+import server/two_worlds
 import ./scenes { issue_body, open_office, sign_up, with_server }
 
 fn set_up_customer(name: Str) -> Customer {
@@ -55,4 +56,21 @@ test "each route keeps magazines apart" with scenarios {
 // This fails if a request breaks a rule in state.stet, causes a panic or gets a 500.
 test "no sequence of requests breaks a rule" (seed: request_search.Seed) with scenarios {
   request_search.run(with_server, seed, set_up_customer)
+}
+
+test "someone who has left a magazine can't tell what it has accepted since" with scenarios {
+  set_time_limit(5m)
+  two_worlds.run(with_server, worlds => {
+    office = open_office()
+    issue = office.draft(`{"pages":2}`)
+    expect office.reader.get(issue).status() == 200
+    seat = office.appoint("ann-reader", "reader").text_at("id")
+    expect office.editor.delete("{office.path}/staff/{seat}").status() == 204
+
+    _ = worlds.secretly(owner: office.editor, outsiders: [office.reader], () => {
+      _ = office.accept("Dirge", 1)
+      _ = office.propose(issue)
+      office.editor.post("{issue}/publish", "")
+    })
+  })
 }
