@@ -110,11 +110,7 @@ pub State is saved_state.Stored {
     kept_staff = tx.keeps_rule("only an editor changes the staff", editors_choose_staff)
     proved require kept_staff
 
-    editor_remains = staff.all_changes(
-      before.staff,
-      ((magazine, _), _, _) => after.has_editor(magazine),
-    ) and magazines.all_changes(before.magazines, (magazine, _, _) => after.has_editor(magazine))
-    kept_editor = tx.keeps_rule("a magazine always has an editor", editor_remains)
+    kept_editor = tx.keeps_rule("a magazine always has an editor", editor_remains(before, after))
     proved require kept_editor
 
     editors_keep_drawer = pieces.all_changes(before.pieces, ((magazine, _), _, _) => {
@@ -138,33 +134,12 @@ pub State is saved_state.Stored {
     kept_descriptions = tx.keeps_rule("only the staff describe a piece", staff_describe)
     proved require kept_descriptions
 
-    // This can be broken by describing a piece, or by changing a field, so it looks at both.
-    values_suit = descriptions.all_changes(before.descriptions, ((magazine, _), earlier, later) => {
-      viewer = access.admit_writer(before, tx, magazine) else return false
-      stored = later else return true
-      viewer.open(stored).all((name, values) => {
-        (earlier is some(was) and viewer.open(was).get(name) == values)
-          or (viewer.field(after, name) is some(field) and field.allows(values))
-      })
-    })
-      and fields.all_changes(before.fields, ((magazine, name), _, _) => {
-        access.admit_writer(before, tx, magazine) is some(viewer)
-          and after.suits_pieces(viewer, name)
-      })
-
-    kept_values = tx.keeps_rule("a piece's values suit their fields", values_suit)
+    kept_values =
+      tx.keeps_rule("a piece's values suit their fields", values_suit(before, after, tx))
     proved require kept_values
 
-    // Values that were left behind would keep their fields in use for good.
-    descriptions_have_pieces = descriptions.all_changes(
-      before.descriptions,
-      (key, _, new) => new is none or pieces.has(key),
-    )
-      and pieces.all_changes(
-        before.pieces,
-        (key, _, new) => new is not none or not descriptions.has(key),
-      )
-    kept_described = tx.keeps_rule("only a piece that exists has values", descriptions_have_pieces)
+    kept_described =
+      tx.keeps_rule("only a piece that exists has values", values_have_pieces(before, after))
     proved require kept_described
 
     editors_make_issues = issues.all_changes(before.issues, ((magazine, _), _, _) => {
@@ -174,21 +149,10 @@ pub State is saved_state.Stored {
     kept_issues = tx.keeps_rule("only an editor changes an issue", editors_make_issues)
     proved require kept_issues
 
-    recipes_suit = issues.all_changes(before.issues, ((magazine, _), earlier, later) => {
-      viewer = access.admit_writer(before, tx, magazine) else return false
-      stored = later else return true
-      if after.first_unsuited(viewer, viewer.open(stored).recipe.rules) is none { return true }
-
-      // No recipe is ever like this, but a proof starts from any rows at all.
-      earlier is some(was)
-        and before.first_unsuited(viewer, viewer.open(was).recipe.rules) is not none
-    })
-      and fields.all_changes(before.fields, ((magazine, name), _, _) => {
-        access.admit_writer(before, tx, magazine) is some(viewer)
-          and after.suits_recipes(viewer, name)
-      })
-
-    kept_recipes = tx.keeps_rule("a recipe names only fields and choices that exist", recipes_suit)
+    kept_recipes = tx.keeps_rule(
+      "a recipe names only fields and choices that exist",
+      recipes_suit(before, after, tx),
+    )
     proved require kept_recipes
 
     issues_are_sound = issues.all_changes(before.issues, ((magazine, id), _, _) => {
@@ -235,6 +199,54 @@ pub State is saved_state.Stored {
       message: "the issue that has this piece is published, or would no longer follow its recipe",
     )
   }
+}
+
+// Each of the next four rules can be broken from either of two tables, so it looks at both.
+
+inline fn editor_remains(before: State, after: State) -> Bool {
+  after.staff.all_changes(before.staff, ((magazine, _), _, _) => after.has_editor(magazine))
+    and after.magazines.all_changes(before.magazines, (id, _, _) => after.has_editor(id))
+}
+
+inline fn values_suit(before: State, after: State, tx: Tx) -> Bool {
+  new_values_suit = after.descriptions.all_changes(before.descriptions, (key, earlier, later) => {
+    viewer = access.admit_writer(before, tx, key.0) else return false
+    stored = later else return true
+    viewer.open(stored).all((name, values) => {
+      (earlier is some(was) and viewer.open(was).get(name) == values)
+        or (viewer.field(after, name) is some(field) and field.allows(values))
+    })
+  })
+
+  new_values_suit and after.fields.all_changes(before.fields, ((magazine, name), _, _) => {
+    access.admit_writer(before, tx, magazine) is some(viewer) and after.suits_pieces(viewer, name)
+  })
+}
+
+// Values that were left behind would keep their fields in use for good.
+inline fn values_have_pieces(before: State, after: State) -> Bool {
+  State { pieces, descriptions, .. } = after
+  descriptions.all_changes(before.descriptions, (key, _, row) => row is none or pieces.has(key))
+    and pieces.all_changes(
+      before.pieces,
+      (key, _, _) => pieces.has(key) or not descriptions.has(key),
+    )
+}
+
+inline fn recipes_suit(before: State, after: State, tx: Tx) -> Bool {
+  new_recipes_suit = after.issues.all_changes(before.issues, ((magazine, _), earlier, later) => {
+    viewer = access.admit_writer(before, tx, magazine) else return false
+    stored = later else return true
+    if after.first_unsuited(viewer, viewer.open(stored).recipe.rules) is none { return true }
+
+    // No saved recipe is ever like this, but a proof starts from any rows at all.
+    earlier is some(was)
+      and before.first_unsuited(viewer, viewer.open(was).recipe.rules) is not none
+  })
+
+  new_recipes_suit and after.fields.all_changes(before.fields, ((magazine, name), _, _) => {
+    access.admit_writer(before, tx, magazine) is some(viewer) and after.suits_recipes(viewer, name)
+  })
 }
 
 // Whether a field, as it's now defined or not defined, allows the values that pieces have in it.
