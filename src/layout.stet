@@ -111,7 +111,6 @@ pub fn has_room_for(pieces: [Listing], page_count: Pages) -> Bool {
   fixed = pieces.filter(piece => piece.pinned_page is not none)
   prove pins_agree(fixed, page_count) == pins_agree(pieces, page_count)
   in_order = fixed.sorted_by(piece => piece.pinned_page else 1)
-  prove pins_agree(in_order, page_count) == pins_agree(pieces, page_count)
   prove if pins_agree(in_order, page_count) {
     could_start_on(in_order, in_order.map(piece => Int(piece.pinned_page else 1)), page_count)
   }

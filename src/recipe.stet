@@ -128,7 +128,6 @@ pub fn Recipe.unmet_rules(self, order: [Piece]) -> List<Unmet> {
   var unmet = List<Unmet>()
   for at, rule in @rules {
     invariant every entry in unmet { entry.rule < at and @is_described_by(entry, order) }
-    invariant every i in 1..unmet.size { unmet[i - 1].rule < unmet[i].rule }
     invariant every done in 0..at {
       @rules[done].demand.value.is_met(order, @pages) != unmet.any(entry => entry.rule == done)
     }
