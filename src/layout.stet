@@ -63,7 +63,7 @@ spec fn Listing.avoids(self, other: Listing) -> Bool {
 }
 
 // Each piece that's pinned to a page could start there, and no two of them would share a page.
-spec fn pins_agree(pieces: [Listing], page_count: Int) -> Bool {
+pub spec fn pins_agree(pieces: [Listing], page_count: Int) -> Bool {
   (every piece in pieces { piece.fits_pin(page_count) }) and every later in 0..pieces.size {
     every earlier in 0..later { pieces[earlier].avoids(pieces[later]) }
   }

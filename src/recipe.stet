@@ -2,7 +2,7 @@
 import format { Flat }
 import json { Json }
 import server/store
-import ./layout { could_start_on, is_paginated, Line, Listing }
+import ./layout { could_start_on, is_paginated, Line, Listing, pins_agree }
 import ./piece { Details, max_pages, Pages, Piece, Title }
 import ./rule { Demand, Shortfall }
 
@@ -145,6 +145,10 @@ fn Recipe.pin_of(self, id: Str) -> Pin? { @pins.first_where(pin => pin.piece == 
 
 // Whether the pinned pieces can have their pages, and the issue is long enough for all of them.
 pub fn Recipe.has_room_for_pins(self, pinned: [Piece]) -> Bool {
+  claim result
+    == (pins_agree(pinned.map(piece => @listing(piece)), @pages)
+      and pinned.sum(piece => piece.details.pages) <= @pages)
+
   layout.has_room_for(pinned.map(piece => @listing(piece)), @pages)
 }
 
