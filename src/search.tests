@@ -1,5 +1,6 @@
 import format { Flat }
 import json
+import ./piece { Choice, FieldName, Pages }
 import ./recipe { Contents, Pin, Rule }
 import ./rule { Apart, BlankPages, Demand, Quota }
 import ./samples { random_drawer, random_filter, random_recipe, sample, tagged }
@@ -131,4 +132,32 @@ test "a search that's cut short keeps its pins, and repeats no piece" (seed: u32
   recipe = random_recipe(edit rng, drawer)
   ids = best_order(recipe, drawer, max_steps).map(piece => piece.id)
   expect Set.of(ids).size == ids.size and recipe.pins.all(pin => ids.has(pin.piece))
+}
+
+const traits: List<FieldName> = ["theme", "place", "mood"]
+
+// Short pieces, each of which has two of this many choices for each trait.
+fn varied_drawer(edit rng: Rng, size: Size, choice_count: Size) -> List<Piece> {
+  choices = List.filled_by(choice_count, number => Choice("{number}"))
+  List.filled_by(size, at => {
+    var piece = sample("{at}", if rng.chance(0.25) { 2 } else { 1 })
+    piece.details.facing = piece.details.pages == 2 and rng.chance(0.5)
+    for name in traits { piece.fields[name] = rng.sample(choices, 2) }
+    piece
+  })
+}
+
+// No two neighbors share a value.
+fn varied_recipe(pages: Pages, firm: Bool) -> Recipe {
+  demands = traits.map(name => Demand.apart(Apart { pairs: :same_value(name) }))
+  Recipe { pages, rules: demands.map(it => Rule { name: "Varied", firm, demand: Flat(it) }) }
+}
+
+test "a long issue of varied work is filled from a deep drawer" {
+  set_time_limit(120s)
+  var rng = random.new(1)
+  recipe = varied_recipe(300, firm: false)
+  order = best_order(recipe, varied_drawer(edit rng, 2_000, 10))
+  expect recipe.compose(order)?.unmet == some([])
+  expect order.sum(piece => Int(piece.details.pages)) == 300
 }
