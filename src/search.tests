@@ -161,3 +161,23 @@ test "a long issue of varied work is filled from a deep drawer" {
   expect recipe.compose(order)?.unmet == some([])
   expect order.sum(piece => Int(piece.details.pages)) == 300
 }
+
+// A bounded search doesn't promise this of every drawer, so the seeds are fixed.
+test "no page is left blank that one of the oldest waiting pieces could have had" {
+  set_time_limit(120s)
+  var rng = random.new(each(0..12))
+  drawer = varied_drawer(edit rng, 400 + rng.below(1_200), 9 + rng.below(8))
+  var recipe = varied_recipe(100 + rng.below(300), firm: rng.chance(0.5))
+  recipe.pins = [Pin { piece: "{rng.below(drawer.size)}", page: 2 + 2 * rng.below(40) }]
+  order = best_order(recipe, drawer)
+  expect recipe.compose(order)?.unmet == some([])
+
+  waiting = drawer.filter(piece => not order.any(it => it.id == piece.id))
+  for piece in waiting.first_items(10) {
+    for at in 0..=order.size {
+      var fuller = copy order
+      fuller.insert(at, piece)
+      expect recipe.compose(fuller)?.unmet != some([])
+    }
+  }
+}
