@@ -97,9 +97,10 @@ fn Search.seat_oldest(edit self, max_steps: Int) {
     if @scorer.floor(chosen) > @best.cost { continue }
 
     // The oldest get the most effort, and this leaves some for the last of any number of them.
-    until_step = @scorer.steps + steps_left / (4 * (refusals + 20))
+    share = steps_left / (4 * (refusals + 20))
+    until_step = @scorer.steps + share
     @is_kept[newcomer] = true
-    start = @with_newcomer(newcomer)
+    start = @with_newcomer(newcomer, until_step - share / 2)
     found =
       @anneal(start, @best.cost, Allowance { until_step, moves: 3_000 * (start.order.size + 5) })
 
@@ -142,11 +143,25 @@ fn Search.swap_in_older_at(edit self, at: Size, max_steps: Int) -> Bool {
   false
 }
 
-fn Search.with_newcomer(edit self, newcomer: Size) -> Attempt {
+// Makes room for the newcomer, and tries it in one place after another until the issue is no worse
+// for it. In a long order, random moves would hardly ever find the few places that suit it.
+fn Search.with_newcomer(edit self, newcomer: Size, until_step: Int) -> Attempt {
   var order = copy @best.order
-  order.insert(@rng.below(order.size + 1), newcomer)
-  while @scorer.room(order) < 0 and @evict(edit order) is not none {}
-  Attempt { cost: @scorer.score(order), order }
+  while @scorer.room(order) < @scorer.pages_of(newcomer) and @evict(edit order) is not none {}
+
+  var at = @rng.below(order.size + 1)
+  order.insert(at, newcomer)
+  var best = Attempt { cost: @scorer.score(order), order }
+  for _ in 1..order.size {
+    if best.cost <= @best.cost or @scorer.steps >= until_step { break }
+    _ = order.remove(at)
+    at = (at + 1) % (order.size + 1)
+    order.insert(at, newcomer)
+    cost = @scorer.score(order, best.cost)
+    if cost < best.cost { best = Attempt { order, cost } }
+  }
+
+  best
 }
 
 data Allowance { until_step: Int, moves: Int }
