@@ -181,3 +181,14 @@ test "no page is left blank that one of the oldest waiting pieces could have had
     }
   }
 }
+
+test "eight pinned pieces that fill the issue exactly are put in an order that fits" {
+  lengths: List<Pages> = [2, 12, 4, 2, 2, 4, 2, 2]
+  var drawer = List.filled_by(lengths.size, at => sample("{at}", lengths[at]))
+  for at in [3, 4] { drawer[at].details.facing = true }
+  recipe = """
+    \{"pages":31,"pins":[\{"piece":"1"},\{"piece":"4"},\{"piece":"5"},\{"piece":"3"},\{"piece":"6"},
+    \{"piece":"2","page":15},\{"piece":"7","page":30},\{"piece":"0","page":1}]}
+    """
+  expect chosen(recipe, drawer) == "01234567"
+}
