@@ -192,3 +192,30 @@ test "eight pinned pieces that fill the issue exactly are put in an order that f
     """
   expect chosen(recipe, drawer) == "01234567"
 }
+
+// Lays pieces end to end, with up to two blank pages among them, and pins them all. About a third
+// are pinned to the pages that they landed on.
+fn planted_pins(edit rng: Rng, size: Size) -> (Recipe, List<Piece>) {
+  var pieces = List<Piece>(), pins = List<Pin>(), pages = 0, blanks = rng.below(3)
+  for piece in random_drawer(edit rng, size, 14) {
+    if piece.details.facing and pages % 2 == 0 {
+      if blanks == 0 { continue }
+      blanks -= 1
+      pages += 1
+    }
+
+    pins.push(Pin { piece: piece.id, page: if rng.chance(0.3) { pages + 1 } else { none } })
+    pieces.push(piece)
+    pages += piece.details.pages
+  }
+
+  rng.shuffle(edit pins)
+  (Recipe { pages: max(pages, 1), pins }, pieces)
+}
+
+test "up to 30 pinned pieces that can all fit aren't refused" {
+  set_time_limit(120s)
+  var rng = random.new(each(0..1_000))
+  (recipe, pieces) = planted_pins(edit rng, rng.below(31))
+  expect recipe.compose(best_order(recipe, pieces)) is not none
+}
