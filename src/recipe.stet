@@ -152,7 +152,7 @@ pub fn Recipe.has_room_for_pins(self, pinned: [Piece]) -> Bool {
   layout.has_room_for(pinned.map(piece => @listing(piece)), @pages)
 }
 
-fn Recipe.listing(self, piece: Piece) -> Listing {
+pub fn Recipe.listing(self, piece: Piece) -> Listing {
   claim result.id == piece.id
     and result.pages == piece.details.pages
     and result.facing == piece.details.facing

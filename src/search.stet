@@ -4,6 +4,7 @@
 //
 // The same recipe and candidates always give the same answer.
 import random { Rng }
+import ./packing
 import ./piece { Piece }
 import ./recipe { Recipe }
 import ./scoring { Cost, Scorer }
@@ -46,10 +47,12 @@ fn Search.new(recipe: Recipe, candidates: [Piece]) -> Search {
   var scorer = Scorer(recipe, candidates)
   everyone = List.filled_by(candidates.size, at => Size(at))
   positions = Map.of(everyone, at => (candidates[at].id, at))
-  order = recipe.pins.sorted_by(pin => pin.page else recipe.pages + 1).map(pin => {
-    positions.get(pin.piece) else panic("a pinned piece isn't among the candidates")
+  pinned = recipe.pins.map(pin => {
+    at = positions.get(pin.piece) else panic("a pinned piece isn't among the candidates")
+    recipe.listing(candidates[at])
   })
 
+  order = packing.arrange(pinned, recipe.pages).map(listing => positions[listing.id])
   var is_pinned = List.filled(candidates.size, false)
   for candidate in order { is_pinned[candidate] = true }
 
