@@ -57,7 +57,7 @@ fn add_piece(api: web.Client, magazine: Str, choices: [Text], number: Int) -> Te
 
 data Pin is Json { piece: Text, page: Int }
 
-fn issue_body(pin: Pin) -> Text {
+fn heaviest_rules() -> List<Text> {
   var rules: List<Text> = [
     `{"name":"full","firm":true,"type":"blank_pages","at_most":0}`,
     `{"name":"voices","firm":true,"type":"apart","pairs":"same_author","distance":"whole_issue"}`,
@@ -75,7 +75,11 @@ fn issue_body(pin: Pin) -> Text {
     )
   }
 
-  recipe = "\{\"pages\":{page_count},\"pins\":[{json.encode(pin)}],\"rules\":[{rules.join(",")}]}"
+  rules
+}
+
+fn issue_body(pins: List<Pin>, rules: [Text]) -> Text {
+  recipe = "\{\"pages\":{page_count},\"pins\":{json.encode(pins)},\"rules\":[{rules.join(",")}]}"
   "\{\"title\":\"Omnibus\",\"recipe\":{recipe}}"
 }
 
@@ -93,6 +97,27 @@ fn check_contents(lines: [Line], pin: Pin) {
   if next_page != page_count + 1 { panic("the pages don't add up") }
 }
 
+// Each of these musical notes is three characters once it's normalized, so a name made of them is
+// slow to compare. Every rule compares the authors.
+fn publish_long_names(api: web.Client) {
+  magazine = api.post_json<Made>("/magazines", json.object().put("title", "Stave").finish()).id
+  tasks.each_index(page_count, max_tasks: 64, number => {
+    details = json.object()
+      .put("title", "Air")
+      .put("author", "{number.zero_pad(3)}{"\u{1d160}".repeat(197)}")
+      .put("pages", 1)
+      .put("accepted_on", "2026-01-01")
+    _ = api.post_json<Made>("/magazines/{magazine}/pieces", details.finish())
+  })
+
+  rules: List<Text> =
+    List.filled(50, `{"name":"voices","firm":true,"type":"apart","pairs":"same_author"}`)
+  body = web.Body.bytes("application/json", issue_body([], rules))
+  issue = json.decode<Made>(api.post("/magazines/{magazine}/issues", body).body).id
+  _ = api.post("/magazines/{magazine}/issues/{issue}/proposal", :empty)
+  _ = api.post("/magazines/{magazine}/issues/{issue}/publish", :empty)
+}
+
 fn timed<T: Owned, E>(what: Literal, step: fn() -> T fails E) -> T fails E {
   began = Clock.monotonic()
   outcome = step()
@@ -105,6 +130,8 @@ fn main() {
   var api = web.Client { site: web.site(url), timeout: 2m }, server = start()
   login = json.object().put("name", "ann").put("password", "a long password").finish()
   api.auth = web.bearer_from_secret(api.post_json<Joined>("/join", login).token, url)
+  timed("an issue of long names", () => publish_long_names(api))
+
   magazine = api.post_json<Made>("/magazines", json.object().put("title", "Lantern").finish()).id
 
   choices = List.filled_by(100, number => "{number}".pad_end(40, '.'))
@@ -127,7 +154,7 @@ fn main() {
   timed("redefining a field", () => put(api, "/magazines/{magazine}/fields/f0", reordered))
 
   pin = Pin { piece: ids[drawer_size - 1], page: 500 }
-  body = web.Body.bytes("application/json", issue_body(pin))
+  body = web.Body.bytes("application/json", issue_body([pin], heaviest_rules()))
   issue = json.decode<Made>(api.post("/magazines/{magazine}/issues", body).body).id
   proposal =
     timed("proposing", () => api.post("/magazines/{magazine}/issues/{issue}/proposal", :empty))
