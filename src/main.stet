@@ -4,6 +4,7 @@
 import cores
 import settings
 import system
+import unicode
 import server/auth
 import server/config
 import server/http
@@ -21,6 +22,9 @@ import ./state { database }
 
 // A magazine's rows can only be read for someone whom `admit` has found on its staff.
 claim never uses private_rows.read_as except [access.admit]
+
+// Normalizing a name can be slow, so it's done once as a piece is loaded, and not for each rule.
+claim never uses unicode.name_key except [access.Viewer.piece]
 
 fn add_routes(edit router: http.Router<Text>) {
   accounts.add_routes(edit router)
