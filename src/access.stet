@@ -49,7 +49,7 @@ pub fn Viewer.open<T>(self, stored: Private<T>) -> read T {
 
 pub fn Viewer.piece(self, state: State, id: Str) -> Piece? {
   stored = try state.pieces.get(@key(id))
-  Piece { id, details: @open(stored), fields: @description(state, id) }
+  Piece(id, @open(stored), @description(state, id))
 }
 
 pub fn Viewer.description(self, state: State, piece_id: Str) -> Description {

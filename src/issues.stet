@@ -19,10 +19,15 @@ pub fn add_routes(edit router: http.Router<Text>) {
   router.read("GET /magazines/:magazine/issues", list)
   router.read("GET /magazines/:magazine/issues/:id", show)
   router.write("DELETE /magazines/:magazine/issues/:id", delete)
-  router.write("POST /magazines/:magazine/issues/:id/publish", publish)
   router.with(http.Options { max_body: 256 << 10 }, group => {
     group.write("POST /magazines/:magazine/issues", create)
     group.write("PUT /magazines/:magazine/issues/:id", revise)
+  })
+
+  // Between them, this route and the store's rules work out the contents three times. For the
+  // largest issue that's half of the second that a change usually gets.
+  router.with(http.Options { cpu: 5s }, group => {
+    group.write("POST /magazines/:magazine/issues/:id/publish", publish)
   })
 }
 

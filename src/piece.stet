@@ -54,4 +54,15 @@ pub fn Field.allows(self, values: [Choice]) -> Bool {
 // A piece's values, by the field's name. A field that isn't filled in has no entry.
 pub type Description = Map<Text, List<Choice>>
 
-pub data Piece { id: Text, details: Details, fields: Description }
+// Two pieces are by the same author if they have the same `author_key`.
+pub type Piece {
+  pub readonly id: Text,
+  pub readonly details: Details,
+  pub readonly fields: Description,
+  pub readonly author_key: Text,
+}
+  claim @author_key == unicode.name_key(@details.author)
+
+pub fn Piece.new(id: Str, take details: Details, take fields: Description) -> Piece {
+  Piece { id, author_key: unicode.name_key(details.author), details, fields }
+}

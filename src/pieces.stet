@@ -5,10 +5,10 @@ import json { Json }
 import server/http { Created, Reply, Request, Response, SignedIn }
 import server/private_rows { Private }
 import server/verbs { Verbs }
-import ./access
+import ./access { Viewer }
 import ./magazines { PageSize }
-import ./piece { Description, Details, FieldName, Piece }
-import ./state { database }
+import ./piece { Description, Details, FieldName }
+import ./state { database, State }
 
 const max_pieces = 10_000
 
@@ -24,8 +24,13 @@ pub fn add_routes(edit router: http.Router<Text>) {
 // `issue` is the one that the piece belongs to.
 data PieceView is Json { id: Text, details: Flat<Details>, fields: Description, issue: Text? }
 
-fn view_of(piece: Piece, issue: Text?) -> PieceView {
-  PieceView { id: piece.id, details: Flat(piece.details), fields: piece.fields, issue }
+fn view_of(state: State, viewer: Viewer, id: Str, details: Details) -> PieceView {
+  PieceView {
+    id,
+    details: Flat(details),
+    fields: viewer.description(state, id),
+    issue: viewer.holder(state, id),
+  }
 }
 
 fn add(caller: SignedIn<Text>, request: Request, magazine: Str, details: Details) -> Response {
@@ -37,7 +42,7 @@ fn add(caller: SignedIn<Text>, request: Request, magazine: Str, details: Details
 
     id = tx.new_id()
     state.pieces.insert(viewer.key(id), Private(magazine, details))
-    Created(view_of(Piece { id, details, fields: Description() }, none)).respond()
+    Created(view_of(state, viewer, id, details)).respond()
   })
 }
 
@@ -57,12 +62,11 @@ fn list(caller: SignedIn<Text>, request: Request, magazine: Str, wanted: Wanted)
   database.read(request, state => {
     viewer = access.admit(state, caller.id, magazine, :look)
     rows = state.pieces.all_by(it => it.accepted).under(magazine)
-    page = rows.page(wanted.from, wanted.limit, ((_, id), _) => {
-      piece = viewer.piece(state, id) else panic("the index has a piece that the table lacks")
+    page = rows.page(wanted.from, wanted.limit, ((_, id), stored) => {
+      piece = view_of(state, viewer, id, viewer.open(stored))
       if wanted.unfilled is some(name) and piece.fields.has(name) { return none }
-      issue = viewer.holder(state, id)
-      if wanted.waiting and issue is not none { return none }
-      view_of(piece, issue)
+      if wanted.waiting and piece.issue is not none { return none }
+      piece
     })
 
     PieceList { pieces: page.items, next: page.next }
@@ -72,7 +76,7 @@ fn list(caller: SignedIn<Text>, request: Request, magazine: Str, wanted: Wanted)
 fn show(caller: SignedIn<Text>, request: Request, magazine: Str, id: Str) -> PieceView {
   database.read(request, state => {
     viewer = access.admit(state, caller.id, magazine, :look)
-    view_of(error.found(viewer.piece(state, id)), viewer.holder(state, id))
+    view_of(state, viewer, id, error.found(viewer.piece(state, id)).details)
   })
 }
 
@@ -85,12 +89,12 @@ fn amend(
 ) -> Response {
   database.write(request, caller, (state, tx) => {
     viewer = access.admit(state, tx.user_id, magazine, :manage)
-    var piece = error.found(viewer.piece(state, id))
+    piece = error.found(viewer.piece(state, id))
 
     // allow(mass-assignment): an editor sets all of a piece's details
-    piece.details = patch.applied_to(piece.details)
-    state.pieces.put(viewer.key(id), Private(magazine, piece.details))
-    http.json_of(200, view_of(piece, viewer.holder(state, id)))
+    details = patch.applied_to(piece.details)
+    state.pieces.put(viewer.key(id), Private(magazine, details))
+    http.json_of(200, view_of(state, viewer, id, details))
   })
 }
 

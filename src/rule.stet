@@ -1,6 +1,5 @@
 // What a recipe can ask of an issue, and how far a running order falls short of it.
 import json { Json }
-import unicode
 import ./piece { Choice, Field, FieldName, max_pages, Pages, Piece }
 
 pub type Demand = quota(Quota) | apart(Apart) | blank_pages(BlankPages)
@@ -96,7 +95,7 @@ spec fn Quota.total(self, order: [Piece]) -> Int {
 
 spec fn Pairs.includes(self, a: Piece, b: Piece) -> Bool {
   match self {
-    :same_author => unicode.name_key(a.details.author) == unicode.name_key(b.details.author)
+    :same_author => a.author_key == b.author_key
     :same_value(name) => a.fields.get(name) is some(ours)
       and b.fields.get(name) is some(theirs)
       and any value in ours { theirs.has(value) }
@@ -224,10 +223,7 @@ pub fn Pairs.marks(self, piece: Piece) -> Marks {
   }
 
   match self {
-    :same_author => {
-      author = unicode.name_key(piece.details.author)
-      Marks { bears: [author], shuns: [author] }
-    }
+    :same_author => Marks { bears: [piece.author_key], shuns: [piece.author_key] }
     :same_value(name) => {
       values = piece.fields.get(name) else return Marks {}
       Marks { bears: values.map(value => value), shuns: values.map(value => value) }
@@ -251,7 +247,7 @@ pub fn Pairs.marks(self, piece: Piece) -> Marks {
 
 spec fn Pairs.is_borne(self, piece: Piece, mark: Str) -> Bool {
   match self {
-    :same_author => mark == unicode.name_key(piece.details.author)
+    :same_author => mark == piece.author_key
     :same_value(name) => piece.fields.get(name) is some(values)
       and any value in values { value == mark }
     :matching(one, other) =>

@@ -7,23 +7,19 @@ import ./recipe { Pin, Recipe, Rule }
 import ./rule { Apart, BlankPages, Demand, Distance, Filter, Pairs, Quota }
 
 // The piece's id is also its title and its author.
-pub fn sample(id: Str, pages: Pages = 1) -> Piece {
+pub fn sample(id: Str, pages: Pages = 1, facing: Bool = false) -> Piece {
   accepted_on = Date { year: 2026, month: 1, day: 1 }
-  Piece {
-    id,
-    details: Details { title: id, author: id, pages, accepted_on },
-    fields: Description(),
-  }
+  Piece(id, Details { title: id, author: id, pages, facing, accepted_on }, Description())
 }
 
-pub fn tagged(take piece: Piece, field: Str, values: List<Choice>) -> Piece {
-  piece.fields[field] = values
-  piece
+pub fn tagged(piece: Piece, field: Str, values: List<Choice>) -> Piece {
+  var fields = piece.fields
+  fields[field] = values
+  Piece(piece.id, piece.details, fields)
 }
 
-pub fn written_by(take piece: Piece, author: Str) -> Piece {
-  piece.details.author = author
-  piece
+pub fn written_by(piece: Piece, author: Str) -> Piece {
+  Piece(piece.id, Details { ..piece.details, author }, piece.fields)
 }
 
 const forms: List<Choice> = ["poem", "story", "essay"]
@@ -33,12 +29,11 @@ const themes: List<Choice> = ["sea", "home", "war", "love", "work"]
 pub fn random_drawer(edit rng: Rng, size: Size, longest: Int) -> List<Piece> {
   List.filled_by(size, at => {
     form = rng.below(forms.size)
-    var piece = sample("{at}", 1 + rng.below(if form == 0 { 2 } else { longest }))
-    piece.details.facing = form == 0 and piece.details.pages == 2 and rng.chance(0.7)
-    piece.details.author = "Author {rng.below(size / 2 + 1)}"
-    if rng.chance(0.9) { piece.fields["form"] = [forms[form]] }
-    piece.fields["theme"] = rng.sample(themes, 1 + rng.below(2))
-    piece
+    pages = 1 + rng.below(if form == 0 { 2 } else { longest })
+    facing = form == 0 and pages == 2 and rng.chance(0.7)
+    var piece = written_by(sample("{at}", pages, facing), "Author {rng.below(size / 2 + 1)}")
+    if rng.chance(0.9) { piece = tagged(piece, "form", [forms[form]]) }
+    tagged(piece, "theme", rng.sample(themes, 1 + rng.below(2)))
   })
 }
 

@@ -140,9 +140,9 @@ const traits: List<FieldName> = ["theme", "place", "mood"]
 fn varied_drawer(edit rng: Rng, size: Size, choice_count: Size) -> List<Piece> {
   choices = List.filled_by(choice_count, number => Choice("{number}"))
   List.filled_by(size, at => {
-    var piece = sample("{at}", if rng.chance(0.25) { 2 } else { 1 })
-    piece.details.facing = piece.details.pages == 2 and rng.chance(0.5)
-    for name in traits { piece.fields[name] = rng.sample(choices, 2) }
+    pages = if rng.chance(0.25) { 2 } else { 1 }
+    var piece = sample("{at}", pages, facing: pages == 2 and rng.chance(0.5))
+    for name in traits { piece = tagged(piece, name, rng.sample(choices, 2)) }
     piece
   })
 }
@@ -184,8 +184,7 @@ test "no page is left blank that one of the oldest waiting pieces could have had
 
 test "eight pinned pieces that fill the issue exactly are put in an order that fits" {
   lengths: List<Pages> = [2, 12, 4, 2, 2, 4, 2, 2]
-  var drawer = List.filled_by(lengths.size, at => sample("{at}", lengths[at]))
-  for at in [3, 4] { drawer[at].details.facing = true }
+  drawer = List.filled_by(lengths.size, at => sample("{at}", lengths[at], facing: at is 3 | 4))
   recipe = """
     \{"pages":31,"pins":[\{"piece":"1"},\{"piece":"4"},\{"piece":"5"},\{"piece":"3"},\{"piece":"6"},
     \{"piece":"2","page":15},\{"piece":"7","page":30},\{"piece":"0","page":1}]}

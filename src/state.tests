@@ -5,12 +5,13 @@ import format { Flat }
 import ./piece { Choice }
 import ./recipe { Pin }
 import ./rule { Demand, Filter, Quota }
-import ./samples
 
-fn stored_piece(pages: piece.Pages) -> Private<Details> {
+fn ode_of(pages: piece.Pages) -> Details {
   accepted_on = Date { year: 2026, month: 1, day: 1 }
-  Private("m", Details { title: "Ode", author: "Bo", pages, accepted_on })
+  Details { title: "Ode", author: "Bo", pages, accepted_on }
 }
+
+fn stored_piece(pages: piece.Pages) -> Private<Details> { Private("m", ode_of(pages)) }
 
 fn stored_issue(pinned: List<Text>, pages: piece.Pages = 2) -> Private<Issue> {
   recipe = Recipe { pages, pins: pinned.map(piece => Pin { piece }) }
@@ -229,8 +230,7 @@ fn ode_in(is_published: Bool) -> Private<Issue> {
 
 // The contents of an issue of this many pages that has just the ode.
 fn printed_in(pages: piece.Pages) -> Private<Contents> {
-  var ode = samples.written_by(samples.sample("ode", 2), "Bo")
-  ode.details.title = "Ode"
+  ode = piece.Piece("ode", ode_of(2), Description())
   Private("m", Recipe { pages }.compose([ode]) else panic("the ode fits"))
 }
 
