@@ -38,6 +38,7 @@ type Packer {
 
 // Places all that's left from this page on, with at most `spare` blank pages. If it can't, it
 // leaves the order and the piles as they were.
+// allow(may-not-terminate): each call places another piece, and there are at most 1,000
 fn Packer.fill(edit self, page: Int, next_fixed: Size, spare: Int) -> Bool {
   situation = (page, @piles.map(pile => pile.size))
   if spare < 0 or @dead_ends.has(situation) or @dead_ends.size >= max_dead_ends { return false }
