@@ -3,6 +3,7 @@
 // at a field with many values, since that takes the most work.
 //
 // It starts in an empty folder, with the program's path in PROGRAM and its address in URL.
+import error
 import exec
 import json { Json }
 import random
@@ -26,7 +27,13 @@ data Issue is Json { contents: List<Line> }
 // 110,000 writes, so that's discarded.
 fn start() -> exec.Child {
   program = settings.program("PROGRAM") else panic("PROGRAM isn't set")
-  options = exec.Start { output: :pipe, error: :discard, overrides: exec.any_environment() }
+  options = exec.Start {
+    output: :pipe,
+    error: :discard,
+    settings: [exec.EnvVar { name: "STET_MEMORY", value: "2G" }],
+    overrides: exec.any_environment(),
+  }
+
   :started(server) = exec.start(program, options) else panic("the server didn't start")
   if Exec.stream(server, :output)?.next() is none { panic("the server didn't start") }
   server
@@ -118,6 +125,26 @@ fn publish_long_names(api: web.Client) {
   _ = api.post("/magazines/{magazine}/issues/{issue}/publish", :empty)
 }
 
+// One editor asks for many searches of the whole drawer at once. Each is either done or told to
+// wait.
+fn propose_in_a_crowd(api: web.Client, magazine: Str) {
+  body = web.Body.bytes("application/json", issue_body([], []))
+  issue = json.decode<Made>(api.post("/magazines/{magazine}/issues", body).body).id
+  were_done = tasks.map_index(40, max_tasks: 40, _ => {
+    _ = api.post(
+      "/magazines/{magazine}/issues/{issue}/proposal",
+      :empty,
+    ) catch error.Error { status: 429, .. } {
+      return false
+    }
+
+    true
+  })
+
+  if not were_done.has(true) { panic("no search was done") }
+  _ = api.request("/magazines/{magazine}/issues/{issue}", web.Request { method: "DELETE" })
+}
+
 fn timed<T: Owned, E>(what: Literal, step: fn() -> T fails E) -> T fails E {
   began = Clock.monotonic()
   outcome = step()
@@ -134,7 +161,7 @@ fn main() {
 
   magazine = api.post_json<Made>("/magazines", json.object().put("title", "Lantern").finish()).id
 
-  choices = List.filled_by(100, number => "{number}".pad_end(40, '.'))
+  choices = List.filled_by(100, number => number.zero_pad(2) + "\u{1f30a}".repeat(38))
   definition = json.object().put("choices", choices).put("multiple", true).finish()
   for field in 0..field_count {
     put(api, "/magazines/{magazine}/fields/f{field}", definition)
@@ -152,6 +179,8 @@ fn main() {
   // The store's rules only look at a field that really changes.
   reordered = json.object().put("choices", choices.reversed()).put("multiple", true).finish()
   timed("redefining a field", () => put(api, "/magazines/{magazine}/fields/f0", reordered))
+
+  timed("a crowd of searches", () => propose_in_a_crowd(api, magazine))
 
   pin = Pin { piece: ids[drawer_size - 1], page: 500 }
   body = web.Body.bytes("application/json", issue_body([pin], heaviest_rules()))
