@@ -10,7 +10,9 @@ import server/config
 import server/http
 import server/members
 import server/private_rows
+import server/rate
 import server/saved_state
+import server/slots
 import ./access
 import ./accounts
 import ./fields
@@ -25,6 +27,11 @@ claim never uses private_rows.read_as except [access.admit]
 
 // Normalizing a name can be slow, so it's done once as a piece is loaded, and not for each rule.
 claim never uses unicode.name_key except [access.Viewer.piece]
+
+// A whole drawer can take hundreds of megabytes. It's only loaded for a search that's within the
+// rate limit, and whose turn has come.
+claim before proposals.candidates_for(_, _, _) inside proposals.propose { rate.enforce returned _ }
+claim before proposals.candidates_for(_, _, _) inside slots.run_when_free { true }
 
 fn add_routes(edit router: http.Router<Text>) {
   accounts.add_routes(edit router)

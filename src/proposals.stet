@@ -26,7 +26,7 @@ pub fn add_routes(edit router: http.Router<Text>) {
 
 // The search is too slow to hold up other writers, so it runs before the change, which then checks
 // that nothing it relied on has moved.
-fn propose(caller: SignedIn<Text>, request: Request, magazine: Str, id: Str) -> Response {
+pub fn propose(caller: SignedIn<Text>, request: Request, magazine: Str, id: Str) -> Response {
   (recipe, candidates) = database.read(request, state => {
     viewer = access.admit(state, caller.id, magazine, :manage)
     (issues.unpublished(state, viewer, id).recipe, candidates_for(state, viewer, id))
@@ -57,7 +57,7 @@ fn propose(caller: SignedIn<Text>, request: Request, magazine: Str, id: Str) -> 
 }
 
 // The pieces that are in no other issue, oldest first.
-fn candidates_for(state: State, viewer: Viewer, issue_id: Str) -> List<Piece> {
+pub fn candidates_for(state: State, viewer: Viewer, issue_id: Str) -> List<Piece> {
   keys = state.pieces.all_by(it => it.accepted).under(viewer.magazine()).keys()
   ids = keys.map(((_, id)) => id).filter(id => viewer.is_free_for(state, id, issue_id))
   viewer.pieces(state, ids) else panic("the index has a piece that the table lacks")
