@@ -59,7 +59,7 @@ pub fn main() {
   http_config.validate(host)
   opened = database.open()
   operator = opened.operator()
-  with saved_state.Store = take opened {
+  with saved_state.Store = take opened, slots.Slots = slots.SlotTable.new() {
     issues.save_missing_contents(operator)
     cores.each(config.core_count(port), _ => {
       http.serve(

@@ -4,6 +4,7 @@ import json { Json }
 import server/http { Request, Response, SignedIn }
 import server/private_rows { Private }
 import server/rate
+import server/slots
 import server/verbs { Verbs }
 import ./access { Viewer }
 import ./issues
@@ -13,27 +14,45 @@ import ./search
 import ./state { database, State }
 
 const searches = rate.Rate { name: "searches", n: 30, per: 1m }
+const max_searches_at_once = 4
+
+// This leaves enough of a request's 30 s for the largest search.
+const max_wait = 10s
 
 pub fn add_routes(edit router: http.Router<Text>) {
   // Leave `time_limit` at its default. With one set, a long search is stopped at the CPU limit in
-  // the simulated server.
-  router.with(http.Options { memory: 512 << 20 }, group => {
+  // the simulated server. Freeing the largest drawer is one step, which can outlast the usual
+  // `cpu`.
+  router.with(http.Options { memory: 512 << 20, cpu: 5s }, group => {
     group.write("POST /magazines/:magazine/issues/:id/proposal", propose)
   })
 
   router.write("DELETE /magazines/:magazine/issues/:id/proposal", withdraw)
 }
 
-// The search is too slow to hold up other writers, so it runs before the change, which then checks
-// that nothing it relied on has moved.
+// Searches take turns, so that together they can't use up the memory, or make each other time out.
 pub fn propose(caller: SignedIn<Text>, request: Request, magazine: Str, id: Str) -> Response {
-  (recipe, candidates) = database.read(request, state => {
-    viewer = access.admit(state, caller.id, magazine, :manage)
-    (issues.unpublished(state, viewer, id).recipe, candidates_for(state, viewer, id))
+  // A request that would be refused anyway doesn't count as a search, or wait for a turn.
+  database.read(request, state => {
+    _ = issues.unpublished(state, access.admit(state, caller.id, magazine, :manage), id)
   })
 
   rate.enforce(searches, caller.id)
-  order = request.compute(() => search.best_order(recipe, candidates))
+  slots.run_when_free("searches", () => max_searches_at_once, max_wait, max_per_tenant: 1, () => {
+    search_and_save(caller, request, magazine, id)
+  }) else fail error.new(429, "other searches are still running, so try again", code: "busy")
+}
+
+// The search is too slow to hold up other writers, so it runs before the change, which then checks
+// that nothing it relied on has moved.
+fn search_and_save(caller: SignedIn<Text>, request: Request, magazine: Str, id: Str) -> Response {
+  // The drawer is frozen so that the read doesn't copy it.
+  (recipe, candidates) = database.read(request, state => {
+    viewer = access.admit(state, caller.id, magazine, :manage)
+    (issues.unpublished(state, viewer, id).recipe, Frozen.of(candidates_for(state, viewer, id)))
+  })
+
+  order = request.compute(() => search.best_order(recipe, candidates.value))
 
   database.write(request, caller, (state, tx) => {
     viewer = access.admit(state, tx.user_id, magazine, :manage)

@@ -1,6 +1,6 @@
 import tasks
-import server/scenarios { kill, Reply, start }
-import ./scenes { issue_body, open_office, pinning, with_server }
+import server/scenarios { kill, Reply, set_disk_fault, start }
+import ./scenes { issue_body, open_office, pinning, sign_up, with_server }
 
 // The contents list in short, as in "1-1 Ode, 2-3 blank".
 fn contents(issue: Reply) -> Text {
@@ -108,7 +108,11 @@ test "whatever fails, two issues that are proposed at once share no piece" with 
     office = open_office()
     for title in ["First", "Second"] { _ = office.accept(title, 1) }
     issues = [office.draft(`{"pages":1}`), office.draft(`{"pages":1}`)]
-    replies = simulate(() => tasks.map_index(2, i => office.propose(issues[i])))
+
+    // One person's searches take turns, so it takes two editors for them to overlap.
+    editors = [office.editor, sign_up("bo")]
+    expect office.appoint("bo", "editor").status() == 200
+    replies = simulate(() => tasks.map_index(2, i => editors[i].post("{issues[i]}/proposal", "")))
 
     for i, reply in replies {
       if reply.end is :status(200) {
@@ -148,6 +152,32 @@ test "one person gets 30 searches a minute" with scenarios {
     issue = office.draft(`{"pages":1}`)
     for _ in 0..30 { expect office.propose(issue).status() == 200 }
     expect office.propose(issue).status() == 429
+  })
+}
+
+test "one editor's searches take turns, so neither spoils the other" with scenarios {
+  with_server(() => {
+    office = open_office()
+    for title in ["First", "Second"] { _ = office.accept(title, 1) }
+    issues = [office.draft(`{"pages":1}`), office.draft(`{"pages":1}`)]
+    replies = simulate(only: [], () => tasks.map_index(2, i => office.propose(issues[i])))
+    expect replies.map(reply => contents(reply)).sorted() == ["1-1 First", "1-1 Second"]
+  })
+}
+
+test "a search that gets no turn in time is refused, and saves nothing" with scenarios {
+  with_server(() => {
+    office = open_office()
+    issues = [office.draft(`{"pages":1}`), office.draft(`{"pages":1}`)]
+    set_disk_fault(:slow(20s))
+    replies =
+      tasks.map_index(2, i => office.editor.with_timeout(2m).post("{issues[i]}/proposal", ""))
+    set_disk_fault(:ok)
+
+    expect replies.map(reply => reply.status()).sorted() == [200, 429]
+    expect replies.any(reply => reply.status() == 429 and reply.text_at("error") == "busy")
+    expect issues.map(issue => office.editor.get(issue).text_at("status")).sorted()
+      == ["draft", "proposed"]
   })
 }
 

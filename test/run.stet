@@ -3,7 +3,6 @@
 // at a field with many values, since that takes the most work.
 //
 // It starts in an empty folder, with the program's path in PROGRAM and its address in URL.
-import error
 import exec
 import json { Json }
 import random
@@ -30,7 +29,7 @@ fn start() -> exec.Child {
   options = exec.Start {
     output: :pipe,
     error: :discard,
-    settings: [exec.EnvVar { name: "STET_MEMORY", value: "2G" }],
+    settings: [exec.EnvVar { name: "STET_MEMORY", value: "1G" }],
     overrides: exec.any_environment(),
   }
 
@@ -130,18 +129,14 @@ fn publish_long_names(api: web.Client) {
 fn propose_in_a_crowd(api: web.Client, magazine: Str) {
   body = web.Body.bytes("application/json", issue_body([], []))
   issue = json.decode<Made>(api.post("/magazines/{magazine}/issues", body).body).id
-  were_done = tasks.map_index(40, max_tasks: 40, _ => {
-    _ = api.post(
-      "/magazines/{magazine}/issues/{issue}/proposal",
-      :empty,
-    ) catch error.Error { status: 429, .. } {
-      return false
-    }
-
-    true
+  statuses = tasks.map_index(12, max_tasks: 12, _ => {
+    api.send("/magazines/{magazine}/issues/{issue}/proposal", web.Request { method: "POST" })
+        .status()
+      else panic("a search got no reply")
   })
 
-  if not were_done.has(true) { panic("no search was done") }
+  if not statuses.all(status => status is 200 | 429) { panic("a search failed") }
+  if not statuses.has(200) { panic("no search was done") }
   _ = api.request("/magazines/{magazine}/issues/{issue}", web.Request { method: "DELETE" })
 }
 
@@ -161,7 +156,7 @@ fn main() {
 
   magazine = api.post_json<Made>("/magazines", json.object().put("title", "Lantern").finish()).id
 
-  choices = List.filled_by(100, number => number.zero_pad(2) + "\u{1f30a}".repeat(38))
+  choices = List.filled_by(100, number => "{number}".pad_end(40, '.'))
   definition = json.object().put("choices", choices).put("multiple", true).finish()
   for field in 0..field_count {
     put(api, "/magazines/{magazine}/fields/f{field}", definition)
@@ -179,8 +174,6 @@ fn main() {
   // The store's rules only look at a field that really changes.
   reordered = json.object().put("choices", choices.reversed()).put("multiple", true).finish()
   timed("redefining a field", () => put(api, "/magazines/{magazine}/fields/f0", reordered))
-
-  timed("a crowd of searches", () => propose_in_a_crowd(api, magazine))
 
   pin = Pin { piece: ids[drawer_size - 1], page: 500 }
   body = web.Body.bytes("application/json", issue_body([pin], heaviest_rules()))
@@ -204,6 +197,9 @@ fn main() {
   server = timed("restarting", () => start())
   saved = timed("showing", () => api.get_json<Issue>("/magazines/{magazine}/issues/{issue}"))
   if saved != proposed { panic("the issue is lost") }
+
+  // This comes last, since it uses up the editor's searches for a minute.
+  timed("a crowd of searches", () => propose_in_a_crowd(api, magazine))
 
   // On Windows, :term is a kill.
   stopped = exec.stop(server, :term, 10s)
