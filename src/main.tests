@@ -22,7 +22,9 @@ fn set_up_customer(name: Str) -> Customer {
     \{"pages":6,"pins":[\{"piece":"{ode}","page":2},\{"piece":"{office.accept("{name} note", 1)}"}],"rules":[
     \{"name":"poem","firm":true,"type":"quota","of":\{"fields":\{"form":"poem","theme":"sea"}},"at_least":1},
     \{"name":"forms","firm":true,"type":"apart","pairs":\{"same_value":"form"}},
-    \{"name":"alone","firm":false,"type":"apart","pairs":\{"matching":[\{"piece":"{ode}"},\{}]}}]}
+    \{"name":"alone","firm":false,"type":"apart","pairs":\{"matching":[\{"piece":"{ode}"},\{}]}},
+    \{"name":"both","firm":false,"type":"apart","pairs":\{"matching":[
+    \{"fields":\{"form":"poem","theme":"sea"}},\{"fields":\{"form":"story","theme":"home"}}]}}]}
     """
   issue = office.draft(recipe, "{name} spring")
   expect office.editor.put(issue, issue_body(recipe, "{name} summer")).status() == 200

@@ -173,6 +173,9 @@ test "no piece belongs to two issues" {
   issues = sample_state().issues
   expect issues.has_conflict(("m", "summer"), stored_issue(["tale", "ode"], 9))
   expect not issues.has_conflict(("m", "summer"), stored_issue(["tale"], 9))
+
+  // This one has the ode in its running order, but not among its pins.
+  expect issues.has_conflict(("m", "summer"), ode_in(is_published: each(false, true)))
 }
 
 test "an issue follows its recipe" {
