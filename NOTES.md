@@ -11,7 +11,23 @@ The spec is a short brief. These are the choices that its owner is most likely t
 - **What does a rule make of a field that nobody has filled in?** The piece has none of its values.
   So "at most two dark pieces" doesn't count one whose mood is still empty.
 - **What if a piece is edited after it's proposed?** The edit is refused if the issue would then
-  break a firm rule or no longer fit, so that a reader can't undo an editor's proposal.
+  break a firm rule or no longer fit, so that a reader can't undo an editor's proposal. So an unread
+  piece can be proposed under "nothing dark", and a reader who then finds it dark can't record that,
+  and no editor is told. The alternative is to accept the edit, and withdraw the proposal.
+- **How hard should the search try?** It stops after a fixed amount of work, and doesn't say if that
+  cut it short. It gives `no_fit` for 200 pages in a strict rotation of three forms. At 1,000 pages
+  with 50 `apart` rules, it can pass over most of the oldest work, or leave most pages blank. A longer
+  search would have to run in the background.
+- **When are two authors the same?** When their names differ only in case, in spaces at the ends or in
+  how an accent was typed. A doubled space, a curly apostrophe or "IŞIK" for "Işık" makes another
+  author, whom a firm rule won't keep apart. The alternative is a list of authors to choose from.
+- **Which proposal is published?** The one that's saved at that moment, even if another editor has
+  just replaced it, and that can't be undone. The request could name the one that its sender saw.
+- **Who may sign up?** Anyone who can reach the server. One account can store over 10 GB of recipes,
+  and once memory is full, nobody can add anything. It can also add a stranger as a reader, who can't
+  leave. A public server would need invitations, or a quota in bytes.
+- **Does published work count toward the limits?** Yes, for good. It takes up some of a magazine's
+  10,000 pieces, and the fields and choices that it uses can never be removed.
 
 ## What must always hold
 1. A proposed issue never breaks a firm rule, and it names each preference that it doesn't meet.

@@ -9,7 +9,7 @@ import ./piece { Piece }
 import ./recipe { Recipe }
 import ./scoring { Cost, Scorer }
 
-// This is about a second of work, or several seconds for the largest issue and drawer.
+// This is about a second of work, or ten or more for the largest issue and drawer.
 pub const usual_steps = 1_500_000_000
 
 // Returns the best order that was found, which breaks the recipe if none was found that doesn't.
