@@ -23,7 +23,7 @@ The spec is a short brief. These are the choices that its owner is most likely t
   author, whom a firm rule won't keep apart. The alternative is a list of authors to choose from.
 - **Which proposal is published?** The one that's saved at that moment, even if another editor has
   just replaced it, and that can't be undone. The request could name the one that its sender saw.
-- **Who may sign up?** Anyone who can reach the server. One account can store over 10 GB of recipes,
+- **Who may sign up?** Anyone who can reach the server. One account's recipes can take over 10 GB,
   and once memory is full, nobody can add anything. It can also add a stranger as a reader, who can't
   leave. A public server would need invitations, or a quota in bytes.
 - **Does published work count toward the limits?** Yes, for good. It takes up some of a magazine's
