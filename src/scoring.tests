@@ -1,4 +1,5 @@
 import format { Flat }
+import json
 import random
 import ./recipe { Rule }
 import ./rule { BlankPages }
@@ -41,4 +42,14 @@ test "pieces that run past the end don't miss a limit on blank pages" {
 
   var scorer = Scorer(Recipe { pages: 2, rules: [limit] }, [sample("a", 3)])
   expect scorer.score([0]) == Cost { firm: 1 }
+}
+
+test "an order that meets its quotas by running past the end isn't under the floor" {
+  recipe = json.decode_strict<Recipe>("""
+    \{"pages":2,"rules":[
+    \{"name":"long","firm":true,"type":"quota","unit":"pages","at_least":3},
+    \{"name":"long","firm":false,"type":"quota","unit":"pages","at_least":3}]}
+    """)
+  var scorer = Scorer(recipe, [sample("a", 3)])
+  expect scorer.floor([]) <= scorer.score([0])
 }
