@@ -159,7 +159,8 @@ pub fn Scorer.floor(edit self, chosen: [Size]) -> Cost {
     cost.add(misses, rule.weight)
   }
 
-  cost
+  // Running one page past the end is only one miss, and might meet every quota.
+  min(cost, Cost { firm: 1 })
 }
 
 fn Cost.add(edit self, misses: Int, weight: Int?) {
