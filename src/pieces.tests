@@ -1,5 +1,5 @@
 import server/scenarios { kill, start }
-import ./scenes { open_office, with_server }
+import ./scenes { open_office, sign_up, with_server }
 
 test "the drawer lists the oldest work first, and outlasts a crash" with scenarios {
   with_server(() => {
@@ -38,5 +38,23 @@ test "an editor takes a piece out of the drawer" with scenarios {
     expect office.reader.delete(piece).status() == 403
     expect office.editor.delete(piece).status() == 204
     expect office.editor.get(piece).status() == 404
+  })
+}
+
+test "a slip in the name of an unfilled field is refused" with scenarios {
+  with_server(() => {
+    office = open_office()
+    expect office.editor.put("{office.path}/fields/mood", `{"choices":["light"]}`).status() == 200
+    (a, b) = (office.accept("A", 1), office.accept("B", 1))
+    expect office.describe(b, "mood", ["light"]).status() == 200
+    unread = office.reader.get("{office.path}/pieces?unfilled=mood")
+    expect unread.int_at("pieces.size") == 1 and unread.text_at("pieces.0.id") == a
+
+    slip = "{office.path}/pieces?unfilled=mod"
+    expect sign_up("bo").get(slip).status() == 404
+    for member in [office.editor, office.reader] {
+      refusal = member.get(slip)
+      expect refusal.status() == 400 and refusal.text_at("field") == "unfilled"
+    }
   })
 }
