@@ -1,3 +1,4 @@
+import random
 import server/scenarios { kill, start }
 import ./scenes { open_office, sign_up, with_server }
 
@@ -55,6 +56,29 @@ test "a slip in the name of an unfilled field is refused" with scenarios {
     for member in [office.editor, office.reader] {
       refusal = member.get(slip)
       expect refusal.status() == 400 and refusal.text_at("field") == "unfilled"
+    }
+  })
+}
+
+test "the pieces listed as unfilled are those that are left to fill in" (seed: u32) with scenarios {
+  with_server(() => {
+    var rng = random.new(seed)
+    (office, neighbor) = (open_office(), open_office("bo"))
+    office.define_fields()
+    expect neighbor.editor.put("{neighbor.path}/fields/era", `{"choices":["old"]}`).status() == 200
+    ids = List.filled_by(rng.below(3), _ => office.accept("Ode", 1))
+
+    for (name, value) in [("mood", "dark"), ("form", "poem"), ("for", "poem"), ("era", "old")] {
+      if rng.chance(0.3) { _ = office.editor.delete("{office.path}/fields/{name}") }
+      finished = rng.below(ids.size + 1)
+      for id in ids[..finished] { _ = office.describe(id, name, [value]) }
+
+      listed = office.reader.get("{office.path}/pieces?unfilled={name}&waiting={rng.chance(0.5)}")
+      if office.reader.get("{office.path}/fields").body.contains(json.quote(name)) {
+        expect json.decode<PieceList>(listed.body).pieces.map(piece => piece.id) == ids[finished..]
+      } else {
+        expect listed.status() == 400 and listed.text_at("field") == "unfilled"
+      }
     }
   })
 }
