@@ -33,6 +33,7 @@
   be removed.
 - A field's values come from its list of choices, spelled exactly. A field can't be deleted, or lose
   a choice, while a piece or a recipe uses it.
+- `?unfilled=` with no name filters nothing.
 - A piece that's in an issue can't be deleted. One that a rule only names can, and the rule's filter
   then matches nothing.
 - Pieces that were accepted on the same day rank in the order that they were entered. A date may be

@@ -13,6 +13,7 @@ fn set_up_customer(name: Str) -> Customer {
   ode = office.accept("{name} ode", 2, facing: true)
   expect office.describe(ode, "form", ["poem"]).status() == 200
   expect office.describe(ode, "theme", ["sea", "home"]).status() == 200
+  expect office.reader.get("{office.path}/pieces?unfilled=form").status() == 200
   expect office.editor.delete("{office.path}/fields/mood").status() == 204
   expect office.editor.put("{office.path}/fields/era", `{"choices":["old"],"multiple":false}`)
       .status()

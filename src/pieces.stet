@@ -61,6 +61,14 @@ data PieceList is Json { pieces: List<PieceView>, next: Text? }
 fn list(caller: SignedIn<Text>, request: Request, magazine: Str, wanted: Wanted) -> PieceList {
   database.read(request, state => {
     viewer = access.admit(state, caller.id, magazine, :look)
+    if wanted.unfilled is some(name) {
+      _ = error.check_field(
+        "unfilled",
+        viewer.field(state, name),
+        "names a field that doesn't exist",
+      )
+    }
+
     rows = state.pieces.all_by(it => it.accepted).under(magazine)
     page = rows.page(wanted.from, wanted.limit, ((_, id), stored) => {
       piece = view_of(state, viewer, id, viewer.open(stored))
