@@ -37,6 +37,32 @@ test "a proposal fits around its pins, favors the oldest work and outlasts a cra
   })
 }
 
+// The titles in a two-page issue with one piece by each author, if C is the newest and is by Bo.
+fn one_each(author_of_a: Str, author_of_b: Str) -> List<Text> {
+  office = open_office()
+  _ = office.accept("A", 1, author: author_of_a)
+  b = office.accept("B", 1, author: author_of_b)
+  _ = office.accept("C", 1, author: "Bo")
+  expect office.reader.get("{office.path}/pieces/{b}").text_at("author") == author_of_b
+
+  proposed = office.propose(office.draft("""
+    \{"pages":2,"rules":[
+    \{"name":"One each","firm":true,"type":"apart","pairs":"same_author","distance":"whole_issue"}]}
+    """))
+  List.filled_by(2, at => proposed.text_at("contents.{at}.piece.title")).sorted()
+}
+
+test "one poet is one author, however the spaces and apostrophes were typed" with scenarios {
+  (a, b) =
+    each(("Pat O'Neil", "pat  O\u{2019}Neil"), ("Ann Lee", "Ann\u{a0}Lee"), ("Ann Lee", "Ann\tLee"))
+  with_server(() => { expect one_each(a, b) == ["A", "C"] })
+}
+
+test "a name that lacks a space or an apostrophe is another author's" with scenarios {
+  (a, b) = each(("Pat O'Neil", "Pat ONeil"), ("Ann Lee", "AnnLee"))
+  with_server(() => { expect one_each(a, b) == ["A", "B"] })
+}
+
 const no_dark_work = """
   \{"pages":2,"rules":[
   \{"name":"nothing dark","firm":true,"type":"quota","of":\{"fields":\{"mood":"dark"}},"at_most":0},

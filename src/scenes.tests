@@ -33,10 +33,11 @@ pub fn Office.accept(
   pages: Int,
   on: Str = "2026-01-01",
   facing: Bool = false,
+  author: Str? = none,
 ) -> Text {
   details = json.object()
     .put("title", title)
-    .put("author", "Author of {title}")
+    .put("author", author else "Author of {title}")
     .put("pages", pages)
     .put("facing", facing)
     .put("accepted_on", on)
