@@ -2,7 +2,7 @@
 import error
 import server/private_rows { Private, Reader }
 import server/saved_state { Tx }
-import ./piece { Description, Field, Piece }
+import ./piece { Description, Field, NameMatching, Piece }
 import ./recipe { Contents }
 import ./state { Issue, Role, State }
 
@@ -47,9 +47,9 @@ pub fn Viewer.open<T>(self, stored: Private<T>) -> read T {
   stored.read(@reader) else panic("a row is stored under another magazine's key")
 }
 
-pub fn Viewer.piece(self, state: State, id: Str) -> Piece? {
+pub fn Viewer.piece(self, state: State, id: Str, names: NameMatching = :current) -> Piece? {
   stored = try state.pieces.get(@key(id))
-  Piece(id, @open(stored), @description(state, id))
+  Piece(id, @open(stored), @description(state, id), names)
 }
 
 pub fn Viewer.description(self, state: State, piece_id: Str) -> Description {
@@ -57,9 +57,14 @@ pub fn Viewer.description(self, state: State, piece_id: Str) -> Description {
 }
 
 // Returns none if any of them doesn't exist.
-pub fn Viewer.pieces(self, state: State, ids: [Text]) -> List<Piece>? {
+pub fn Viewer.pieces(
+  self,
+  state: State,
+  ids: [Text],
+  names: NameMatching = :current,
+) -> List<Piece>? {
   var pieces = List<Piece>()
-  for id in ids { pieces.push(try @piece(state, id)) }
+  for id in ids { pieces.push(try @piece(state, id, names)) }
   pieces
 }
 
@@ -67,8 +72,13 @@ pub fn Viewer.issue(self, state: State, id: Str) -> Issue? { @open(try state.iss
 
 // Works out the contents from the pieces as they are now. Returns none for a draft, or if the
 // running order doesn't keep the recipe.
-pub fn Viewer.compose(self, state: State, issue: Issue) -> Contents? {
-  issue.recipe.compose(try @pieces(state, try issue.order))
+pub fn Viewer.compose(
+  self,
+  state: State,
+  issue: Issue,
+  names: NameMatching = :current,
+) -> Contents? {
+  issue.recipe.compose(try @pieces(state, try issue.order, names))
 }
 
 pub fn Viewer.printed(self, state: State, issue_id: Str) -> Contents? {

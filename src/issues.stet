@@ -168,7 +168,7 @@ pub fn save_missing_contents(operator: Operator) {
     for (_, id) in saved.issues.all().under(magazine).keys() {
       if saved.printed.has(viewer.key(id)) or not saved.is_published(viewer, id) { continue }
       issue = error.found(viewer.issue(saved, id))
-      contents = viewer.compose(saved, issue) else {
+      contents = viewer.compose(saved, issue, :first_release) else {
         Log.line("published issue {id} no longer follows its recipe, so it can't be shown")
         continue
       }

@@ -54,15 +54,38 @@ pub fn Field.allows(self, values: [Choice]) -> Bool {
 // A piece's values, by the field's name. A field that isn't filled in has no entry.
 pub type Description = Map<Text, List<Choice>>
 
+// How authors' names are compared. `first_release` is only for the issues that it published, which
+// have to go on reading as they did.
+pub type NameMatching = current | first_release
+
+fn NameMatching.key(self, author: Str) -> Text {
+  // Case is folded first, since that turns ŉ into ʼn.
+  folded = unicode.name_key(author)
+  match self {
+    :first_release => folded
+    :current => unicode.words(folded)
+      .join(" ")
+      .replace("\u{2019}", "'")
+      .replace("\u{2018}", "'")
+      .replace("\u{2bc}", "'")
+  }
+}
+
 // Two pieces are by the same author if they have the same `author_key`.
 pub type Piece {
   pub readonly id: Text,
   pub readonly details: Details,
   pub readonly fields: Description,
   pub readonly author_key: Text,
+  names: NameMatching,
 }
-  claim @author_key == unicode.name_key(@details.author)
+  claim @author_key == @names.key(@details.author)
 
-pub fn Piece.new(id: Str, take details: Details, take fields: Description) -> Piece {
-  Piece { id, author_key: unicode.name_key(details.author), details, fields }
+pub fn Piece.new(
+  id: Str,
+  take details: Details,
+  take fields: Description,
+  names: NameMatching = :current,
+) -> Piece {
+  Piece { id, author_key: names.key(details.author), details, fields, names }
 }

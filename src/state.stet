@@ -5,7 +5,7 @@ import server/saved_state { Tx }
 import server/store
 import ./access
 import ./recipe { Contents, Recipe, Rule }
-import ./piece { Description, Details, Field, Title }
+import ./piece { Description, Details, Field, NameMatching, Title }
 
 pub data Magazine { title: Title, founder: Text }
 
@@ -179,7 +179,10 @@ pub State is saved_state.Stored {
     printed_are_true = printed.all_changes(before.printed, ((magazine, id), _, _) => {
       viewer = access.admit_writer(before, tx, magazine) else return false
       issue = viewer.issue(after, id) else return false
-      issue.is_published and viewer.printed(after, id) == viewer.compose(after, issue)
+
+      // Only the first release published an issue without saving its contents.
+      names: NameMatching = if before.is_published(viewer, id) { :first_release } else { :current }
+      issue.is_published and viewer.printed(after, id) == viewer.compose(after, issue, names)
     })
 
     tx.guard_rule("the contents that are saved are the published issue's", printed_are_true)

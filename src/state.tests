@@ -4,7 +4,7 @@
 import format { Flat }
 import ./piece { Choice }
 import ./recipe { Pin }
-import ./rule { Demand, Filter, Quota }
+import ./rule { Apart, Demand, Filter, Quota }
 
 fn ode_of(pages: piece.Pages) -> Details {
   accepted_on = Date { year: 2026, month: 1, day: 1 }
@@ -257,4 +257,34 @@ test "saved contents never change, even to what pagination would now give" {
   publish(edit before, printed_in(3))
   expect not is_allowed_from(before, "ann", state => state.printed.put(spring, printed_in(2)))
   expect not is_allowed_from(before, "ann", state => state.printed.remove(spring))
+}
+
+test "names are only compared the first release's way for an issue that it published" {
+  var before = sample_state()
+  for (id, author) in [("ode", "Ann Lee"), ("tale", "Ann  Lee")] {
+    before.pieces.put(("m", id), Private("m", Details { ..ode_of(1), author }))
+  }
+
+  voices = Rule {
+    name: "Voices",
+    firm: each(true, false),
+    demand: Flat(Demand.apart(Apart { pairs: :same_author })),
+  }
+
+  issue = Issue {
+    title: "Spring",
+    recipe: Recipe { pages: 2, rules: [voices] },
+    order: ["ode", "tale"],
+    is_published: true,
+  }
+
+  contents = access.admit(before, "ann", "m", :look).compose(before, issue, :first_release)
+    else panic("that release saw two authors")
+  expect not is_allowed_from(before, "ann", state => {
+    state.issues.put(spring, Private("m", issue))
+    state.printed.put(spring, Private("m", contents))
+  })
+
+  before.issues.put(spring, Private("m", issue))
+  expect is_allowed_from(before, "ann", state => state.printed.put(spring, Private("m", contents)))
 }
