@@ -44,3 +44,5 @@
 - A search that finds nothing leaves the earlier proposal in place.
 - At startup, a published issue that has no saved contents gets them. Once any are saved, going back
   to the first release takes a backup.
+- At startup, a saved proposal that breaks a firm rule, as names are compared now, is withdrawn. Only the
+  log says so. Every other proposal keeps its running order, and its `unmet` follows that comparison.

@@ -60,7 +60,7 @@ pub fn main() {
   opened = database.open()
   operator = opened.operator()
   with saved_state.Store = take opened, slots.Slots = slots.SlotTable.new() {
-    issues.save_missing_contents(operator)
+    issues.upgrade_saved(operator)
     cores.each(config.core_count(port), _ => {
       http.serve(
         host,

@@ -96,13 +96,9 @@ fn no_fit(recipe: Recipe, closest: [Piece]) -> Response {
   http.json(422, json.encode(refusal))
 }
 
-// Returns the pieces that aren't pinned to the drawer.
 fn withdraw(caller: SignedIn<Text>, request: Request, magazine: Str, id: Str) -> Response {
   database.write(request, caller, (state, tx) => {
-    viewer = access.admit(state, tx.user_id, magazine, :manage)
-    var issue = issues.unpublished(state, viewer, id)
-    issue.order = none
-    state.issues.put(viewer.key(id), Private(magazine, issue))
+    issues.withdraw(edit state, access.admit(state, tx.user_id, magazine, :manage), id)
     http.empty(204)
   })
 }

@@ -1,8 +1,8 @@
-// Starts the built server on data from the first release, which didn't save a published issue's
-// contents. first_release/ has that data, and the reply which that release gave for the issue.
+// Starts the built server on data from earlier releases. first_release/ and old_names/ have that
+// data, and the replies which those releases gave for its issues.
 //
 // If this fails after a change to pagination, data that hasn't been upgraded yet would have its
-// printed pages moved. Keep the old pagination for `save_missing_contents`.
+// printed pages moved. Keep the old pagination for `upgrade_saved`.
 import exec
 import io
 import json { Json }
@@ -12,12 +12,31 @@ import web
 const old_files = embed "first_release/data/"
 const old_reply: [u8] = embed "first_release/spring.json"
 
+const first_names = embed "old_names/first_release/data/"
+const first_replies: [u8] = embed "old_names/first_release/replies.txt"
+const second_names = embed "old_names/second_release/data/"
+const second_replies: [u8] = embed "old_names/second_release/replies.txt"
+
 const magazine = "066483358edf286e18b976e320d75c37"
 const published = "066483358ee6f8f56be50d2e2cfc2935"
 const proposed = "066483358f3ce8ea50459e3b88ebbb3f"
 
 data Joined is Json { token: Text }
-data Issue is Json { status: Text }
+data Summary is Json { status: Text }
+data Row { id: Text }
+data Line { first_page: Int, last_page: Int, piece: Row }
+data Unmet { name: Text, misses: Int }
+
+data Issue is Json {
+  id: Text,
+  status: Text,
+  recipe: json.RawJson,
+  contents: List<Line> = [],
+  unmet: List<Unmet> = [],
+}
+
+data Piece is Json { issue: Text? }
+data Magazines is Json { magazines: List<Row> }
 
 // Starts the server, and waits until it says that it's ready.
 fn start() -> exec.Child {
@@ -36,9 +55,15 @@ fn log_in() -> web.Client {
   api
 }
 
-fn main() {
+fn restore(files: [(Str, [u8])]) {
   io.make_folders("data")
-  for (name, bytes) in old_files { io.save("data/{name}", bytes) }
+  for name in io.list_names("data") { io.remove("data/{name}") }
+  for (name, bytes) in files { io.save("data/{name}", bytes) }
+}
+
+// The first release didn't save a published issue's contents.
+fn check_missing_contents() {
+  restore(old_files)
 
   // The second start finds the contents saved already.
   for _ in 0..2 {
@@ -48,7 +73,7 @@ fn main() {
       panic("the published issue has changed")
     }
 
-    if api.get_json<Issue>("/magazines/{magazine}/issues/{proposed}").status != "proposed" {
+    if api.get_json<Summary>("/magazines/{magazine}/issues/{proposed}").status != "proposed" {
       panic("the proposal has changed")
     }
 
@@ -59,4 +84,47 @@ fn main() {
   server = start()
   _ = log_in().post("/magazines/{magazine}/issues/{proposed}/publish", :empty)
   _ = exec.stop(server, :kill, 0s)
+}
+
+// Four issues each have a piece by "Ann Lee" pinned to page 1, and one by "Ann  Lee" on page 2. In
+// order, they're proposed with a firm "One each" and with it as a preference, and published with
+// each.
+fn check_old_names(files: [(Str, [u8])], replies: [u8]) {
+  restore(files)
+  lines = replies.utf8_lossy().lines().map(line => copy line.bytes)
+  (firm, preferred) = (json.decode<Issue>(lines[0]), json.decode<Issue>(lines[1]))
+  withdrawn = Issue { ..firm, status: "draft", contents: [] }
+  kept = Issue { ..preferred, unmet: [Unmet { name: "One each", misses: 1 }] }
+
+  // The second start has to change nothing.
+  for _ in 0..2 {
+    server = start()
+    api = log_in()
+    id = api.get_json<Magazines>("/magazines").magazines[0].id
+    if api.get_json<Issue>("/magazines/{id}/issues/{firm.id}") != withdrawn {
+      panic("the proposal that breaks a firm rule isn't a draft with the same recipe")
+    }
+
+    holders =
+      firm.contents.map(line => api.get_json<Piece>("/magazines/{id}/pieces/{line.piece.id}").issue)
+    if holders != [firm.id, none] { panic("the draft doesn't hold just its pinned piece") }
+
+    if api.get_json<Issue>("/magazines/{id}/issues/{preferred.id}") != kept {
+      panic("the other proposal has changed, or doesn't name its unmet preference")
+    }
+
+    for printed in lines[2..] {
+      if api.get("/magazines/{id}/issues/{json.decode<Issue>(printed).id}").body != printed {
+        panic("a published issue has changed")
+      }
+    }
+
+    _ = exec.stop(server, :kill, 0s)
+  }
+}
+
+fn main() {
+  check_missing_contents()
+  check_old_names(first_names, first_replies)
+  check_old_names(second_names, second_replies)
 }

@@ -1,0 +1,2 @@
+
+2714788677 9848 25 2 4434
