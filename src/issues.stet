@@ -1,6 +1,8 @@
 // The routes for issues and their recipes.
+import codec
 import error
 import json { Json }
+import sha256
 import server/http { Created, Reply, Request, Response, SignedIn }
 import server/private_rows { Private }
 import server/rules
@@ -37,7 +39,7 @@ fn status_of(issue: Issue) -> Status {
   if issue.is_published { :published } else if issue.order is none { :draft } else { :proposed }
 }
 
-// A draft has no `contents` or `unmet`.
+// A draft has no `contents` or `unmet`, and only a proposed issue has a `version`.
 pub data IssueView is Json {
   id: Text,
   title: Text,
@@ -45,6 +47,7 @@ pub data IssueView is Json {
   recipe: Recipe,
   contents: List<Line>?,
   unmet: List<Unmet>?,
+  version: Text?,
 }
 
 pub fn view_of(id: Str, issue: Issue, contents: Contents?) -> IssueView {
@@ -55,7 +58,26 @@ pub fn view_of(id: Str, issue: Issue, contents: Contents?) -> IssueView {
     recipe: issue.recipe,
     contents: contents?.lines,
     unmet: contents?.unmet,
+    version: if not issue.is_published and contents is some(shown) {
+      version_of(issue, shown)
+    } else {
+      none
+    },
   }
+}
+
+// A hash of what a proposal shows. It isn't stored, so no edit can leave it out of date.
+fn version_of(issue: Issue, contents: Contents) -> Text {
+  // The order in which a filter's fields were typed doesn't make another recipe.
+  recipe = json.sort_keys(json.encode(issue.recipe)) else panic("a recipe's JSON is valid")
+
+  // Each part is JSON, so it's clear where one ends and the next begins.
+  var hash = sha256.Sha256.new()
+  hash.add(json.quote(issue.title))
+  hash.add(recipe)
+  hash.add(json.encode(contents.lines))
+  hash.add(json.encode(contents.unmet))
+  codec.hex(hash.digest())
 }
 
 // A proposal's contents are worked out each time, so they show the pieces as they are now.

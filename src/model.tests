@@ -20,7 +20,12 @@ data Plan {
   is_published: Bool = false,
 }
 
-data Model { works: Map<Text, Work> = Map(), plans: List<Plan> = [] }
+// `versions` has each version that the server has shown, and what the proposal was then.
+data Model {
+  works: Map<Text, Work> = Map(),
+  plans: List<Plan> = [],
+  versions: Map<Text, Text> = Map(),
+}
 
 fn Plan.recipe(self) -> Text {
   pins = if @pin is some((id, page)) { "\{\"piece\":\"{id}\",\"page\":{page}}" } else { "" }
@@ -86,16 +91,29 @@ fn Model.unmet(self, plan: Plan, pages: [Text]) -> List<Unmet> {
   unmet
 }
 
+// All that a proposal's reply depends on. A piece's mood isn't shown, and no preference looks at
+// it.
+fn Model.proposal(self, plan: Plan) -> Text {
+  "{plan.recipe()} {plan.held().map(id => Work { ..@works[id], is_dark: false })}"
+}
+
 // ## What the server shows
 
 data Listing { id: Text, pages: Int }
 data Line { first_page: Int, last_page: Int, piece: Listing? }
 data Unmet { name: Text, misses: Int, found: Int?, too_close: List<(Text, Text)> }
-data Issue is Json { status: Text, contents: List<Line> = [], unmet: List<Unmet> = [] }
+
+data Issue is Json {
+  status: Text,
+  contents: List<Line> = [],
+  unmet: List<Unmet> = [],
+  version: Text?,
+}
+
 data Piece { id: Text, pages: Int, fields: Map<Text, List<Text>>, issue: Text? }
 data Drawer is Json { pieces: List<Piece> }
 
-fn Model.compare(self, office: Office) {
+fn Model.compare(edit self, office: Office) {
   drawer = json.decode<Drawer>(office.reader.get("{office.path}/pieces").body).pieces
   expect drawer.map(piece => piece.id) == @works.keys()
   for piece in drawer {
@@ -109,7 +127,14 @@ fn Model.compare(self, office: Office) {
     issue = json.decode<Issue>(office.reader.get(plan.path).body)
     expect (issue.status == "draft") == (plan.order is none)
     expect (issue.status == "published") == plan.is_published
+    expect (issue.status == "proposed") == (issue.version is not none)
     if plan.order is none { continue }
+
+    if issue.version is some(version) {
+      proposal = @proposal(plan)
+      expect @versions.all((seen, then) => (seen == version) == (then == proposal))
+      @versions[version] = proposal
+    }
 
     var pages = List<Text>()
     for line in issue.contents {
