@@ -165,13 +165,30 @@ fn delete(caller: SignedIn<Text>, request: Request, magazine: Str, id: Str) -> R
   })
 }
 
+// A null is refused, so that a client which has lost its version doesn't publish unseen.
+data Approval { version: Text? }
+
+Approval is Json { null_is_none = false }
+
 // Makes the proposal final, so that its pieces can never return to the drawer and be printed again.
-fn publish(caller: SignedIn<Text>, request: Request, magazine: Str, id: Str) -> Response {
+fn publish(
+  caller: SignedIn<Text>,
+  request: Request,
+  magazine: Str,
+  id: Str,
+  body: http.Body,
+  approval: http.Later<Approval>,
+) -> Response {
   database.write(request, caller, (state, tx) => {
     viewer = access.admit(state, tx.user_id, magazine, :manage)
+    version: Text? = if body.bytes.is_empty() { none } else { approval.read().version }
     var issue = unpublished(state, viewer, id)
     contents = contents_of(state, viewer, id, issue)
       else fail error.conflict("the issue has no proposal", code: "not_proposed")
+    if version is some(seen) and seen != version_of(issue, contents) {
+      fail error.conflict("the proposal has changed since that version", code: "changed")
+    }
+
     issue.is_published = true
     state.issues.put(viewer.key(id), Private(magazine, issue))
     state.printed.insert(viewer.key(id), Private(magazine, contents))

@@ -2,7 +2,7 @@ import tasks
 import server/scenarios { kill, start }
 import ./recipe { Pin }
 import ./samples { sample }
-import ./scenes { issue_body, open_office, pinning, with_server }
+import ./scenes { issue_body, open_office, pinning, sign_up, with_server }
 
 test "an editor writes, revises and deletes a recipe" with scenarios {
   with_server(() => {
@@ -196,5 +196,91 @@ test "a version changes with what the proposal shows, and with nothing else" wit
     }
 
     expect edited.status() == 200 and office.reader.get(issue).text_at("version") != first
+  })
+}
+
+test "a proposal that someone has replaced isn't published by its old version" with scenarios {
+  with_server(() => {
+    (office, bo) = (open_office(), sign_up("bo"))
+    expect office.appoint("bo", "editor").status() == 200
+    _ = office.accept("A", 1)
+    issue = office.draft(`{"pages":2}`)
+    expect office.publish(issue, "x").text_at("error") == "not_proposed"
+    first = office.propose(issue).text_at("version")
+    kill()
+    start([])
+    _ = office.accept("B", 1)
+    expect office.editor.get(issue).text_at("version") == first
+
+    replaced = bo.post("{issue}/proposal", "")
+    refusal = office.publish(issue, first)
+    expect refusal.status() == 409 and refusal.text_at("error") == "changed"
+    expect office.editor.get(issue).body == replaced.body
+
+    published = office.publish(issue, replaced.text_at("version"))
+    expect published.status() == 200 and not published.body.contains("version")
+    expect published.json_at("contents") == replaced.json_at("contents")
+    expect office.publish(issue, first).text_at("error") == "published"
+  })
+}
+
+test "a slip in a version's body publishes nothing, but no body publishes what's saved"
+    with scenarios {
+  with_server(() => {
+    office = open_office()
+    a = office.accept("A", 1)
+    issue = office.draft(`{"pages":2}`)
+    first = office.propose(issue).text_at("version")
+    expect office.editor.patch("{office.path}/pieces/{a}", `{"pages":2}`).status() == 200
+    for stale in [first, ""] {
+      expect office.publish(issue, stale).text_at("error") == "changed"
+    }
+
+    path = "{issue}/publish"
+    for slip in [
+      `{"verison":"x"}`,
+      `{"version":7}`,
+      `{"version":null}`,
+      `{"version":"x","force":true}`,
+      `{"version":"x"`,
+      "[]",
+      "null",
+      " ",
+    ] {
+      expect office.editor.post(path, slip).status() == 400
+    }
+
+    expect office.editor.post(path, "version={first}", :form).status() == 400
+    expect office.reader.post(path, "[]").status() == 403
+    expect sign_up("bo").post(path, "[]").status() == 404
+
+    published = office.editor.post(path, each("", `{}`))
+    expect published.text_at("status") == "published"
+    expect published.int_at("contents.0.last_page") == 2
+  })
+}
+
+test "whatever fails, a version that races an edit publishes what it showed or nothing"
+    with scenarios {
+  set_time_limit(5m)
+  with_server(() => {
+    office = open_office()
+    piece = "{office.path}/pieces/{office.accept("Ode", 1)}"
+    issue = office.draft(`{"pages":2}`)
+    seen = office.propose(issue)
+    (published, _) = simulate(
+      () => tasks.all(
+        () => office.publish(issue, seen.text_at("version")),
+        () => office.editor.patch(piece, `{"pages":2}`),
+      )
+    )
+
+    shown = office.reader.get(issue)
+    if shown.text_at("status") == "published" {
+      expect shown.json_at("contents") == seen.json_at("contents")
+      expect published.end is not :status(409)
+    } else {
+      expect published.end is not :status(200)
+    }
   })
 }

@@ -31,8 +31,7 @@ fn set_up_customer(name: Str) -> Customer {
   expect office.editor.put(issue, issue_body(recipe, "{name} summer")).status() == 200
   expect office.propose(issue).status() == 200
   printed = office.draft(`{"pages":1}`, "{name} winter")
-  expect office.propose(printed).status() == 200
-  expect office.editor.post("{printed}/publish", "").status() == 200
+  expect office.publish(printed, office.propose(printed).text_at("version")).status() == 200
   expect office.editor.delete("{office.path}/pieces/{office.accept("{name} draft", 1)}").status()
     == 204
   Customer {

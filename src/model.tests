@@ -3,7 +3,7 @@
 // which breaks no rule is accepted. The model shares no code with the server.
 import json { Json }
 import random { Rng }
-import server/scenarios { kill, start }
+import server/scenarios { kill, Reply, start }
 import ./scenes { issue_body, Office, open_office, with_server }
 
 // ## The model
@@ -112,6 +112,12 @@ data Issue is Json {
 
 data Piece { id: Text, pages: Int, fields: Map<Text, List<Text>>, issue: Text? }
 data Drawer is Json { pieces: List<Piece> }
+data Refusal is Json { error: Text }
+
+fn refusal_in(reply: Reply) -> Refusal {
+  expect reply.status() == 409
+  json.decode<Refusal>(reply.body)
+}
 
 fn Model.compare(edit self, office: Office) {
   drawer = json.decode<Drawer>(office.reader.get("{office.path}/pieces").body).pieces
@@ -212,6 +218,28 @@ fn Model.revise(edit self, office: Office, at: Size, edit rng: Rng) {
   }
 }
 
+// Publishes with no version, or with any that has been shown.
+fn Model.publish(edit self, office: Office, at: Size, edit rng: Rng) {
+  plan = @plans[at]
+  version: Text? = if rng.chance(0.6) { rng.choice(@versions.keys()) } else { none }
+  reply = if version is some(seen) {
+    office.publish(plan.path, seen)
+  } else {
+    office.editor.post("{plan.path}/publish", "")
+  }
+
+  if plan.is_published {
+    expect refusal_in(reply).error == "published"
+  } else if plan.order is none {
+    expect refusal_in(reply).error == "not_proposed"
+  } else if version is some(seen) and @versions[seen] != @proposal(plan) {
+    expect refusal_in(reply).error == "changed"
+  } else {
+    expect reply.status() == 200
+    @plans[at].is_published = true
+  }
+}
+
 fn Model.change_issue(edit self, office: Office, edit rng: Rng) {
   at = rng.below(@plans.size)
   edit plan = @plans[at]
@@ -229,12 +257,7 @@ fn Model.change_issue(edit self, office: Office, edit rng: Rng) {
       expect status == if plan.is_published { 409 } else { 204 }
       if not plan.is_published { plan.order = none }
     }
-    4 => {
-      is_ready = plan.order is not none and not plan.is_published
-      expect office.editor.post("{plan.path}/publish", "").status()
-        == if is_ready { 200 } else { 409 }
-      if is_ready { plan.is_published = true }
-    }
+    4 => @publish(office, at, edit rng)
     else => @revise(office, at, edit rng)
   }
 }

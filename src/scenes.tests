@@ -75,4 +75,8 @@ pub fn Office.draft(self, recipe: Str, title: Str = "Spring") -> Text {
   "{@path}/issues/{@editor.post("{@path}/issues", issue_body(recipe, title)).text_at("id")}"
 }
 
+pub fn Office.publish(self, issue: Str, version: Str) -> Reply {
+  @editor.post("{issue}/publish", json.object().put("version", version).finish())
+}
+
 pub fn Office.propose(self, issue: Str) -> Reply { @editor.post("{issue}/proposal", "") }
