@@ -40,6 +40,8 @@
   in the future.
 - An allowed edit to a proposed piece shows in the contents at once, and may move the pages of
   pieces that aren't pinned. The running order stays.
+- Sending a published piece the details or values that it already has gets 200. But clearing a field
+  gets 409 `published` if no field of that piece was ever set or cleared.
 - An empty drawer gives an issue of blank pages, unless a firm rule forbids that.
 - A search that finds nothing leaves the earlier proposal in place.
 - At startup, a published issue that has no saved contents gets them. Once any are saved, going back

@@ -6,6 +6,7 @@ import server/http { Request, Response, SignedIn }
 import server/private_rows { Private }
 import server/verbs { Verbs }
 import ./access { Viewer }
+import ./issues
 import ./piece { Choices, Description, Field, FieldName, max_values_per_field }
 import ./state { database, State }
 
@@ -18,7 +19,9 @@ pub fn add_routes(edit router: http.Router<Text>) {
   // allow(mass-assignment): an editor sets all of a field's definition
   router.write("PUT /magazines/:magazine/fields/:name", define)
   router.write("DELETE /magazines/:magazine/fields/:name", delete)
-  router.write("PUT /magazines/:magazine/pieces/:id/fields/:name", fill_in)
+  router.with(issues.checks_whole_issue, group => {
+    group.write("PUT /magazines/:magazine/pieces/:id/fields/:name", fill_in)
+  })
 }
 
 data FieldView is Json { name: Text, field: Flat<Field> }
@@ -102,7 +105,11 @@ fn fill_in(
       fail error.conflict("a piece has at most {max_values_per_piece} values", code: "too_many")
     }
 
+    // As in the store's rules, a piece's first description is an edit even if it's empty.
+    is_same =
+      state.descriptions.get(viewer.key(id)) is some(was) and viewer.open(was) == description
     state.descriptions.put(viewer.key(id), Private(magazine, description))
+    if not is_same and issues.refusal_of_edit(state, viewer, id) is some(refusal) { return refusal }
     http.json_of(200, filling)
   })
 }

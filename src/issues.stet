@@ -1,6 +1,7 @@
 // The routes for issues and their recipes.
 import codec
 import error
+import format { Flat }
 import json { Json }
 import sha256
 import server/http { Created, Reply, Request, Response, SignedIn }
@@ -12,10 +13,14 @@ import ./access { Viewer }
 import ./layout { Line }
 import ./magazines { Paging }
 import ./piece { Title }
-import ./recipe { Contents, Recipe, Unmet }
+import ./recipe { Contents, Faults, Recipe, Unmet }
 import ./state { database, Issue, State }
 
 const max_issues = 1_000
+
+// Between them, a route that publishes or edits and the store's rules check a running order up to
+// three times. For the largest issue that's most of the second that a change usually gets.
+pub const checks_whole_issue = http.Options { cpu: 5s }
 
 pub fn add_routes(edit router: http.Router<Text>) {
   router.read("GET /magazines/:magazine/issues", list)
@@ -26,9 +31,7 @@ pub fn add_routes(edit router: http.Router<Text>) {
     group.write("PUT /magazines/:magazine/issues/:id", revise)
   })
 
-  // Between them, this route and the store's rules work out the contents three times. For the
-  // largest issue that's half of the second that a change usually gets.
-  router.with(http.Options { cpu: 5s }, group => {
+  router.with(checks_whole_issue, group => {
     group.write("POST /magazines/:magazine/issues/:id/publish", publish)
   })
 }
@@ -245,6 +248,34 @@ pub fn unpublished(state: State, viewer: Viewer, id: Str) -> Issue {
   }
 
   issue
+}
+
+data BreaksIssue is Json { error: Text, message: Text, issue: Text, faults: Flat<Faults> }
+
+// The reply to an edit that has just spoiled the piece's issue, if it has. A change that returns
+// this saves nothing. It fails if the issue is published.
+pub fn refusal_of_edit(edited: State, viewer: Viewer, piece_id: Str) -> Response? {
+  id = try viewer.holder(edited, piece_id)
+  issue = unpublished(edited, viewer, id)
+  held =
+    viewer.pieces(edited, issue.held()) else panic("a piece that's in an issue is never removed")
+
+  // A draft has no running order, so it can't break a rule yet.
+  faults = if issue.order is none {
+    Faults { broken: [], pages_fit: issue.recipe.has_room_for_pins(held) }
+  } else {
+    issue.recipe.faults(held)
+  }
+
+  if faults.broken.is_empty() and faults.pages_fit { return none }
+  refusal = BreaksIssue {
+    error: "breaks_issue",
+    message: "the issue that has this piece would no longer follow its recipe",
+    issue: id,
+    faults: Flat(faults),
+  }
+
+  http.json(409, json.encode(refusal))
 }
 
 // A misspelled value would match nothing, and a rule about it would be met without anyone noticing.

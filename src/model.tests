@@ -112,7 +112,13 @@ data Issue is Json {
 
 data Piece { id: Text, pages: Int, fields: Map<Text, List<Text>>, issue: Text? }
 data Drawer is Json { pieces: List<Piece> }
-data Refusal is Json { error: Text }
+
+data Refusal is Json {
+  error: Text,
+  issue: Text? = none,
+  broken: List<Unmet> = [],
+  pages_fit: Bool? = none,
+}
 
 fn refusal_in(reply: Reply) -> Refusal {
   expect reply.status() == 409
@@ -167,16 +173,29 @@ fn Model.accept(edit self, office: Office, edit rng: Rng) {
   @works[id] = Work { id, author, pages, facing }
 }
 
-// Makes the edit if it spoils no issue, and returns the status that the server should give.
-fn Model.try_edit(edit self, work: Work) -> Int {
+// Makes the edit if it spoils no issue, and checks the server's reply to it.
+fn Model.try_edit(edit self, work: Work, reply: Reply) {
   var edited = copy self
   edited.works[work.id] = work
-  if @holder(work.id) is some(plan) and (plan.is_published or not edited.is_sound(plan)) {
-    return 409
+  holder = @holder(work.id)
+  if holder?.is_published == true {
+    expect refusal_in(reply) == Refusal { error: "published" }
+  } else if holder is some(plan) and not edited.is_sound(plan) {
+    dark = plan.held().count(id => edited.works[id].is_dark)
+    expect refusal_in(reply) == Refusal {
+      error: "breaks_issue",
+      issue: plan.path.cut_last('/').1,
+      broken: if dark > 1 {
+        [Unmet { name: "dark", misses: dark - 1, found: dark, too_close: [] }]
+      } else {
+        []
+      },
+      pages_fit: edited.pages_of(plan) is not none,
+    }
+  } else {
+    expect reply.status() == 200
+    self = edited
   }
-
-  self = edited
-  200
 }
 
 fn Model.change_piece(edit self, office: Office, edit rng: Rng) {
@@ -187,12 +206,12 @@ fn Model.change_piece(edit self, office: Office, edit rng: Rng) {
       work.pages = 1 + (work.pages + rng.below(2)) % 3
       work.facing = work.pages == 2 and rng.chance(0.6)
       patch = json.object().put("pages", work.pages).put("facing", work.facing).finish()
-      expect office.editor.patch(path, patch).status() == @try_edit(work)
+      @try_edit(work, office.editor.patch(path, patch))
     }
     2 | 3 => {
       work.is_dark = not work.is_dark
       described = office.describe(work.id, "mood", if work.is_dark { ["dark"] } else { [] })
-      expect described.status() == @try_edit(work)
+      @try_edit(work, described)
     }
     else => {
       is_free = @holder(work.id) is none

@@ -6,6 +6,7 @@ import server/http { Created, Reply, Request, Response, SignedIn }
 import server/private_rows { Private }
 import server/verbs { Verbs }
 import ./access { Viewer }
+import ./issues
 import ./magazines { PageSize }
 import ./piece { Description, Details, FieldName }
 import ./state { database, State }
@@ -17,8 +18,10 @@ pub fn add_routes(edit router: http.Router<Text>) {
   router.write("POST /magazines/:magazine/pieces", add)
   router.read("GET /magazines/:magazine/pieces", list)
   router.read("GET /magazines/:magazine/pieces/:id", show)
-  router.write("PATCH /magazines/:magazine/pieces/:id", amend)
   router.write("DELETE /magazines/:magazine/pieces/:id", delete)
+  router.with(issues.checks_whole_issue, group => {
+    group.write("PATCH /magazines/:magazine/pieces/:id", amend)
+  })
 }
 
 // `issue` is the one that the piece belongs to.
@@ -102,6 +105,10 @@ fn amend(
     // allow(mass-assignment): an editor sets all of a piece's details
     details = patch.applied_to(piece.details)
     state.pieces.put(viewer.key(id), Private(magazine, details))
+    if details != piece.details and issues.refusal_of_edit(state, viewer, id) is some(refusal) {
+      return refusal
+    }
+
     http.json_of(200, view_of(state, viewer, id, details))
   })
 }

@@ -1,5 +1,6 @@
 // The routes that propose an issue's contents, and withdraw them.
 import error
+import format { Flat }
 import json { Json }
 import server/http { Request, Response, SignedIn }
 import server/private_rows { Private }
@@ -9,7 +10,7 @@ import server/verbs { Verbs }
 import ./access { Viewer }
 import ./issues
 import ./piece { Piece }
-import ./recipe { Recipe, Unmet }
+import ./recipe { Faults, Recipe }
 import ./search
 import ./state { database, State }
 
@@ -82,15 +83,14 @@ pub fn candidates_for(state: State, viewer: Viewer, issue_id: Str) -> List<Piece
   viewer.pieces(state, ids) else panic("the index has a piece that the table lacks")
 }
 
-// `broken` and `pages_fit` describe the attempt that came closest.
-data NoFit is Json { error: Text, message: Text, broken: List<Unmet>, pages_fit: Bool }
+// The faults are those of the attempt that came closest.
+data NoFit is Json { error: Text, message: Text, faults: Flat<Faults> }
 
 fn no_fit(recipe: Recipe, closest: [Piece]) -> Response {
   refusal = NoFit {
     error: "no_fit",
     message: "the search found no issue that keeps every firm rule and pin",
-    broken: recipe.unmet_rules(closest).filter(it => it.firm),
-    pages_fit: recipe.paginate(closest) is not none,
+    faults: Flat(recipe.faults(closest)),
   }
 
   http.json(422, json.encode(refusal))

@@ -141,6 +141,22 @@ pub fn Recipe.unmet_rules(self, order: [Piece]) -> List<Unmet> {
   unmet
 }
 
+// What keeps a running order from being an issue.
+pub data Faults is Json { broken: List<Unmet>, pages_fit: Bool }
+
+pub fn Recipe.faults(self, order: [Piece]) -> Faults {
+  claim every entry in result.broken { @is_described_by(entry, order) }
+  claim every at, rule in @rules {
+    result.broken.any(entry => entry.rule == at)
+      == (rule.firm and not rule.demand.value.is_met(order, @pages))
+  }
+
+  Faults {
+    broken: @unmet_rules(order).filter(it => it.firm),
+    pages_fit: @paginate(order) is not none,
+  }
+}
+
 fn Recipe.pin_of(self, id: Str) -> Pin? { @pins.first_where(pin => pin.piece == id) }
 
 // Whether the pinned pieces can have their pages, and the issue is long enough for all of them.

@@ -187,7 +187,6 @@ pub State is saved_state.Stored {
 
     tx.guard_rule("the contents that are saved are the published issue's", printed_are_true)
 
-    // The routes that edit a piece leave this refusal to the rule.
     holders_are_sound = pieces.all_changes(
       before.pieces,
       (key, _, _) => spares_holder(before, after, tx, key),
@@ -196,11 +195,7 @@ pub State is saved_state.Stored {
         before.descriptions,
         (key, _, _) => spares_holder(before, after, tx, key),
       )
-    tx.guard_rule(
-      "editing a piece doesn't spoil its issue",
-      holders_are_sound,
-      message: "the issue that has this piece is published, or would no longer follow its recipe",
-    )
+    tx.guard_rule("editing a piece doesn't spoil its issue", holders_are_sound)
   }
 }
 

@@ -18,6 +18,7 @@ const field_count = 10
 
 data Joined is Json { token: Text }
 data Made is Json { id: Text }
+data Versioned is Json { version: Text }
 data Listing is Json { id: Text, pages: Int, facing: Bool }
 data Line is Json { first_page: Int, last_page: Int, piece: Listing? }
 data Issue is Json { contents: List<Line> }
@@ -190,7 +191,17 @@ fn main() {
       json.object().put("values", choices[..1]).finish(),
     ),
   )
-  _ = timed("publishing", () => api.post("/magazines/{magazine}/issues/{issue}/publish", :empty))
+  longer = web.Request { method: "PATCH", body: :json(json.object().put("pages", 2).finish()) }
+  refusal =
+    timed("refusing an edit", () => api.send("/magazines/{magazine}/pieces/{pin.piece}", longer))
+  if refusal.status() != 409 { panic("a piece of a full issue wasn't refused another page") }
+
+  seen = api.get_json<Versioned>("/magazines/{magazine}/issues/{issue}")
+  approval = json.object().put("version", seen.version).finish()
+  _ = timed(
+    "publishing",
+    () => api.post("/magazines/{magazine}/issues/{issue}/publish", :json(approval)),
+  )
 
   // The issue is really on the disk.
   _ = exec.stop(server, :kill, 0s)
