@@ -106,8 +106,8 @@ fn fill_in(
     }
 
     // As in the store's rules, a piece's first description is an edit even if it's empty.
-    is_same =
-      state.descriptions.get(viewer.key(id)) is some(was) and viewer.open(was) == description
+    is_same = state.descriptions.get(viewer.key(id)) is some(was)
+      and viewer.open(was).get(name) == description.get(name)
     state.descriptions.put(viewer.key(id), Private(magazine, description))
     if not is_same and issues.refusal_of_edit(state, viewer, id) is some(refusal) { return refusal }
     http.json_of(200, filling)
