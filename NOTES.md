@@ -1,5 +1,12 @@
 # Notes
 
+## Open questions
+- Do the blank pages inside a set that's pinned to a page count toward the pinned pieces' length? They
+  do here, since no other pin could have them. So a set that takes pages 2 to 5 of 5, with one of them
+  blank, leaves room for one more pinned page, and a recipe that pins two gets 400.
+- Which refusal does a pin get if its piece is later in a set, and is in another issue too? Here it's
+  409 `piece_held`, which comes before every 400 about pins.
+
 ## What must always hold
 1. A proposed issue never breaks a firm rule, even if an earlier release proposed it, and it names
    each preference that it doesn't meet.
@@ -16,13 +23,17 @@
 11. Publishing with a version publishes exactly what was shown with that version, or nothing.
 12. A refused edit of a piece changes nothing, and names exactly the firm rules that it would break in
     a proposal.
+13. A set is never split. Its pieces all belong to one issue or to none, and in any contents they're in
+    the set's order with no other piece between.
+14. No piece is in two sets, and a set names only pieces that its magazine has.
+15. A published set never changes.
 
 ## Other rules
 - Anyone who can reach the server may sign up, and an account has no quota in bytes.
 - An editor adds anyone who has signed up, by name, without asking them, and a reader can't leave.
   Accounts and magazines are never deleted.
-- A piece belongs to an issue once it's pinned or proposed. A proposal that's been forgotten keeps its
-  pieces out of the drawer until it's withdrawn.
+- A piece belongs to an issue once it or its set is pinned or proposed. A proposal that's been forgotten
+  keeps its pieces out of the drawer until it's withdrawn.
 - Preferences come first, then waiting, then a full issue. The oldest piece goes in even if a newer
   one would have left fewer pages blank.
 - An empty field has none of its values. So "at most two dark pieces" doesn't count one whose mood is
@@ -34,8 +45,11 @@
 - A field's values come from its list of choices, spelled exactly. A field can't be deleted, or lose
   a choice, while a piece or a recipe uses it.
 - `?unfilled=` with no name filters nothing.
-- A piece that's in an issue can't be deleted. One that a rule only names can, and the rule's filter
-  then matches nothing.
+- A piece that's in an issue can't be deleted, and gets `piece_held` even if it's in a set. One that a
+  rule only names can, and the rule's filter then matches nothing.
+- A filter that names a piece of a set matches that piece alone.
+- On a set's routes, a 404 and a reader's 403 come before a bad body's 400.
+- Renaming a set that a running search has chosen is a change to it, so that search gets `changed`.
 - Pieces that were accepted on the same day rank in the order that they were entered. A date may be
   in the future.
 - An allowed edit to a proposed piece shows in the contents at once, and may move the pages of
