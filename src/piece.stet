@@ -71,11 +71,22 @@ fn NameMatching.key(self, author: Str) -> Text {
   }
 }
 
+// A set's pieces go into an issue whole and side by side. These are their ids, in printing order.
+pub type Members = List<Text>
+  where 2 <= it.size <= 20 and Set.of(it).size == it.size, "must be 2 to 20 different pieces"
+
+// What a piece shows of its set.
+pub data SetLabel { id: Text, title: Title }
+
+// The set that a piece is in.
+pub data Membership { label: SetLabel, pieces: Members }
+
 // Two pieces are by the same author if they have the same `author_key`.
 pub type Piece {
   pub readonly id: Text,
   pub readonly details: Details,
   pub readonly fields: Description,
+  pub readonly set: Membership?,
   pub readonly author_key: Text,
   names: NameMatching,
 }
@@ -86,6 +97,11 @@ pub fn Piece.new(
   take details: Details,
   take fields: Description,
   names: NameMatching = :current,
+  take set: Membership? = none,
 ) -> Piece {
-  Piece { id, author_key: names.key(details.author), details, fields, names }
+  Piece { id, author_key: names.key(details.author), details, fields, set, names }
+}
+
+pub fn Piece.shares_set_with(self, other: Piece) -> Bool {
+  @set is some(ours) and other.set is some(theirs) and ours.label.id == theirs.label.id
 }

@@ -22,7 +22,8 @@ pub data BlankPages { at_most: Count }
 // A piece matches if it has all of these values, and is the piece that's named, if one is.
 pub data Filter { fields: Map<Text, Choice> = Map(), piece: Text? = none }
 
-// Which pieces clash. With `matching`, one has to match each filter, in either order.
+// Which pieces clash, unless they're in the same set. With `matching`, one has to match each
+// filter, in either order.
 pub type Pairs = same_author | same_value(FieldName) | matching(Filter, Filter)
 
 // Blank pages don't count as pieces between.
@@ -104,9 +105,14 @@ spec fn Pairs.includes(self, a: Piece, b: Piece) -> Bool {
   }
 }
 
+spec fn are_in_one_set(a: Piece, b: Piece) -> Bool {
+  a.set is not none and a.set?.label.id == b.set?.label.id
+}
+
 spec fn Apart.is_broken_by(self, order: [Piece], earlier: Int, later: Int) -> Bool {
   0 <= earlier < later < order.size
     and @pairs.includes(order[earlier], order[later])
+    and not are_in_one_set(order[earlier], order[later])
     and if @distance is :pieces_between(needed) { later - earlier - 1 < needed }
 }
 
@@ -261,23 +267,19 @@ fn Apart.clashes(self, order: [Piece]) -> List<(Size, Size)> {
   claim every pair in result { @is_nearest_clash(order, pair.0, pair.1) }
   claim result.map(pair => Int(pair.1)) == @crowded(order, order.size)
 
-  var last_seen = Map<Text, Size>(), found = List<(Size, Size)>()
+  var seen = Map<Text, Sighting>(), found = List<(Size, Size)>()
   for later, piece in order {
-    invariant every mark, at in last_seen { at < later and @pairs.is_borne(order[at], mark) }
-    invariant every at in 0..later {
-      every mark: Text {
-        if @pairs.is_borne(order[at], mark) { last_seen.get(mark) is some(last) and at <= last }
-      }
-    }
-
+    invariant every mark: Text { @pairs.is_tracked_by(seen.get(mark), mark, order, later) }
     invariant every pair in found { @is_nearest_clash(order, pair.0, pair.1) }
     invariant found.map(pair => Int(pair.1)) == @crowded(order, later)
 
     marks = @pairs.marks(piece)
-    nearest = latest(last_seen, marks.shuns)
+    nearest = latest(seen, marks.shuns, order, piece)
     prove if nearest is some(earlier) { earlier < later and @pairs.includes(order[earlier], piece) }
     prove every at in 0..later {
-      if @pairs.includes(order[at], piece) { nearest is some(earlier) and at <= earlier }
+      if @pairs.includes(order[at], piece) and not are_in_one_set(order[at], piece) {
+        nearest is some(earlier) and at <= earlier
+      }
     }
 
     if nearest is some(earlier) and @distance.reaches(later - earlier) {
@@ -290,7 +292,7 @@ fn Apart.clashes(self, order: [Piece]) -> List<(Size, Size)> {
       prove @crowded(order, later + 1) == @crowded(order, later)
     }
 
-    record(edit last_seen, marks.bears, later)
+    record(edit seen, marks.bears, order, later)
   }
 
   found
@@ -304,22 +306,66 @@ fn Distance.reaches(self, places: Int) -> Bool {
   }
 }
 
-fn latest(last_seen: Map<Text, Size>, marks: [Text]) -> Size? {
+// Where a mark was last seen, and where it was last seen before that outside that piece's set.
+data Sighting { last: Size, outside_set: Size? }
+
+// The sighting is right for the pieces before `end`.
+spec fn Pairs.is_tracked_by(
+  self,
+  sighting: Sighting?,
+  mark: Str,
+  order: [Piece],
+  end: Int,
+) -> Bool {
+  if end > order.size { return false }
+  Sighting { last, outside_set } = sighting
+    else return every at in 0..end { not @is_borne(order[at], mark) }
+  last < end
+    and @is_borne(order[last], mark)
+    and (if outside_set is some(at) {
+      at < last and @is_borne(order[at], mark) and not are_in_one_set(order[at], order[last])
+    })
+    and every at in 0..end {
+      if @is_borne(order[at], mark) and at != last {
+        at < last
+          and (are_in_one_set(order[at], order[last])
+            or (outside_set is some(outside) and at <= outside))
+      }
+    }
+}
+
+// Where the mark was last seen, leaving out the pieces of this one's set.
+fn last_outside_set(seen: Map<Text, Sighting>, mark: Str, order: [Piece], piece: Piece) -> Size? {
+  sighting = try seen.get(mark)
+  if order[sighting.last].shares_set_with(piece) { sighting.outside_set } else { sighting.last }
+}
+
+fn latest(seen: Map<Text, Sighting>, marks: [Text], order: [Piece], piece: Piece) -> Size? {
+  proved require every _, sighting in seen { sighting.last < order.size }
   claim if result is some(at) {
-    any mark in marks { last_seen.get(mark) == at }
+    any mark in marks { last_outside_set(seen, mark, order, piece) == at }
   }
 
   claim every mark in marks {
-    if last_seen.get(mark) is some(seen) { result is some(at) and seen <= at }
+    if last_outside_set(seen, mark, order, piece) is some(last) {
+      result is some(at) and last <= at
+    }
   }
 
-  marks.filter_map(mark => last_seen.get(mark)).max()
+  marks.filter_map(mark => last_outside_set(seen, mark, order, piece)).max()
 }
 
-fn record(edit last_seen: Map<Text, Size>, marks: [Text], at: Size) {
+fn record(edit seen: Map<Text, Sighting>, marks: [Text], order: [Piece], at: Size) {
+  proved require at < order.size and every _, sighting in seen { sighting.last < at }
   claim every mark: Text {
-    last_seen.get(mark) == if marks.has(mark) { some(at) } else { (old last_seen).get(mark) }
+    seen.get(mark)
+      == if marks.has(mark) {
+        some(Sighting { last: at, outside_set: last_outside_set(old seen, mark, order, order[at]) })
+      } else {
+        (old seen).get(mark)
+      }
   }
 
-  for mark in marks { last_seen[mark] = at }
+  earlier = marks.map(mark => last_outside_set(seen, mark, order, order[at]))
+  for i, mark in marks { seen[mark] = Sighting { last: at, outside_set: earlier[i] } }
 }

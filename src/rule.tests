@@ -1,4 +1,4 @@
-import ./samples { sample, tagged, written_by }
+import ./samples { as_set, sample, tagged, written_by }
 
 fn assess(demand: Str, order: [Piece]) -> Shortfall {
   json.decode_strict<Demand>(demand).assess(order, 10)
@@ -57,4 +57,28 @@ test "the blank pages are those that no piece takes" {
   expect assess(`{"type":"blank_pages","at_most":3}`, [sample("a", 7)]).misses == 0
   expect assess(`{"type":"blank_pages","at_most":3}`, [sample("a", 6)])
     == Shortfall { misses: 1, found: 4 }
+}
+
+fn poem_by_pat(id: Str) -> Piece { written_by(poem(id), "Pat") }
+
+test "a set's pieces clash with those outside it, but never with each other" {
+  pairs = each(`"same_author"`, `{"same_value":"form"}`, `{"matching":[{},{}]}`)
+  anywhere = "\{\"type\":\"apart\",\"pairs\":{pairs},\"distance\":\"whole_issue\"}"
+  adjacent = "\{\"type\":\"apart\",\"pairs\":{pairs}}"
+  ab = as_set("ab", [poem_by_pat("a"), poem_by_pat("b")])
+  xy = as_set("xy", [poem_by_pat("x"), poem_by_pat("y")])
+  c: List<Piece> = [poem_by_pat("c")]
+  expect assess(anywhere, ab).misses == 0
+  expect assess(anywhere, ab + c).too_close == [("b", "c")]
+  expect assess(anywhere, c + ab).too_close == [("c", "a"), ("c", "b")]
+  expect assess(anywhere, ab + xy).too_close == [("b", "x"), ("b", "y")]
+  expect assess(adjacent, c + ab).too_close == [("c", "a")]
+}
+
+test "each piece of a set counts as a piece between others, and toward a quota" {
+  order: List<Piece> = [poem("a")] + as_set("xy", [sample("x"), sample("y")]) + [poem("b")]
+  demand = `{"type":"apart","pairs":{"same_value":"form"},"distance":{"pieces_between":2}}`
+  expect assess(demand, order).misses == 0
+  expect assess(demand.replace("2", "3"), order).too_close == [("a", "b")]
+  expect assess(`{"type":"quota"}`, order).found == 4
 }

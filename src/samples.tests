@@ -2,7 +2,7 @@
 import format { Flat }
 import random { Rng }
 import time { Date }
-import ./piece { Choice, Description, Details, Pages, Piece }
+import ./piece { Choice, Description, Details, Membership, Pages, Piece, SetLabel }
 import ./recipe { Pin, Recipe, Rule }
 import ./rule { Apart, BlankPages, Demand, Distance, Filter, Pairs, Quota }
 
@@ -15,11 +15,17 @@ pub fn sample(id: Str, pages: Pages = 1, facing: Bool = false) -> Piece {
 pub fn tagged(piece: Piece, field: Str, values: List<Choice>) -> Piece {
   var fields = piece.fields
   fields[field] = values
-  Piece(piece.id, piece.details, fields)
+  Piece(piece.id, piece.details, fields, set: piece.set)
 }
 
 pub fn written_by(piece: Piece, author: Str) -> Piece {
-  Piece(piece.id, Details { ..piece.details, author }, piece.fields)
+  Piece(piece.id, Details { ..piece.details, author }, piece.fields, set: piece.set)
+}
+
+// Makes these pieces a set, in this order. Its id is also its title.
+pub fn as_set(id: Str, pieces: [Piece]) -> List<Piece> {
+  set = Membership { label: SetLabel { id, title: id }, pieces: pieces.map(piece => piece.id) }
+  pieces.map(piece => Piece(piece.id, piece.details, piece.fields, set: set))
 }
 
 const forms: List<Choice> = ["poem", "story", "essay"]
