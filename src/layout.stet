@@ -1,6 +1,6 @@
 // Giving page numbers to a running order. Page 1 is a right page, so the left pages are even.
 import json { Json }
-import ./piece { Pages, Title }
+import ./piece { Pages, SetLabel, Title }
 
 // What a contents list says about a piece.
 pub data Listing {
@@ -10,6 +10,7 @@ pub data Listing {
   pages: Pages,
   facing: Bool,
   pinned_page: Pages?,
+  set: SetLabel? = none,
 }
 
 // A line of a contents list, which is a piece or a run of blank pages.

@@ -61,6 +61,8 @@ pub fn Recipe.compose(self, order: [Piece]) -> Contents? {
     }
   }
 
+  claim if result is not none { has_whole_sets(order) }
+
   prove every starts: List<Int> {
     if @allows(order, starts) {
       could_start_on(order.map(piece => @listing(piece)), starts, @pages)
@@ -72,8 +74,45 @@ pub fn Recipe.compose(self, order: [Piece]) -> Contents? {
   has_pins = @pins.all(pin => listings.any(it => it.id == pin.piece and it.pinned_page == pin.page))
   has_repeats = any at in 0..order.size { order[..at].any(earlier => earlier.id == order[at].id) }
   unmet = @unmet_rules(order)
-  if not has_pins or has_repeats or unmet.any(it => it.firm) { return none }
+  if not has_pins or has_repeats or splits_a_set(order) or unmet.any(it => it.firm) { return none }
   Contents { lines, unmet }
+}
+
+// Wherever a piece of a set is, all of that set is there, in its order and with nothing between.
+spec fn has_whole_sets(order: [Piece]) -> Bool {
+  every piece in order {
+    if piece.set is some(set) {
+      any start in 0..order.size { runs_from(order, start, set.pieces) }
+    }
+  }
+}
+
+spec fn runs_from(order: [Piece], start: Int, ids: [Text]) -> Bool {
+  0 <= start <= order.size - ids.size and every offset, id in ids { order[start + offset].id == id }
+}
+
+fn splits_a_set(order: [Piece]) -> Bool {
+  claim if order.all_distinct(piece => piece.id) { result != has_whole_sets(order) }
+
+  any at in 0..order.size { not is_amid_its_set(order, at) }
+}
+
+fn is_amid_its_set(order: [Piece], at: Size) -> Bool {
+  proved require at < order.size
+  claim if order.all_distinct(piece => piece.id) {
+    result
+      == if order[at].set is some(set) {
+        any start in 0..order.size { runs_from(order, start, set.pieces) }
+      } else {
+        true
+      }
+  }
+
+  set = order[at].set else return true
+  start = at - (set.pieces.find(order[at].id) else panic("a piece's set names it"))
+  is_whole = start >= 0 and every offset, id in set.pieces { order.get(start + offset)?.id == id }
+  prove is_whole == runs_from(order, start, set.pieces)
+  is_whole
 }
 
 pub fn Recipe.paginate(self, order: [Piece]) -> List<Line>? {
@@ -90,6 +129,7 @@ spec fn Recipe.allows(self, order: [Piece], starts: [Int]) -> Bool {
         and (not piece.details.facing or starts[at] % 2 == 0)
     })
     and order.all_distinct(piece => piece.id)
+    and has_whole_sets(order)
     and (every pin in @pins {
       any at, piece in order {
         piece.id == pin.piece and (pin.page is none or pin.page == starts[at])
@@ -174,6 +214,7 @@ pub fn Recipe.listing(self, piece: Piece) -> Listing {
     and result.facing == piece.details.facing
     and result.title == piece.details.title
     and result.author == piece.details.author
+    and result.set == piece.set?.label
   claim every pin in @pins {
     if pin.piece == piece.id { result.pinned_page == pin.page }
   }
@@ -181,5 +222,13 @@ pub fn Recipe.listing(self, piece: Piece) -> Listing {
   claim result.pinned_page is none or any pin in @pins { pin.piece == piece.id }
 
   Details { title, author, pages, facing, .. } = piece.details
-  Listing { id: piece.id, title, author, pages, facing, pinned_page: @pin_of(piece.id)?.page }
+  Listing {
+    id: piece.id,
+    title,
+    author,
+    pages,
+    facing,
+    pinned_page: @pin_of(piece.id)?.page,
+    set: piece.set?.label,
+  }
 }

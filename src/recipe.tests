@@ -1,4 +1,4 @@
-import ./samples { sample, written_by }
+import ./samples { as_set, sample, written_by }
 
 fn recipe_of(text: Str) -> Recipe { json.decode_strict<Recipe>(text) }
 
@@ -38,4 +38,25 @@ test "a rule has to say whether it's firm, and a misspelled limit is refused" {
   expect recipe_of(
     `{"pages":4,"rules":[{"name":"a","firm":true,"type":"quota","atmost":1}]}`
   ) fails json.Error { .. }
+}
+
+test "a set goes in whole, in its order and side by side, or not at all" {
+  pieces =
+    Map.of(as_set("s", [sample("a"), sample("b"), sample("c")]) + [sample("x")], it => (it.id, it))
+  recipe = recipe_of(`{"pages":6}`)
+  for ids in ["x", "a b c", "x a b c", "a b c x"] {
+    expect recipe.compose(ids.words().map(id => pieces[id])) is not none
+  }
+
+  for ids in ["a", "c", "a b", "b c", "a c", "a c b", "c b a", "a b x c", "a x c", "x b c"] {
+    expect recipe.compose(ids.words().map(id => pieces[id])) is none
+  }
+}
+
+test "only a piece that's in a set is listed with one" {
+  order = as_set("s", [sample("a"), sample("b")]) + [sample("x")]
+  contents = recipe_of(`{"pages":3}`).compose(order) else panic("they fit")
+  lines = contents.lines.map(line => json.encode(line))
+  expect lines[..2].all(line => line.contains(`"set":{"id":"s","title":"s"}`))
+  expect not lines[2].contains("set")
 }
