@@ -3,7 +3,7 @@ import error
 import server/private_rows { Private, Reader }
 import server/saved_state { Tx }
 import ./piece { Description, Field, NameMatching, Piece }
-import ./recipe { Contents }
+import ./recipe { Contents, Group, Recipe }
 import ./state { Issue, Role, State }
 
 pub type Action = look | describe | manage
@@ -66,6 +66,21 @@ pub fn Viewer.pieces(
   var pieces = List<Piece>()
   for id in ids { pieces.push(try @piece(state, id, names)) }
   pieces
+}
+
+// What each of the recipe's pins holds. Returns none if one names a piece that doesn't exist.
+pub fn Viewer.pinned(self, state: State, recipe: Recipe) -> List<Group>? {
+  var pinned = List<Group>()
+  for pin in recipe.pins {
+    piece = try @piece(state, pin.piece)
+    if piece.set is some(set) {
+      pinned.push(try @pieces(state, set.pieces))
+    } else {
+      pinned.push([piece])
+    }
+  }
+
+  pinned
 }
 
 pub fn Viewer.issue(self, state: State, id: Str) -> Issue? { @open(try state.issues.get(@key(id))) }

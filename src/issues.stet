@@ -257,16 +257,8 @@ data BreaksIssue is Json { error: Text, message: Text, issue: Text, faults: Flat
 pub fn refusal_of_edit(edited: State, viewer: Viewer, piece_id: Str) -> Response? {
   id = try viewer.holder(edited, piece_id)
   issue = unpublished(edited, viewer, id)
-  held =
-    viewer.pieces(edited, issue.held()) else panic("a piece that's in an issue is never removed")
-
-  // A draft has no running order, so it can't break a rule yet.
-  faults = if issue.order is none {
-    Faults { broken: [], pages_fit: issue.recipe.has_room_for_pins(held) }
-  } else {
-    issue.recipe.faults(held)
-  }
-
+  faults =
+    faults_of(edited, viewer, issue) else panic("a piece that's in an issue is never removed")
   if faults.broken.is_empty() and faults.pages_fit { return none }
   refusal = BreaksIssue {
     error: "breaks_issue",
@@ -276,6 +268,14 @@ pub fn refusal_of_edit(edited: State, viewer: Viewer, piece_id: Str) -> Response
   }
 
   http.json(409, json.encode(refusal))
+}
+
+fn faults_of(state: State, viewer: Viewer, issue: Issue) -> Faults? {
+  if issue.order is some(order) { return issue.recipe.faults(try viewer.pieces(state, order)) }
+
+  // A draft has no running order, so it can't break a rule yet.
+  pinned = try viewer.pinned(state, issue.recipe)
+  Faults { broken: [], pages_fit: issue.recipe.has_room_for_pins(pinned) }
 }
 
 // A misspelled value would match nothing, and a rule about it would be met without anyone noticing.
@@ -305,7 +305,7 @@ fn check_recipe(state: State, viewer: Viewer, issue_id: Str, recipe: Recipe) {
 
   pieces = error.check_field(
     "recipe.pins",
-    viewer.pieces(state, pinned),
+    viewer.pinned(state, recipe),
     "names a piece that doesn't exist",
   )
   if not recipe.has_room_for_pins(pieces) {

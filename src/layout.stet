@@ -64,7 +64,7 @@ spec fn Listing.avoids(self, other: Listing) -> Bool {
 }
 
 // Each piece that's pinned to a page could start there, and no two of them would share a page.
-pub spec fn pins_agree(pieces: [Listing], page_count: Int) -> Bool {
+spec fn pins_agree(pieces: [Listing], page_count: Int) -> Bool {
   (every piece in pieces { piece.fits_pin(page_count) }) and every later in 0..pieces.size {
     every earlier in 0..later { pieces[earlier].avoids(pieces[later]) }
   }
@@ -105,7 +105,7 @@ pub fn paginate(order: [Listing], page_count: Pages) -> List<Line>? {
 fn blank(first_page: Int, last_page: Int) -> Line { Line { first_page, last_page, piece: none } }
 
 // Whether the pinned pages can be kept, and the issue is long enough for all of the pieces.
-pub fn has_room_for(pieces: [Listing], page_count: Pages) -> Bool {
+fn has_room_for(pieces: [Listing], page_count: Pages) -> Bool {
   claim result
     == (pins_agree(pieces, page_count) and pieces.sum(piece => piece.pages) <= page_count)
 
@@ -117,4 +117,94 @@ pub fn has_room_for(pieces: [Listing], page_count: Pages) -> Bool {
   }
 
   paginate(in_order, page_count) is not none and pieces.sum(piece => Int(piece.pages)) <= page_count
+}
+
+// Pieces that are printed side by side: a set, or one piece that's in none. Only the first can be
+// pinned.
+pub type Run = List<Listing> where it.size >= 1
+
+spec fn page_after(pieces: [Listing], first_page: Int) -> Int {
+  claim result >= first_page + pieces.size
+
+  last = pieces.last() else return first_page
+  page = page_after(pieces[..pieces.size - 1], first_page)
+  page + last.pages + if last.facing and page % 2 == 1 { 1 } else { 0 }
+}
+
+// How many pages the pieces take from this one on, with the blank ones that facing pieces need.
+pub fn span(pieces: [Listing], first_page: Pages) -> Int {
+  claim first_page + result == page_after(pieces, first_page)
+
+  var page: Int = first_page
+  for at, piece in pieces {
+    invariant page == page_after(pieces[..at], first_page)
+
+    page = (if piece.facing { page.round_up(2) } else { page }) + piece.pages
+  }
+
+  page - first_page
+}
+
+pub type Side = left | right
+
+// A run takes at least `pages`. If it has a facing piece, it takes one more from one side.
+pub data Shape { pages: Int, awkward_side: Side? }
+
+pub fn Shape.new(run: Run) -> Shape {
+  (left, right) = (span(run, 2), span(run, 1))
+  awkward_side: Side? = if left > right { :left } else if right > left { :right } else { none }
+  Shape { pages: min(left, right), awkward_side }
+}
+
+pub fn Shape.needs_blank_from(self, page: Int) -> Bool {
+  @awkward_side is some(side) and (side is :right) == (page % 2 == 1)
+}
+
+// A run's blank pages only count if it's pinned to a page.
+spec fn pinned_length(run: Run) -> Int {
+  page = run[0].pinned_page else return run.sum(piece => piece.pages)
+  page_after(run, page) - page
+}
+
+// Each run that's pinned to a page could start there, no two of them would share a page, and the
+// issue is long enough for all of the runs.
+pub spec fn runs_have_room(runs: [Run], page_count: Int) -> Bool {
+  runs.sum(run => pinned_length(run)) <= page_count and every at, run in runs {
+    if run[0].pinned_page is some(ours) {
+      run[0].may_start_on(ours)
+        and page_after(run, ours) - 1 <= page_count
+        and every earlier in 0..at {
+          if runs[earlier][0].pinned_page is some(theirs) {
+            page_after(run, ours) <= theirs or page_after(runs[earlier], theirs) <= ours
+          }
+        }
+    }
+  }
+}
+
+pub fn has_room_for_runs(runs: [Run], page_count: Pages) -> Bool {
+  claim result == runs_have_room(runs, page_count)
+
+  // Each run stands as one long piece.
+  var blocks = List<Listing>()
+  for at, run in runs {
+    invariant blocks.size == at and every done, block in blocks {
+      block.pages == pinned_length(runs[done])
+        and block.facing == runs[done][0].facing
+        and block.pinned_page == runs[done][0].pinned_page
+    }
+
+    invariant blocks.sum(block => block.pages) == runs[..at].sum(it => pinned_length(it))
+
+    length = if run[0].pinned_page is some(page) {
+      span(run, page)
+    } else {
+      run.sum(piece => Int(piece.pages))
+    }
+
+    pages = Pages.of(length) else return false
+    blocks.push(Listing { ..run[0], pages })
+  }
+
+  has_room_for(blocks, page_count)
 }

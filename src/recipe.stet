@@ -2,7 +2,7 @@
 import format { Flat }
 import json { Json }
 import server/store
-import ./layout { could_start_on, is_paginated, Line, Listing, pins_agree }
+import ./layout { could_start_on, is_paginated, Line, Listing, Run, runs_have_room }
 import ./piece { Details, max_pages, Pages, Piece, Title }
 import ./rule { Demand, Shortfall }
 
@@ -199,13 +199,20 @@ pub fn Recipe.faults(self, order: [Piece]) -> Faults {
 
 fn Recipe.pin_of(self, id: Str) -> Pin? { @pins.first_where(pin => pin.piece == id) }
 
-// Whether the pinned pieces can have their pages, and the issue is long enough for all of them.
-pub fn Recipe.has_room_for_pins(self, pinned: [Piece]) -> Bool {
-  claim result
-    == (pins_agree(pinned.map(piece => @listing(piece)), @pages)
-      and pinned.sum(piece => piece.details.pages) <= @pages)
+// A set's pieces in order, or one piece that's in no set.
+pub type Group = List<Piece> where it.size >= 1
 
-  layout.has_room_for(pinned.map(piece => @listing(piece)), @pages)
+// Whether the pinned pieces can have their pages, and the issue is long enough for all of them.
+pub fn Recipe.has_room_for_pins(self, pinned: [Group]) -> Bool {
+  claim result == runs_have_room(pinned.map(pieces => @run(pieces)), @pages)
+
+  layout.has_room_for_runs(pinned.map(pieces => @run(pieces)), @pages)
+}
+
+pub fn Recipe.run(self, pieces: Group) -> Run {
+  claim result.size == pieces.size and every at, piece in pieces { result[at] == @listing(piece) }
+
+  pieces.map(piece => @listing(piece))
 }
 
 pub fn Recipe.listing(self, piece: Piece) -> Listing {

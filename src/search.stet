@@ -49,7 +49,7 @@ fn Search.new(recipe: Recipe, candidates: [Piece]) -> Search {
   positions = Map.of(everyone, at => (candidates[at].id, at))
   pinned = recipe.pins.map(pin => {
     at = positions.get(pin.piece) else panic("a pinned piece isn't among the candidates")
-    recipe.listing(candidates[at])
+    recipe.run([candidates[at]])
   })
 
   order = packing.arrange(pinned, recipe.pages).map(listing => positions[listing.id])

@@ -314,5 +314,5 @@ fn State.is_sound(self, writer: access.Viewer?, issue_id: Str) -> Bool {
   viewer = writer else return false
   issue = viewer.issue(self, issue_id) else return true
   if issue.order is not none { return viewer.compose(self, issue) is not none }
-  viewer.pieces(self, issue.held()) is some(pinned) and issue.recipe.has_room_for_pins(pinned)
+  viewer.pinned(self, issue.recipe) is some(pinned) and issue.recipe.has_room_for_pins(pinned)
 }
