@@ -23,8 +23,9 @@ const max_wait = 10s
 pub fn add_routes(edit router: http.Router<Text>) {
   // Leave `time_limit` at its default. With one set, a long search is stopped at the CPU limit in
   // the simulated server. Freeing the largest drawer is one step, which can outlast the usual
-  // `cpu`.
-  router.with(http.Options { memory: 512 << 20, cpu: 5s }, group => {
+  // `cpu`. And the simulated server, which counts calls and not time, needs this much for a search
+  // that uses all of its steps.
+  router.with(http.Options { memory: 512 << 20, cpu: 15s }, group => {
     group.write("POST /magazines/:magazine/issues/:id/proposal", propose)
   })
 

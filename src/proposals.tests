@@ -220,3 +220,19 @@ test "a long search isn't stopped at a request's CPU limit" with scenarios {
     expect office.propose(issue).int_at("unmet.0.found") == 6
   })
 }
+
+// The search of requests in main.tests found this.
+test "nor is a search that offers a place to hundreds of pieces in vain" with scenarios {
+  set_time_limit(120s)
+  with_server(() => {
+    office = open_office()
+    (ode, note) = (office.accept("Ode", 2, facing: true), office.accept("Note", 1))
+    _ = office.accept("Aside", 1)
+    for number in 0..400 { _ = office.accept("Spread {number}", 2, facing: true) }
+    issue = office.draft("""
+      \{"pages":6,"pins":[\{"piece":"{ode}","page":2},\{"piece":"{note}"}],"rules":[
+      \{"name":"alone","firm":false,"type":"apart","pairs":\{"matching":[\{"piece":"{ode}"},\{}]}}]}
+      """)
+    expect office.propose(issue).int_at("unmet.0.misses") == 1
+  })
+}
