@@ -43,6 +43,22 @@ pub fn random_drawer(edit rng: Rng, size: Size, longest: Int) -> List<Piece> {
   })
 }
 
+// Gathers about half of the pieces into sets of two or three, and keeps the drawer's order.
+pub fn with_random_sets(edit rng: Rng, drawer: [Piece]) -> List<Piece> {
+  var gathered = Map.of(drawer, piece => (piece.id, piece))
+  for pieces in rng.sample(drawer, drawer.size).chunks(2 + rng.below(2)) {
+    if pieces.size < 2 or rng.chance(0.4) { continue }
+    for piece in as_set("set {pieces[0].id}", pieces) { gathered[piece.id] = piece }
+  }
+
+  gathered.values()
+}
+
+// The pieces that are first in their sets, or in none.
+pub fn pinnable(drawer: [Piece]) -> List<Piece> {
+  drawer.filter(piece => if piece.set is some(set) { set.pieces[0] == piece.id } else { true })
+}
+
 pub fn random_filter(edit rng: Rng) -> Filter {
   var filter = Filter {}
   if rng.chance(0.6) { filter.fields["form"] = forms[rng.below(forms.size)] }

@@ -1,7 +1,9 @@
 // A recipe and its candidates boiled down to numbers, so that the search can score many running
-// orders quickly. An order here is a list of positions among the candidates.
+// orders quickly. A candidate is a whole set, or a piece that's in none. An order here is a list of
+// positions among the candidates.
 //
 // This only steers the search. `Recipe.compose` has the last word on whether an order is allowed.
+import ./layout { Run, Shape }
 import ./piece { Piece }
 import ./recipe { Recipe }
 import ./rule { Apart, Demand }
@@ -14,16 +16,18 @@ pub Cost is Ordered
 
 const worst = Cost { firm: Int.max_value() }
 
-data Shape { pages: Int, facing: Bool, pinned_page: Int? }
+// `facing` and `pinned_page` are those of the candidate's first piece.
+data Footprint { shape: Shape, facing: Bool, pinned_page: Int? }
 
 // The candidates' shares have to add up to something in this range.
 data Total { shares: List<Int>, at_least: Int, at_most: Int }
 
-// A candidate can't follow one that it clashes with by `reach` places or fewer.
-data Spacing { bears: MarkLists, shuns: MarkLists, reach: Int?, mark_count: Size }
+// A piece can't follow one that it clashes with by `reach` places or fewer. There's a list of marks
+// for each piece, in the order of the candidates.
+data Spacing { bears: Lists, shuns: Lists, reach: Int?, mark_count: Size }
 
-// Each candidate's marks, as numbers. Those of candidate c are from starts[c] to starts[c + 1].
-data MarkLists { starts: List<Size> = [0], marks: List<Size> = [] }
+// Lists of numbers, laid end to end. List n is from starts[n] to starts[n + 1].
+data Lists { starts: List<Size> = [0], items: List<Size> = [] }
 
 type Measure = total(Total) | spacing(Spacing)
 
@@ -32,7 +36,8 @@ data Scored { measure: Measure, weight: Int? }
 
 pub type Scorer {
   pub readonly page_count: Int,
-  shapes: List<Shape>,
+  members: Lists,  // Each candidate's pieces, as positions in the drawer.
+  footprints: List<Footprint>,
   rules: List<Scored>,
   pub skips_preferences: Bool = false,
 
@@ -44,16 +49,16 @@ pub type Scorer {
   clock: Int = 1,
 }
 
-pub fn Scorer.new(recipe: Recipe, candidates: [Piece]) -> Scorer {
-  pinned_pages = Map.of(recipe.pins, pin => (pin.piece, pin.page))
-  shapes = candidates.map(piece => Shape {
-    pages: piece.details.pages,
-    facing: piece.details.facing,
-    pinned_page: pinned_pages.get(piece.id) else none,
+// The drawer has to have all of a set or none of it.
+pub fn Scorer.new(recipe: Recipe, drawer: [Piece]) -> Scorer {
+  members = members_in(drawer)
+  footprints = List.filled_by(members.size(), candidate => {
+    run: Run = members.of(candidate).map(at => recipe.listing(drawer[at]))
+    Footprint { shape: Shape(run), facing: run[0].facing, pinned_page: run[0].pinned_page }
   })
 
   var rules = recipe.rules.map(rule => Scored {
-    measure: measure_of(rule.demand.value, candidates, recipe.pages),
+    measure: measure_of(rule.demand.value, drawer, members, recipe.pages),
     weight: if rule.firm { none } else { rule.weight },
   })
 
@@ -65,53 +70,85 @@ pub fn Scorer.new(recipe: Recipe, candidates: [Piece]) -> Scorer {
     if rule.measure is :spacing(spacing) { last_seen.grow_to(spacing.mark_count, 0) }
   }
 
-  Scorer { page_count: recipe.pages, shapes, rules, last_seen }
+  Scorer { page_count: recipe.pages, members, footprints, rules, last_seen }
 }
 
-fn measure_of(demand: Demand, candidates: [Piece], page_count: Int) -> Measure {
+// A set ranks where the first of its pieces comes in the drawer.
+fn members_in(drawer: [Piece]) -> Lists {
+  var unranked = Map<Text, Size>(), members = Lists {}
+  for at, piece in drawer { unranked[piece.id] = at }
+  for at, piece in drawer {
+    if not unranked.has(piece.id) { continue }
+    if piece.set is some(set) {
+      members.push(
+        set.pieces.map(id => unranked.swap_remove(id) else panic("a set is never split"))
+      )
+    } else {
+      members.push([at])
+    }
+  }
+
+  members
+}
+
+fn measure_of(demand: Demand, drawer: [Piece], members: Lists, page_count: Int) -> Measure {
   match demand {
     :quota(quota) => :total(Total {
-      shares: candidates.map(piece => quota.share(piece)),
+      shares: members.sums(at => quota.share(drawer[at])),
       at_least: quota.at_least,
       at_most: quota.at_most,
     })
     :blank_pages(limit) => :total(Total {
-      shares: candidates.map(piece => Int(piece.details.pages)),
+      shares: members.sums(at => drawer[at].details.pages),
       at_least: page_count - limit.at_most,
       at_most: Int.max_value(),
     })
-    :apart(apart) => :spacing(spacing_of(apart, candidates))
+    :apart(apart) => :spacing(spacing_of(apart, drawer, members))
   }
 }
 
-fn spacing_of(apart: Apart, candidates: [Piece]) -> Spacing {
-  var numbers = Map<Text, Size>(), bears = MarkLists {}, shuns = MarkLists {}
-  for piece in candidates {
-    marks = apart.pairs.marks(piece)
-    bears.push(marks.bears, edit numbers)
-    shuns.push(marks.shuns, edit numbers)
+fn spacing_of(apart: Apart, drawer: [Piece], members: Lists) -> Spacing {
+  var numbers = Map<Text, Size>(), bears = Lists {}, shuns = Lists {}
+  for at in members.items {
+    marks = apart.pairs.marks(drawer[at])
+    bears.push_marks(marks.bears, edit numbers)
+    shuns.push_marks(marks.shuns, edit numbers)
   }
 
   reach: Int? = if apart.distance is :pieces_between(needed) { needed } else { none }
   Spacing { bears, shuns, reach, mark_count: numbers.size }
 }
 
-fn MarkLists.push(edit self, marks: [Text], edit numbers: Map<Text, Size>) {
+fn Lists.push(edit self, items: [Size]) {
+  @items.extend(items)
+  @starts.push(@items.size)
+}
+
+fn Lists.push_marks(edit self, marks: [Text], edit numbers: Map<Text, Size>) {
   for mark in marks {
     unused = numbers.size
-    @marks.push(numbers.get_or_insert(mark, unused))
+    @items.push(numbers.get_or_insert(mark, unused))
   }
 
-  @starts.push(@marks.size)
+  @starts.push(@items.size)
 }
 
-fn MarkLists.of(self, candidate: Size) -> [Size] {
-  @marks[@starts[candidate]..@starts[candidate + 1]]
+fn Lists.size(self) -> Size { @starts.size - 1 }
+fn Lists.of(self, n: Size) -> [Size] { @items[@starts[n]..@starts[n + 1]] }
+
+fn Lists.sums(self, amount: fn(Size) -> Int) -> List<Int> {
+  List.filled_by(@size(), n => @of(n).sum(item => amount(item)))
 }
 
-pub fn Scorer.pages_of(self, candidate: Size) -> Int { @shapes[candidate].pages }
+pub fn Scorer.candidate_count(self) -> Size { @members.size() }
 
-// The pages that the pieces leave blank, which is negative if they're too long.
+// The candidate's pieces in printing order, as positions in the drawer.
+pub fn Scorer.pieces_of(self, candidate: Size) -> [Size] { @members.of(candidate) }
+
+// This includes the blank pages that a set needs wherever it starts.
+pub fn Scorer.pages_of(self, candidate: Size) -> Int { @footprints[candidate].shape.pages }
+
+// The pages that the candidates leave over, which is negative if they're too long.
 pub fn Scorer.room(self, order: [Size]) -> Int {
   @page_count - order.sum(candidate => @pages_of(candidate))
 }
@@ -128,7 +165,8 @@ pub fn Scorer.score(edit self, order: [Size], ceiling: Cost = worst) -> Cost {
         found = order.sum(candidate => total.shares[candidate])
         max(total.at_least - found, 0) + max(found - total.at_most, 0)
       }
-      :spacing(spacing) => spacing.misses(order, edit @last_seen, edit @clock, edit @steps)
+      :spacing(spacing) =>
+        spacing.misses(order, @members, edit @last_seen, edit @clock, edit @steps)
     }
 
     cost.add(misses, rule.weight)
@@ -152,7 +190,7 @@ pub fn Scorer.floor(edit self, chosen: [Size]) -> Cost {
         max(total.at_least - found - room, 0) + max(found - total.at_most, 0)
       }
       :spacing(spacing) if spacing.reach is none =>
-        min(spacing.misses(chosen, edit @last_seen, edit @clock, edit @steps), 1)
+        min(spacing.misses(chosen, @members, edit @last_seen, edit @clock, edit @steps), 1)
       :spacing(_) => 0
     }
 
@@ -171,18 +209,18 @@ fn Cost.add(edit self, misses: Int, weight: Int?) {
 fn Scorer.overflow(self, order: [Size]) -> Int {
   var next_page = 1, overflow = 0
   for candidate in order {
-    shape = @shapes[candidate]
-    if shape.pinned_page is some(page) {
+    footprint = @footprints[candidate]
+    if footprint.pinned_page is some(page) {
       overflow += max(next_page - page, 0)
       next_page = page
     }
 
-    if shape.facing and next_page % 2 == 1 {
-      if shape.pinned_page is not none { overflow += 1 }
+    if footprint.shape.needs_blank_from(next_page) {
+      if footprint.facing and footprint.pinned_page is not none { overflow += 1 }
       next_page += 1
     }
 
-    next_page += shape.pages
+    next_page += footprint.shape.pages
   }
 
   overflow + max(next_page - 1 - @page_count, 0)
@@ -191,19 +229,52 @@ fn Scorer.overflow(self, order: [Size]) -> Int {
 fn Spacing.misses(
   self,
   order: [Size],
+  members: Lists,
   edit last_seen: List<Int>,
   edit clock: Int,
   edit steps: Int,
 ) -> Int {
-  (start, reach) = (clock, @reach else order.size)
+  (start, reach) = (clock, @reach else members.items.size)
   var misses = 0
-  for at, candidate in order {
-    too_recent = start + max(at - reach, 0)
-    if @shuns.of(candidate).any(mark => last_seen[mark] >= too_recent) { misses += 1 }
-    for mark in @bears.of(candidate) { last_seen[mark] = start + at }
-    steps += 1 + 4 * @bears.of(candidate).size
+
+  // With no sets, each candidate is the piece of that number. This saves a fifth of a search's
+  // time.
+  if members.size() == members.items.size {
+    for at, piece in order {
+      if @shuns_any_since(piece, last_seen, start + max(at - reach, 0)) { misses += 1 }
+      steps += @record(piece, edit last_seen, start + at)
+    }
+
+    clock += order.size
+    return misses
   }
 
-  clock += order.size
+  for candidate in order {
+    // Only the pieces within reach of a set's ends can clash with anything. They're all checked
+    // before any is recorded, so that they don't clash with each other.
+    (first, end) = (members.starts[candidate], members.starts[candidate + 1])
+    for piece in first..min(first + reach, end) {
+      too_recent = max(clock + piece - first - reach, start)
+      if @shuns_any_since(piece, last_seen, too_recent) { misses += 1 }
+    }
+
+    for piece in max(end - reach, first)..end {
+      steps += @record(piece, edit last_seen, clock + piece - first)
+    }
+
+    clock += end - first
+  }
+
   misses
+}
+
+inline fn Spacing.shuns_any_since(self, piece: Size, last_seen: [Int], time: Int) -> Bool {
+  @shuns.of(piece).any(mark => last_seen[mark] >= time)
+}
+
+// Returns the steps that the piece has taken.
+inline fn Spacing.record(self, piece: Size, edit last_seen: [Int], time: Int) -> Int {
+  marks = @bears.of(piece)
+  for mark in marks { last_seen[mark] = time }
+  1 + 4 * marks.size
 }

@@ -3,16 +3,19 @@ import json
 import random
 import ./recipe { Rule }
 import ./rule { BlankPages }
-import ./samples { random_drawer, random_recipe, sample }
+import ./samples { pinnable, random_drawer, random_recipe, sample, with_random_sets }
 
 test "a score agrees with the recipe's own judgment, and is never under the floor" (seed: u32) {
   var rng = random.new(seed)
-  drawer = random_drawer(edit rng, 8, 4)
-  recipe = random_recipe(edit rng, drawer)
+  var drawer = random_drawer(edit rng, 8, 4)
+  if each(false, true) { drawer = with_random_sets(edit rng, drawer) }
+  recipe = random_recipe(edit rng, pinnable(drawer))
   var scorer = Scorer(recipe, drawer)
+  everyone = List.filled_by(scorer.candidate_count(), at => Size(at))
   for _ in 0..20 {
-    order = rng.sample(List.filled_by(drawer.size, at => Size(at)), rng.below(7))
-    (pieces, cost) = (order.map(at => drawer[at]), scorer.score(order))
+    order = rng.sample(everyone, min(rng.below(7), everyone.size))
+    pieces = order.flat_map(candidate => scorer.pieces_of(candidate).map(at => drawer[at]))
+    cost = scorer.score(order)
     expect scorer.floor(order.first_items(rng.below(7)).reversed()) <= cost
 
     // The search never leaves a pinned piece out, so the score doesn't look for that.

@@ -2,7 +2,8 @@
 // rule, and then for the one that misses the preferences by least. Then it offers each candidate a
 // place, oldest first, which is kept if newer pieces can make way without the issue getting worse.
 //
-// The same recipe and candidates always give the same answer.
+// A set is one candidate, so no move can split it. The same recipe and drawer always give the same
+// answer.
 import random { Rng }
 import ./packing
 import ./piece { Piece }
@@ -13,13 +14,9 @@ import ./scoring { Cost, Scorer }
 pub const usual_steps = 1_500_000_000
 
 // Returns the best order that was found, which breaks the recipe if none was found that doesn't.
-// The candidates have to be oldest first, and to include the pinned pieces.
-pub fn best_order(
-  recipe: Recipe,
-  candidates: [Piece],
-  max_steps: Int = usual_steps,
-) -> List<Piece> {
-  var search = Search(recipe, candidates)
+// The drawer has to be oldest first, and to have the pinned pieces and only whole sets.
+pub fn best_order(recipe: Recipe, drawer: [Piece], max_steps: Int = usual_steps) -> List<Piece> {
+  var search = Search(recipe, drawer)
   search.improve(max_steps / 4 * 3, skips_preferences: true)
   if search.best.cost.firm == 0 {
     search.improve((max_steps - search.scorer.steps) / 3, skips_preferences: false)
@@ -27,7 +24,7 @@ pub fn best_order(
     search.swap_in_older(max_steps)
   }
 
-  search.best.order.map(candidate => candidates[candidate])
+  search.best.order.flat_map(candidate => search.scorer.pieces_of(candidate).map(at => drawer[at]))
 }
 
 data Attempt { order: List<Size>, cost: Cost }
@@ -43,22 +40,24 @@ type Search {
   heaviest_weight: Int,
 }
 
-fn Search.new(recipe: Recipe, candidates: [Piece]) -> Search {
-  var scorer = Scorer(recipe, candidates)
-  everyone = List.filled_by(candidates.size, at => Size(at))
-  positions = Map.of(everyone, at => (candidates[at].id, at))
+fn Search.new(recipe: Recipe, drawer: [Piece]) -> Search {
+  var scorer = Scorer(recipe, drawer)
+  everyone = List.filled_by(scorer.candidate_count(), at => Size(at))
+  positions = Map.of(everyone, candidate => (drawer[scorer.pieces_of(candidate)[0]].id, candidate))
   pinned = recipe.pins.map(pin => {
-    at = positions.get(pin.piece) else panic("a pinned piece isn't among the candidates")
-    recipe.run([candidates[at]])
+    candidate = positions.get(pin.piece) else panic("no candidate begins with a pinned piece")
+    recipe.run(scorer.pieces_of(candidate).map(at => drawer[at]))
   })
 
   order = packing.arrange(pinned, recipe.pages).map(listing => positions[listing.id])
-  var is_pinned = List.filled(candidates.size, false)
+  var is_pinned = List.filled(everyone.size, false)
   for candidate in order { is_pinned[candidate] = true }
 
   sought = recipe.rules.filter_map(rule => {
     :quota(quota) = rule.demand.value else return none
-    counted = everyone.filter(at => quota.share(candidates[at]) > 0)
+    counted = everyone.filter(
+      candidate => scorer.pieces_of(candidate).any(at => quota.share(drawer[at]) > 0)
+    )
     if quota.at_least > 0 and not counted.is_empty() { counted } else { none }
   })
 

@@ -1,9 +1,11 @@
 import format { Flat }
 import json
-import ./piece { Choice, FieldName, Pages }
+import ./piece { Choice, Details, FieldName, Pages }
 import ./recipe { Contents, Pin, Rule }
 import ./rule { Apart, BlankPages, Demand, Quota }
-import ./samples { random_drawer, random_filter, random_recipe, sample, tagged }
+import ./samples {
+  as_set, pinnable, random_drawer, random_filter, random_recipe, sample, tagged, with_random_sets,
+}
 
 // The ids that the search chooses, sorted. The drawer is oldest first.
 fn chosen(recipe_json: Str, drawer: [Piece]) -> Text? {
@@ -217,4 +219,81 @@ test "up to 30 pinned pieces that can all fit aren't refused" {
   var rng = random.new(each(0..1_000))
   (recipe, pieces) = planted_pins(edit rng, rng.below(31))
   expect recipe.compose(best_order(recipe, pieces)) is not none
+}
+
+test "a set has waited as long as its oldest piece, and is passed over if it can't fit" {
+  set = as_set("s", [sample("d"), sample("a")])
+  drawer = [set[1], sample("b"), sample("c"), set[0]]
+  expect chosen(`{"pages":3}`, drawer) == "abd"
+  expect chosen(`{"pages":2}`, drawer) == "ad"
+  expect chosen(`{"pages":1}`, drawer) == "b"
+}
+
+// A bounded search doesn't promise this of every drawer, so the seeds are fixed.
+test "in these small drawers with sets, it finds the very best issue whenever there is one" {
+  set_time_limit(120s)
+  var rng = random.new(each(0..500)), nothing = List<Piece>()
+  loose = random_drawer(edit rng, 7, 3)
+  drawer = with_random_sets(edit rng, loose)
+  recipe = random_recipe(edit rng, pinnable(drawer))
+  expect rank(recipe, drawer, best_order(recipe, drawer)) == best_rank(recipe, drawer, edit nothing)
+}
+
+// A set that's as long as the piece, whose one-page pieces have its author and values. The first
+// has its id too.
+fn cut_up(piece: Piece) -> List<Piece> {
+  if piece.details.pages == 1 or piece.details.facing { return [piece] }
+  details = Details { ..piece.details, pages: 1 }
+  ids = List.filled_by(piece.details.pages, at => if at == 0 {
+    piece.id
+  } else {
+    "{piece.id}.{at}"
+  })
+
+  as_set(piece.id, ids.map(id => Piece(id, details, piece.fields)))
+}
+
+test "a tight recipe is still met in full once its long pieces are cut up into sets" {
+  set_time_limit(120s)
+  var rng = random.new(each(0..8))
+  drawer = random_drawer(edit rng, 300, 10)
+  var recipe = planted_recipe(edit rng, drawer, 30, 15)
+  planted = best_order(recipe, drawer).flat_map(piece => cut_up(piece))
+
+  // Each quota is set again, to what the same issue has once it's cut up.
+  for edit rule in recipe.rules {
+    :quota(quota) = rule.demand.value else continue
+    found = planted.sum(piece => quota.share(piece))
+    rule.demand =
+      Flat(Demand.quota(Quota { ..quota, at_least: max(found - 4, 0), at_most: found + 4 }))
+  }
+
+  expect recipe.compose(planted)?.unmet == some([])
+  order = best_order(recipe, drawer.flat_map(piece => cut_up(piece)))
+  expect recipe.compose(order)?.unmet == some([])
+}
+
+test "up to 30 pinned pieces in sets that can all fit aren't refused" {
+  set_time_limit(120s)
+  var rng = random.new(each(0..500)), order = List<Piece>()
+  for pieces in random_drawer(edit rng, 1 + rng.below(30), 6).chunks(2 + rng.below(3)) {
+    if pieces.size > 1 and rng.chance(0.7) {
+      order += as_set(pieces[0].id, pieces)
+    } else {
+      order.extend(pieces)
+    }
+  }
+
+  lines = Recipe { pages: 1_000 }.paginate(order) else panic("30 short pieces fit")
+  var recipe = Recipe { pages: 1 }
+  for line in lines {
+    id = line.piece?.id else continue
+    recipe.pages = line.last_page
+    if pinnable(order).any(piece => piece.id == id) {
+      recipe.pins += [Pin { piece: id, page: if rng.chance(0.3) { line.first_page } else { none } }]
+    }
+  }
+
+  recipe.pins = rng.sample(recipe.pins, recipe.pins.size)
+  expect recipe.compose(best_order(recipe, order)) is not none
 }
