@@ -2,9 +2,9 @@
 import error
 import server/private_rows { Private, Reader }
 import server/saved_state { Tx }
-import ./piece { Description, Field, NameMatching, Piece }
+import ./piece { Description, Field, Membership, NameMatching, Piece, SetLabel }
 import ./recipe { Contents, Group, Recipe }
-import ./state { Issue, Role, State }
+import ./state { Issue, PieceSet, Role, State }
 
 pub type Action = look | describe | manage
 
@@ -49,7 +49,7 @@ pub fn Viewer.open<T>(self, stored: Private<T>) -> read T {
 
 pub fn Viewer.piece(self, state: State, id: Str, names: NameMatching = :current) -> Piece? {
   stored = try state.pieces.get(@key(id))
-  Piece(id, @open(stored), @description(state, id), names)
+  Piece(id, @open(stored), @description(state, id), names, @membership(state, id))
 }
 
 pub fn Viewer.description(self, state: State, piece_id: Str) -> Description {
@@ -66,6 +66,29 @@ pub fn Viewer.pieces(
   var pieces = List<Piece>()
   for id in ids { pieces.push(try @piece(state, id, names)) }
   pieces
+}
+
+pub fn Viewer.set(self, state: State, id: Str) -> PieceSet? { @open(try state.sets.get(@key(id))) }
+
+// A set that doesn't exist has no pieces.
+pub fn Viewer.members(self, row: Private<PieceSet>?) -> List<Text> {
+  @open(row else return []).pieces
+}
+
+pub fn Viewer.membership(self, state: State, piece_id: Str) -> Membership? {
+  ((_, id), stored) = try state.sets.find(it => it.piece, @key(piece_id))
+  PieceSet { title, pieces } = @open(stored)
+  Membership { label: SetLabel { id, title }, pieces }
+}
+
+// The first piece of this one's set, or else the piece itself.
+fn Viewer.leader(self, state: State, piece_id: Str) -> Text {
+  set = @membership(state, piece_id) else return piece_id
+  set.pieces[0]
+}
+
+pub fn Viewer.pins_later_piece(self, state: State, recipe: Recipe) -> Bool {
+  recipe.pins.any(pin => @leader(state, pin.piece) != pin.piece)
 }
 
 // What each of the recipe's pins holds. Returns none if one names a piece that doesn't exist.
@@ -100,9 +123,9 @@ pub fn Viewer.printed(self, state: State, issue_id: Str) -> Contents? {
   @open(try state.printed.get(@key(issue_id)))
 }
 
-// The id of the issue that a piece belongs to.
+// The id of the issue that a piece belongs to. A set's pieces all get the same answer.
 pub fn Viewer.holder(self, state: State, piece_id: Str) -> Text? {
-  state.issues.all_with_key(it => it.piece, @key(piece_id)).keys().first()?.1
+  state.issues.all_with_key(it => it.piece, @key(@leader(state, piece_id))).keys().first()?.1
 }
 
 pub fn Viewer.is_free_for(self, state: State, piece_id: Str, issue_id: Str) -> Bool {

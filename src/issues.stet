@@ -308,6 +308,10 @@ fn check_recipe(state: State, viewer: Viewer, issue_id: Str, recipe: Recipe) {
     viewer.pinned(state, recipe),
     "names a piece that doesn't exist",
   )
+  if viewer.pins_later_piece(state, recipe) {
+    fail error.with_field(error.bad_request("can only pin a set by its first piece"), "recipe.pins")
+  }
+
   if not recipe.has_room_for_pins(pieces) {
     problem =
       error.bad_request("overlap, don't fit in the issue, or start a facing piece on a right page")

@@ -5,7 +5,7 @@ import server/saved_state { Tx }
 import server/store
 import ./access
 import ./recipe { Contents, Recipe, Rule }
-import ./piece { Description, Details, Field, NameMatching, Title }
+import ./piece { Description, Details, Field, Members, NameMatching, Title }
 
 pub data Magazine { title: Title, founder: Text }
 
@@ -33,6 +33,17 @@ pub PieceIndexes is store.Indexes<(Text, Text), Private<Details>> {
   }
 }
 
+pub data PieceSet { title: Title, pieces: Members }
+
+pub data SetIndexes { piece: store.Index<(Text, Text)> }
+
+pub SetIndexes is store.Indexes<(Text, Text), Private<PieceSet>> {
+  // The keys are unique, so no piece is in two sets.
+  fn add_keys(edit self, key: (Text, Text), stored: Private<PieceSet>) {
+    for id in stored.read_for_index(@piece).pieces { @piece.add_unique((key.0, id)) }
+  }
+}
+
 // `order` is the proposed running order, as pieces' ids. The page numbers follow from it, until the
 // issue is published and they're saved.
 pub data Issue {
@@ -42,7 +53,8 @@ pub data Issue {
   is_published: Bool = false,
 } where not is_published or order is not none
 
-// The ids of the pieces that belong to the issue. A running order includes the pinned ones.
+// The ids of the pieces that the issue holds. A running order includes the pinned ones. A draft
+// names only the first piece of a set, and the rest belong wherever that does.
 pub fn Issue.held(self) -> List<Text> { @order else @recipe.pins.map(pin => pin.piece) }
 
 pub data IssueIndexes { piece: store.Index<(Text, Text)> }
@@ -60,6 +72,8 @@ pub type State {
     store.Table(),
   pub staff: store.Table<(Text, Text), Role, store.InMemory, StaffIndexes> = store.Table(),
   pub pieces: store.Table<(Text, Text), Private<Details>, store.InMemory, PieceIndexes> =
+    store.Table(),
+  pub sets: store.Table<(Text, Text), Private<PieceSet>, store.InMemory, SetIndexes> =
     store.Table(),
   pub fields: store.Table<(Text, Text), Private<Field>> = store.Table(),
   pub issues: store.Table<(Text, Text), Private<Issue>, store.InMemory, IssueIndexes> =
@@ -97,7 +111,7 @@ pub State is saved_state.Stored {
   keeps_members = true
 
   fn rules(before: State, after: State, edit tx: Tx) {
-    State { magazines, staff, pieces, fields, issues, descriptions, printed } = after
+    State { magazines, staff, pieces, sets, fields, issues, descriptions, printed } = after
 
     magazines_stay = magazines.all_old_rows(before.magazines, _ => false)
     kept_magazines = tx.keeps_rule("a magazine is never replaced or removed", magazines_stay)
@@ -119,6 +133,34 @@ pub State is saved_state.Stored {
 
     kept_drawer = tx.keeps_rule("only an editor changes a piece", editors_keep_drawer)
     proved require kept_drawer
+
+    editors_make_sets = sets.all_changes(before.sets, ((magazine, _), _, _) => {
+      before.role(magazine, tx.user_id) == :editor
+    })
+
+    kept_sets = tx.keeps_rule("only an editor changes a set", editors_make_sets)
+    proved require kept_sets
+
+    tx.guard_rule("a set names only pieces that exist", sets_have_pieces(before, after, tx))
+
+    published_sets_stay = sets.all_changes(before.sets, ((magazine, _), earlier, later) => {
+      viewer = access.admit_writer(before, tx, magazine) else return false
+      not before.any_published(viewer, viewer.members(earlier))
+        and not before.any_published(viewer, viewer.members(later))
+    })
+
+    kept_published_sets = tx.keeps_rule("a published set never changes", published_sets_stay)
+    proved require kept_published_sets
+
+    held_sets_stay = sets.all_changes(before.sets, ((magazine, _), earlier, later) => {
+      viewer = access.admit_writer(before, tx, magazine) else return false
+      (was, now) = (viewer.members(earlier), viewer.members(later))
+      was == now or not (before.any_held(viewer, was) or before.any_held(viewer, now))
+    })
+
+    kept_held_sets =
+      tx.keeps_rule("only waiting pieces join, leave or move in a set", held_sets_stay)
+    proved require kept_held_sets
 
     editors_define_fields = fields.all_changes(before.fields, ((magazine, _), _, _) => {
       before.role(magazine, tx.user_id) == :editor
@@ -199,11 +241,23 @@ pub State is saved_state.Stored {
   }
 }
 
-// Each of the next four rules can be broken from either of two tables, so it looks at both.
+// Each of the next five rules can be broken from either of two tables, so it looks at both.
 
 inline fn editor_remains(before: State, after: State) -> Bool {
   after.staff.all_changes(before.staff, ((magazine, _), _, _) => after.has_editor(magazine))
     and after.magazines.all_changes(before.magazines, (id, _, _) => after.has_editor(id))
+}
+
+inline fn sets_have_pieces(before: State, after: State, tx: Tx) -> Bool {
+  State { pieces, sets, .. } = after
+  new_sets_have_pieces = sets.all_changes(before.sets, ((magazine, _), _, later) => {
+    viewer = access.admit_writer(before, tx, magazine) else return false
+    viewer.members(later).all(id => pieces.has(viewer.key(id)))
+  })
+
+  new_sets_have_pieces and pieces.all_changes(before.pieces, (key, _, _) => {
+    pieces.has(key) or sets.count_by(it => it.piece, key) == 0
+  })
 }
 
 inline fn values_suit(before: State, after: State, tx: Tx) -> Bool {
@@ -301,8 +355,8 @@ pub fn State.suits_recipes(self, viewer: access.Viewer, name: Str) -> Bool {
 
 // Whether the issue that had this piece, if any did, is unpublished and still sound.
 fn spares_holder(before: State, after: State, tx: Tx, piece: (Text, Text)) -> Bool {
-  ((magazine, id), _) = before.issues.find(it => it.piece, piece) else return true
-  writer = access.admit_writer(before, tx, magazine)
+  writer = access.admit_writer(before, tx, piece.0) else return false
+  id = writer.holder(before, piece.1) else return true
   not before.is_published(writer, id) and after.is_sound(writer, id)
 }
 
@@ -310,9 +364,18 @@ pub fn State.is_published(self, writer: access.Viewer?, issue_id: Str) -> Bool {
   writer is some(viewer) and viewer.issue(self, issue_id)?.is_published == true
 }
 
+pub fn State.any_held(self, viewer: access.Viewer, piece_ids: [Text]) -> Bool {
+  piece_ids.any(id => viewer.holder(self, id) is not none)
+}
+
+pub fn State.any_published(self, viewer: access.Viewer, piece_ids: [Text]) -> Bool {
+  piece_ids.any(id => viewer.holder(self, id) is some(issue) and @is_published(viewer, issue))
+}
+
 fn State.is_sound(self, writer: access.Viewer?, issue_id: Str) -> Bool {
   viewer = writer else return false
   issue = viewer.issue(self, issue_id) else return true
+  if viewer.pins_later_piece(self, issue.recipe) { return false }
   if issue.order is not none { return viewer.compose(self, issue) is not none }
   viewer.pinned(self, issue.recipe) is some(pinned) and issue.recipe.has_room_for_pins(pinned)
 }

@@ -288,3 +288,89 @@ test "names are only compared the first release's way for an issue that it publi
   before.issues.put(spring, Private("m", issue))
   expect is_allowed_from(before, "ann", state => state.printed.put(spring, Private("m", contents)))
 }
+
+const pair = ("m", "pair")
+
+fn stored_set(pieces: Members, title: Title = "Pair") -> Private<PieceSet> {
+  Private("m", PieceSet { title, pieces })
+}
+
+// Pieces a, b and c have one page each and are waiting, and the first two are a set.
+fn state_with_set() -> State {
+  var state = sample_state()
+  for id in ["a", "b", "c"] { state.pieces.put(("m", id), stored_piece(1)) }
+  state.sets.put(pair, stored_set(["a", "b"]))
+  state
+}
+
+fn running(order: List<Text>, is_published: Bool = false) -> Private<Issue> {
+  Private("m", Issue { title: "Spring", recipe: Recipe { pages: 3 }, order, is_published })
+}
+
+test "only an editor changes a set" {
+  expect is_allowed_from(state_with_set(), "ann", state => state.sets.remove(pair))
+  expect not is_allowed_from(state_with_set(), "rita", state => state.sets.remove(pair))
+}
+
+test "no piece is in two sets" {
+  sets = state_with_set().sets
+  expect sets.has_conflict(("m", "other"), stored_set(["c", "b"]))
+  expect not sets.has_conflict(("m", "other"), stored_set(["c", "tale"]))
+}
+
+test "a set names only pieces that exist" {
+  before = state_with_set()
+  expect is_allowed_from(before, "ann", state => state.sets.put(pair, stored_set(["a", "c"])))
+  expect not is_allowed_from(before, "ann", state => state.sets.put(pair, stored_set(["a", "x"])))
+  expect is_allowed_from(before, "ann", state => state.pieces.remove(("m", "c")))
+  expect not is_allowed_from(before, "ann", state => state.pieces.remove(("m", "b")))
+}
+
+test "a set that's in an issue can only be renamed, and not even that once it's published" {
+  var before = state_with_set()
+  renamed = stored_set(["a", "b"], "Twins")
+  stage = each("draft", "proposed", "published")
+  issue = if stage == "draft" {
+    stored_issue(["a"])
+  } else {
+    running(["a", "b"], stage == "published")
+  }
+
+  before.issues.put(spring, issue)
+  may_rename = is_allowed_from(before, "ann", state => state.sets.put(pair, renamed))
+  expect may_rename == (stage != "published")
+  expect not is_allowed_from(before, "ann", state => state.sets.remove(pair))
+  for other in [stored_set(["b", "a"]), stored_set(["a", "b", "c"]), stored_set(["c", "tale"])] {
+    expect not is_allowed_from(before, "ann", state => state.sets.put(pair, other))
+  }
+}
+
+test "a piece that's in an issue can't join a set" {
+  with_ode = stored_set(["a", "b", "ode"])
+  expect not is_allowed_from(state_with_set(), "ann", state => state.sets.put(pair, with_ode))
+}
+
+test "an issue has all of a set or none of it" {
+  before = state_with_set()
+  for whole in [stored_issue(["a"]), running(["c", "a", "b"]), running(["c"])] {
+    expect is_allowed_from(before, "ann", state => state.issues.put(spring, whole))
+  }
+
+  for split in [
+    stored_issue(["b"]),
+    stored_issue(["a"], pages: 1),
+    running(["a"]),
+    running(["b"]),
+    running(["b", "a"]),
+    running(["a", "c", "b"]),
+  ] {
+    expect not is_allowed_from(before, "ann", state => state.issues.put(spring, split))
+  }
+}
+
+test "editing a later piece of a pinned set doesn't spoil its draft" {
+  var before = state_with_set()
+  expect is_allowed_from(before, "ann", state => state.pieces.put(("m", "b"), stored_piece(2)))
+  before.issues.put(spring, stored_issue(["a"]))
+  expect not is_allowed_from(before, "ann", state => state.pieces.put(("m", "b"), stored_piece(2)))
+}
