@@ -20,6 +20,7 @@ import ./issues
 import ./magazines
 import ./pieces
 import ./proposals
+import ./sets
 import ./state { database }
 
 // A magazine's rows can only be read for someone whom `admit` has found on its staff.
@@ -37,6 +38,7 @@ fn add_routes(edit router: http.Router<Text>) {
   accounts.add_routes(edit router)
   magazines.add_routes(edit router)
   pieces.add_routes(edit router)
+  sets.add_routes(edit router)
   fields.add_routes(edit router)
   issues.add_routes(edit router)
   proposals.add_routes(edit router)

@@ -3,7 +3,7 @@ import server/access_test { Customer }
 import server/request_search
 import server/scenarios
 import server/two_worlds
-import ./scenes { issue_body, open_office, sign_up, with_server }
+import ./scenes { issue_body, open_office, set_body, sign_up, with_server }
 
 fn set_up_customer(name: Str) -> Customer {
   office = open_office(name)
@@ -19,8 +19,10 @@ fn set_up_customer(name: Str) -> Customer {
       .status()
     == 200
   _ = office.accept("{name} tale", 3)
+  (note, coda) = (office.accept("{name} note", 1), office.accept("{name} coda", 1))
+  _ = office.gather([note, coda], "{name} pair")
   recipe = """
-    \{"pages":6,"pins":[\{"piece":"{ode}","page":2},\{"piece":"{office.accept("{name} note", 1)}"}],"rules":[
+    \{"pages":6,"pins":[\{"piece":"{ode}","page":2},\{"piece":"{note}"}],"rules":[
     \{"name":"poem","firm":true,"type":"quota","of":\{"fields":\{"form":"poem","theme":"sea"}},"at_least":1},
     \{"name":"forms","firm":true,"type":"apart","pairs":\{"same_value":"form"}},
     \{"name":"alone","firm":false,"type":"apart","pairs":\{"matching":[\{"piece":"{ode}"},\{}]}},
@@ -34,6 +36,9 @@ fn set_up_customer(name: Str) -> Customer {
   expect office.publish(printed, office.propose(printed).text_at("version")).status() == 200
   expect office.editor.delete("{office.path}/pieces/{office.accept("{name} draft", 1)}").status()
     == 204
+  (dawn, dusk) = (office.accept("{name} dawn", 1), office.accept("{name} dusk", 1))
+  hours = office.gather([dawn, dusk], "{name} hours")
+  expect office.editor.put(hours, set_body([dusk, dawn], "{name} days")).status() == 200
   Customer {
     people: [office.editor, office.reader],
     refused: [

@@ -8,7 +8,7 @@ import server/verbs { Verbs }
 import ./access { Viewer }
 import ./issues
 import ./magazines { PageSize }
-import ./piece { Description, Details, FieldName }
+import ./piece { Description, Details, FieldName, SetLabel }
 import ./state { database, State }
 
 const max_pieces = 10_000
@@ -25,7 +25,13 @@ pub fn add_routes(edit router: http.Router<Text>) {
 }
 
 // `issue` is the one that the piece belongs to.
-data PieceView is Json { id: Text, details: Flat<Details>, fields: Description, issue: Text? }
+data PieceView is Json {
+  id: Text,
+  details: Flat<Details>,
+  fields: Description,
+  issue: Text?,
+  set: SetLabel?,
+}
 
 fn view_of(state: State, viewer: Viewer, id: Str, details: Details) -> PieceView {
   PieceView {
@@ -33,6 +39,7 @@ fn view_of(state: State, viewer: Viewer, id: Str, details: Details) -> PieceView
     details: Flat(details),
     fields: viewer.description(state, id),
     issue: viewer.holder(state, id),
+    set: viewer.membership(state, id)?.label,
   }
 }
 
@@ -119,6 +126,10 @@ fn delete(caller: SignedIn<Text>, request: Request, magazine: Str, id: Str) -> R
     _ = error.found(viewer.piece(state, id))
     if viewer.holder(state, id) is not none {
       fail error.conflict("the piece is in an issue", code: "piece_held")
+    }
+
+    if viewer.membership(state, id) is not none {
+      fail error.conflict("the piece is in a set", code: "in_set")
     }
 
     state.pieces.remove(viewer.key(id))

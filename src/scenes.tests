@@ -80,3 +80,12 @@ pub fn Office.publish(self, issue: Str, version: Str) -> Reply {
 }
 
 pub fn Office.propose(self, issue: Str) -> Reply { @editor.post("{issue}/proposal", "") }
+
+pub fn set_body(pieces: List<Text>, title: Str = "Two Poems") -> Text {
+  json.object().put("title", title).put("pieces", pieces).finish()
+}
+
+// Makes a set, and returns its path.
+pub fn Office.gather(self, pieces: List<Text>, title: Str = "Two Poems") -> Text {
+  "{@path}/sets/{@editor.post("{@path}/sets", set_body(pieces, title)).text_at("id")}"
+}

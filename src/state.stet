@@ -1,4 +1,5 @@
 // The stored data, and the rules that every change to it has to follow.
+import json { Json }
 import time { Date }
 import server/private_rows { Private }
 import server/saved_state { Tx }
@@ -34,6 +35,8 @@ pub PieceIndexes is store.Indexes<(Text, Text), Private<Details>> {
 }
 
 pub data PieceSet { title: Title, pieces: Members }
+
+pub PieceSet is Json
 
 pub data SetIndexes { piece: store.Index<(Text, Text)> }
 
