@@ -4,7 +4,7 @@
 import json { Json }
 import random { Rng }
 import server/scenarios { kill, Reply, start }
-import ./scenes { issue_body, Office, open_office, with_server }
+import ./scenes { issue_body, Office, open_office, set_body, with_server }
 
 // ## The model
 
@@ -20,9 +20,12 @@ data Plan {
   is_published: Bool = false,
 }
 
+data Batch { id: Text, title: Text, pieces: List<Text> }
+
 // `versions` has each version that the server has shown, and what the proposal was then.
 data Model {
   works: Map<Text, Work> = Map(),
+  sets: List<Batch> = [],
   plans: List<Plan> = [],
   versions: Map<Text, Text> = Map(),
 }
@@ -37,16 +40,25 @@ fn Plan.recipe(self) -> Text {
     """
 }
 
-fn Plan.held(self) -> List<Text> {
-  @order else if @pin is some((id, _)) { [id] } else { [] }
+fn Model.set_of(self, id: Str) -> Batch? { @sets.first_where(set => set.pieces.has(id)) }
+
+fn Model.label_of(self, id: Str) -> Label? {
+  @set_of(id).map(set => Label { id: set.id, title: set.title })
 }
 
-fn Model.holder(self, id: Str) -> Plan? { @plans.first_where(plan => plan.held().has(id)) }
+// The pieces that go wherever this one does.
+fn Model.run_of(self, id: Str) -> List<Text> { @set_of(id)?.pieces else [id] }
+
+fn Model.held(self, plan: Plan) -> List<Text> {
+  plan.order else if plan.pin is some((id, _)) { @run_of(id) } else { [] }
+}
+
+fn Model.holder(self, id: Str) -> Plan? { @plans.first_where(plan => @held(plan).has(id)) }
 
 // The id of the piece on each page, or "" for a blank one. Returns none if the pieces don't fit.
 fn Model.pages_of(self, plan: Plan) -> List<Text>? {
   var pages = List<Text>()
-  for id in plan.held() {
+  for id in @held(plan) {
     work = @works[id]
     if plan.pin is some((pinned, page)) and pinned == id {
       if pages.size >= page or (work.facing and page % 2 == 1) { return none }
@@ -63,11 +75,17 @@ fn Model.pages_of(self, plan: Plan) -> List<Text>? {
   pages
 }
 
+// A draft can't break a rule yet.
+fn Model.dark_count(self, plan: Plan) -> Int {
+  (plan.order else return 0).count(id => @works[id].is_dark)
+}
+
 fn Model.is_sound(self, plan: Plan) -> Bool {
-  held = plan.held()
+  held = @held(plan)
   @pages_of(plan) is not none
-    and held.count(id => @works[id].is_dark) <= 1
-    and held.all(id => @plans.sum(other => other.held().count(it => it == id)) == 1)
+    and @dark_count(plan) <= 1
+    and held.all(id => held.join(" ").contains(@run_of(id).join(" ")))
+    and held.all(id => @plans.sum(other => @held(other).count(it => it == id)) == 1)
     and if plan.pin is some((id, _)) { held.has(id) } else { true }
 }
 
@@ -78,10 +96,12 @@ fn Model.unmet(self, plan: Plan, pages: [Text]) -> List<Unmet> {
     unmet.push(Unmet { name: "full", misses: blank, found: blank, too_close: [] })
   }
 
-  order = plan.held()
+  order = @held(plan)
   for at in 1..order.size {
     (earlier, later) = (@works[order[at - 1]], @works[order[at]])
-    if earlier.author == later.author { too_close.push((earlier.id, later.id)) }
+    if earlier.author == later.author and not @run_of(earlier.id).has(later.id) {
+      too_close.push((earlier.id, later.id))
+    }
   }
 
   if not too_close.is_empty() {
@@ -94,12 +114,13 @@ fn Model.unmet(self, plan: Plan, pages: [Text]) -> List<Unmet> {
 // All that a proposal's reply depends on. A piece's mood isn't shown, and no preference looks at
 // it.
 fn Model.proposal(self, plan: Plan) -> Text {
-  "{plan.recipe()} {plan.held().map(id => Work { ..@works[id], is_dark: false })}"
+  "{plan.recipe()} {@held(plan).map(id => (Work { ..@works[id], is_dark: false }, json.encode(@label_of(id))))}"
 }
 
 // ## What the server shows
 
-data Listing { id: Text, pages: Int }
+data Label is Json { id: Text, title: Text }
+data Listing { id: Text, pages: Int, set: Label? }
 data Line { first_page: Int, last_page: Int, piece: Listing? }
 data Unmet { name: Text, misses: Int, found: Int?, too_close: List<(Text, Text)> }
 
@@ -110,8 +131,10 @@ data Issue is Json {
   version: Text?,
 }
 
-data Piece { id: Text, pages: Int, fields: Map<Text, List<Text>>, issue: Text? }
+data Piece { id: Text, pages: Int, fields: Map<Text, List<Text>>, issue: Text?, set: Label? }
 data Drawer is Json { pieces: List<Piece> }
+
+data Sets is Json { sets: List<Batch> }
 
 data Refusal is Json {
   error: Text,
@@ -128,9 +151,11 @@ fn refusal_in(reply: Reply) -> Refusal {
 fn Model.compare(edit self, office: Office) {
   drawer = json.decode<Drawer>(office.reader.get("{office.path}/pieces").body).pieces
   expect drawer.map(piece => piece.id) == @works.keys()
+  expect json.decode<Sets>(office.reader.get("{office.path}/sets").body).sets == @sets
   for piece in drawer {
     work = @works[piece.id]
     expect piece.pages == work.pages and piece.fields.has("mood") == work.is_dark
+    expect piece.set == @label_of(piece.id)
     expect piece.issue.map(id => "{office.path}/issues/{id}") == @holder(piece.id)?.path
   }
 
@@ -151,6 +176,7 @@ fn Model.compare(edit self, office: Office) {
     var pages = List<Text>()
     for line in issue.contents {
       expect line.first_page == pages.size + 1
+      if line.piece is some(piece) { expect piece.set == @label_of(piece.id) }
       pages.grow_to(line.last_page, line.piece?.id else "")
     }
 
@@ -181,7 +207,7 @@ fn Model.try_edit(edit self, work: Work, reply: Reply) {
   if holder?.is_published == true {
     expect refusal_in(reply) == Refusal { error: "published" }
   } else if holder is some(plan) and not edited.is_sound(plan) {
-    dark = plan.held().count(id => edited.works[id].is_dark)
+    dark = edited.dark_count(plan)
     expect refusal_in(reply) == Refusal {
       error: "breaks_issue",
       issue: plan.path.cut_last('/').1,
@@ -214,10 +240,56 @@ fn Model.change_piece(edit self, office: Office, edit rng: Rng) {
       @try_edit(work, described)
     }
     else => {
-      is_free = @holder(work.id) is none
+      is_free = @holder(work.id) is none and @set_of(work.id) is none
       expect office.editor.delete(path).status() == if is_free { 204 } else { 409 }
       if is_free { @works.retain((id, _) => id != work.id) }
     }
+  }
+}
+
+// The error that a change to a set gets, if any. A set that doesn't exist has no pieces.
+fn Model.conflict(self, was: Batch, now: Batch) -> Text? {
+  if was == now { return none }
+  if now.pieces.any(id => @set_of(id) is some(set) and set.id != was.id) { return "in_set" }
+  holders = (was.pieces + now.pieces).filter_map(id => @holder(id))
+  if holders.any(plan => plan.is_published) { return "published" }
+  if holders.is_empty() or was.pieces == now.pieces { none } else { "piece_held" }
+}
+
+fn Model.change_set(edit self, office: Office, edit rng: Rng) {
+  at = rng.below(@sets.size + 1)
+  was = @sets.get(at) else Batch { id: "", title: "", pieces: [] }
+  (is_new, path) = (at == @sets.size, "{office.path}/sets/{was.id}")
+  is_dissolved = not is_new and rng.chance(0.25)
+  var now = Batch { ..was, title: if rng.chance(0.5) { "Odes" } else { "Airs" } }
+  if is_dissolved {
+    now.pieces = []
+  } else if is_new or rng.chance(0.5) {
+    now.pieces = rng.sample(@works.keys(), min(2 + rng.below(2), @works.size))
+  }
+
+  body = set_body(now.pieces, now.title)
+  reply = if is_new {
+    office.editor.post("{office.path}/sets", body)
+  } else if is_dissolved {
+    office.editor.delete(path)
+  } else {
+    office.editor.put(path, body)
+  }
+
+  if not is_dissolved and now.pieces.size < 2 {
+    expect reply.status() == 400
+  } else if @conflict(was, now) is some(error) {
+    expect refusal_in(reply) == Refusal { error }
+  } else if is_new {
+    expect reply.status() == 201
+    @sets.push(Batch { ..now, id: reply.text_at("id") })
+  } else if is_dissolved {
+    expect reply.status() == 204
+    _ = @sets.remove(at)
+  } else {
+    expect reply.status() == 200
+    @sets[at] = now
   }
 }
 
@@ -226,10 +298,10 @@ fn Model.revise(edit self, office: Office, at: Size, edit rng: Rng) {
   if rng.choice(@works.keys()) is some(id) and rng.chance(0.7) { plan.pin = (id, 1 + rng.below(4)) }
   status = office.editor.put(plan.path, issue_body(plan.recipe())).status()
 
-  is_taken = plan.held().any(id => @holder(id) is some(holder) and holder.path != plan.path)
+  is_taken = @held(plan).any(id => @holder(id) is some(holder) and holder.path != plan.path)
   if @plans[at].is_published or is_taken {
     expect status == 409
-  } else if @pages_of(plan) is none {
+  } else if @pages_of(plan) is none or (plan.pin is some((id, _)) and @run_of(id)[0] != id) {
     expect status == 400
   } else {
     expect status == 200
@@ -261,50 +333,61 @@ fn Model.publish(edit self, office: Office, at: Size, edit rng: Rng) {
 
 fn Model.change_issue(edit self, office: Office, edit rng: Rng) {
   at = rng.below(@plans.size)
-  edit plan = @plans[at]
+  plan = @plans[at]
   match rng.below(8) {
     0 | 1 | 2 => {
-      // The pinned piece alone keeps these recipes, so there's always something to propose.
+      // What's pinned keeps these recipes by itself, unless it's a set with two dark pieces.
       reply = office.propose(plan.path)
-      expect reply.status() == if plan.is_published { 409 } else { 200 }
-      if not plan.is_published {
-        plan.order = json.decode<Issue>(reply.body).contents.filter_map(line => line.piece?.id)
+      is_too_dark = plan.pin is some((id, _)) and @run_of(id).count(it => @works[it].is_dark) > 1
+      expect reply.status() == if plan.is_published { 409 } else if is_too_dark { 422 } else { 200 }
+      if reply.status() == 200 {
+        @plans[at].order =
+          json.decode<Issue>(reply.body).contents.filter_map(line => line.piece?.id)
       }
     }
     3 => {
       status = office.editor.delete("{plan.path}/proposal").status()
       expect status == if plan.is_published { 409 } else { 204 }
-      if not plan.is_published { plan.order = none }
+      if not plan.is_published { @plans[at].order = none }
     }
     4 => @publish(office, at, edit rng)
     else => @revise(office, at, edit rng)
   }
 }
 
+fn take_random_steps(seed: u32, has_sets: Bool) {
+  var rng = random.new(seed), model = Model {}
+  office = open_office()
+  office.define_fields()
+  for _ in 0..5 { model.accept(office, edit rng) }
+  if has_sets { model.change_set(office, edit rng) }
+  for pages in [4, 7] {
+    plan = Plan { path: "", pages }
+    model.plans.push(Plan { ..plan, path: office.draft(plan.recipe()) })
+  }
+
+  for _ in 0..30 {
+    match rng.below(if has_sets { 20 } else { 16 }) {
+      0 => model.accept(office, edit rng)
+      1 => {
+        kill()
+        start([])
+      }
+      2..=8 => model.change_piece(office, edit rng)
+      9..=15 => model.change_issue(office, edit rng)
+      else => model.change_set(office, edit rng)
+    }
+
+    model.compare(office)
+  }
+}
+
 test "the server agrees with a plain model of a magazine" (seed: u32) with scenarios {
   set_time_limit(5m)
-  with_server(() => {
-    var rng = random.new(seed), model = Model {}
-    office = open_office()
-    office.define_fields()
-    for _ in 0..5 { model.accept(office, edit rng) }
-    for pages in [4, 7] {
-      plan = Plan { path: "", pages }
-      model.plans.push(Plan { ..plan, path: office.draft(plan.recipe()) })
-    }
+  with_server(() => take_random_steps(seed, has_sets: false))
+}
 
-    for _ in 0..30 {
-      match rng.below(16) {
-        0 => model.accept(office, edit rng)
-        1 => {
-          kill()
-          start([])
-        }
-        2..=8 => model.change_piece(office, edit rng)
-        else => model.change_issue(office, edit rng)
-      }
-
-      model.compare(office)
-    }
-  })
+test "the server agrees with a plain model of a magazine with sets" (seed: u32) with scenarios {
+  set_time_limit(5m)
+  with_server(() => take_random_steps(seed, has_sets: true))
 }
