@@ -144,7 +144,9 @@ pub State is saved_state.Stored {
     kept_sets = tx.keeps_rule("only an editor changes a set", editors_make_sets)
     proved require kept_sets
 
-    tx.guard_rule("a set names only pieces that exist", sets_have_pieces(before, after, tx))
+    kept_members =
+      tx.keeps_rule("a set names only pieces that exist", sets_have_pieces(before, after, tx))
+    proved require kept_members
 
     published_sets_stay = sets.all_changes(before.sets, ((magazine, _), earlier, later) => {
       viewer = access.admit_writer(before, tx, magazine) else return false
