@@ -1,4 +1,4 @@
-// Starts the built server on data from earlier releases. first_release/ and old_names/ have that
+// Starts the built server on data from earlier releases. The folders beside this file have that
 // data, and the replies which those releases gave for its issues.
 //
 // If this fails after a change to pagination, data that hasn't been upgraded yet would have its
@@ -17,13 +17,16 @@ const first_replies: [u8] = embed "old_names/first_release/replies.txt"
 const second_names = embed "old_names/second_release/data/"
 const second_replies: [u8] = embed "old_names/second_release/replies.txt"
 
+const before_sets = embed "before_sets/data/"
+const before_sets_replies: [u8] = embed "before_sets/replies.txt"
+
 const magazine = "066483358edf286e18b976e320d75c37"
 const published = "066483358ee6f8f56be50d2e2cfc2935"
 const proposed = "066483358f3ce8ea50459e3b88ebbb3f"
 
 data Joined is Json { token: Text }
 data Summary is Json { status: Text }
-data Row { id: Text }
+data Row is Json { id: Text }
 data Line { first_page: Int, last_page: Int, piece: Row }
 data Unmet { name: Text, misses: Int }
 
@@ -35,6 +38,8 @@ data Issue is Json {
   unmet: List<Unmet> = [],
 }
 
+data Versioned is Json { id: Text, version: Text }
+data Sets is Json { sets: List<Row> }
 data Piece is Json { issue: Text? }
 data Magazines is Json { magazines: List<Row> }
 
@@ -123,8 +128,29 @@ fn check_old_names(files: [(Str, [u8])], replies: [u8]) {
   }
 }
 
+// The last release without sets saved a draft with a pin, a proposal and a published issue.
+fn check_before_sets() {
+  restore(before_sets)
+  lines = before_sets_replies.utf8_lossy().lines().map(line => copy line.bytes)
+  server = start()
+  api = log_in()
+  id = api.get_json<Magazines>("/magazines").magazines[0].id
+  if not api.get_json<Sets>("/magazines/{id}/sets").sets.is_empty() { panic("old data has a set") }
+  for line in lines {
+    if api.get("/magazines/{id}/issues/{json.decode<Row>(line).id}").body != line {
+      panic("an issue from before sets has changed")
+    }
+  }
+
+  seen = json.decode<Versioned>(lines[1])
+  approval = json.object().put("version", seen.version).finish()
+  _ = api.post("/magazines/{id}/issues/{seen.id}/publish", :json(approval))
+  _ = exec.stop(server, :kill, 0s)
+}
+
 fn main() {
   check_missing_contents()
   check_old_names(first_names, first_replies)
   check_old_names(second_names, second_replies)
+  check_before_sets()
 }
