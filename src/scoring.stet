@@ -16,8 +16,9 @@ pub Cost is Ordered
 
 const worst = Cost { firm: Int.max_value() }
 
-// `facing` and `pinned_page` are those of the candidate's first piece.
-data Footprint { shape: Shape, facing: Bool, pinned_page: Int? }
+// `has_blanks` is true of a set that needs a blank page wherever it starts. `facing` and
+// `pinned_page` are those of the candidate's first piece.
+data Footprint { shape: Shape, has_blanks: Bool, facing: Bool, pinned_page: Int? }
 
 // The candidates' shares have to add up to something in this range.
 data Total { shares: List<Int>, at_least: Int, at_most: Int }
@@ -54,7 +55,9 @@ pub fn Scorer.new(recipe: Recipe, drawer: [Piece]) -> Scorer {
   members = members_in(drawer)
   footprints = List.filled_by(members.size(), candidate => {
     run: Run = members.of(candidate).map(at => recipe.listing(drawer[at]))
-    Footprint { shape: Shape(run), facing: run[0].facing, pinned_page: run[0].pinned_page }
+    shape = Shape(run)
+    has_blanks = shape.pages > run.sum(piece => Int(piece.pages))
+    Footprint { shape, has_blanks, facing: run[0].facing, pinned_page: run[0].pinned_page }
   })
 
   var rules = recipe.rules.map(rule => Scored {
@@ -224,6 +227,33 @@ fn Scorer.overflow(self, order: [Size]) -> Int {
   }
 
   overflow + max(next_page - 1 - @page_count, 0)
+}
+
+fn Scorer.is_facing_set(self, candidate: Size) -> Bool {
+  @footprints[candidate].shape.awkward_side is not none and @members.of(candidate).size > 1
+}
+
+// Whether any set has a facing piece.
+pub fn Scorer.has_facing_sets(self) -> Bool {
+  any candidate in 0..@footprints.size { @is_facing_set(candidate) }
+}
+
+// The positions of the sets that take a blank page in this order, or else of those that could.
+pub fn Scorer.awkward_sets(self, order: [Size]) -> List<Size> {
+  var next_page = 1, facing = List<Size>(), padded = List<Size>()
+  for at, candidate in order {
+    footprint = @footprints[candidate]
+    next_page = footprint.pinned_page else next_page
+    needs_blank = footprint.shape.needs_blank_from(next_page)
+    if @is_facing_set(candidate) {
+      facing.push(at)
+      if needs_blank or footprint.has_blanks { padded.push(at) }
+    }
+
+    next_page += footprint.shape.pages + if needs_blank { 1 } else { 0 }
+  }
+
+  if padded.is_empty() { facing } else { padded }
 }
 
 fn Spacing.misses(

@@ -38,6 +38,7 @@ type Search {
   by_length: Map<Int, List<Size>>,
   sought: List<List<Size>>,  // The candidates that count toward each quota that has a minimum.
   heaviest_weight: Int,
+  has_facing_sets: Bool,
 }
 
 fn Search.new(recipe: Recipe, drawer: [Piece]) -> Search {
@@ -66,6 +67,7 @@ fn Search.new(recipe: Recipe, drawer: [Piece]) -> Search {
   heaviest_weight =
     recipe.rules.filter(rule => not rule.firm).map(rule => Int(rule.weight)).max() else 1
   Search {
+    has_facing_sets: scorer.has_facing_sets(),
     scorer,
     rng: random.new(1),
     best: Attempt { order, cost },
@@ -244,7 +246,11 @@ fn Search.shake(edit self, edit order: List<Size>) {
 // Takes out up to two pieces, and puts up to two others in, usually where those were.
 fn Search.exchange(edit self, edit order: List<Size>) {
   var gap: Size? = none
-  for _ in 0..@rng.below(3) { gap = @evict(edit order) }
+  if @has_facing_sets and @rng.chance(0.3) { gap = @evict_awkward_set(edit order) }
+  if gap is none {
+    for _ in 0..@rng.below(3) { gap = @evict(edit order) }
+  }
+
   for _ in 0..@rng.below(3) {
     candidate = @pick(@scorer.room(order)) else return
     if order.has(candidate) { continue }
@@ -270,6 +276,14 @@ fn Search.evict(edit self, edit order: List<Size>) -> Size? {
   }
 
   panic("a piece that was just counted is missing")
+}
+
+// The same, for a set that may take a blank page. In a long order, chance would seldom single it
+// out.
+fn Search.evict_awkward_set(edit self, edit order: List<Size>) -> Size? {
+  at = try @rng.choice(@scorer.awkward_sets(order).filter(it => not @is_kept[order[it]]))
+  _ = order.remove(at)
+  at
 }
 
 // A random candidate, which is often one that fills the room exactly, or that a quota asks for.

@@ -5,6 +5,7 @@ import ./recipe { Contents, Pin, Rule }
 import ./rule { Apart, BlankPages, Demand, Quota }
 import ./samples {
   as_set, pinnable, random_drawer, random_filter, random_recipe, sample, tagged, with_random_sets,
+  written_by,
 }
 
 // The ids that the search chooses, sorted. The drawer is oldest first.
@@ -296,4 +297,56 @@ test "up to 30 pinned pieces in sets that can all fit aren't refused" {
 
   recipe.pins = rng.sample(recipe.pins, recipe.pins.size)
   expect recipe.compose(best_order(recipe, order)) is not none
+}
+
+// Hides a full issue of about this many pages among sets of 5 to 20 poems, half of which are
+// facing. Its recipe allows no blank page, and one set by each poet.
+fn planted_sets(edit rng: Rng, pages: Int, set_count: Size) -> (Recipe, List<Piece>) {
+  var sets = List<List<Piece>>(), pins = List<Pin>(), next_page = 1
+  for number in 0..set_count {
+    is_hidden = next_page <= pages
+    if is_hidden and rng.chance(0.04) { pins.push(Pin { piece: "{number}.0", page: next_page }) }
+    author = "Poet {if is_hidden { number } else { rng.below(set_count / 3) }}"
+    poems = List.filled_by(5 + rng.below(16), at => {
+      facing = rng.chance(0.5) and (not is_hidden or next_page % 2 == 0)
+      poem = sample("{number}.{at}", if facing { 2 } else { 1 }, facing)
+      if is_hidden { next_page += poem.details.pages }
+      written_by(poem, author)
+    })
+
+    sets.push(as_set("{number}", poems))
+  }
+
+  rng.shuffle(edit sets)
+  demands: List<Demand> = [
+    :blank_pages(BlankPages { at_most: 0 }),
+    :apart(Apart { pairs: :same_author, distance: :whole_issue }),
+  ]
+  rules = demands.map(it => Rule { name: "Rule", firm: true, demand: Flat(it) })
+  (Recipe { pages: next_page - 1, pins, rules }, sets.flat_map(set => set))
+}
+
+// A bounded search doesn't promise this of every drawer, so the seeds are fixed.
+test "sets with many facing poems fill an issue that allows no blank page" {
+  set_time_limit(120s)
+  var rng = random.new(each(0..16))
+  (recipe, drawer) = planted_sets(edit rng, 200, 100)
+  expect recipe.compose(best_order(recipe, drawer)) is not none
+}
+
+// Each set of three pages would leave a blank one before the pin or the end.
+test "a long issue is filled with pairs of poems, though a few have a facing one" {
+  set_time_limit(120s)
+  poems = List.filled_by(10_000, at => {
+    facing = at % 50 == 1
+    written_by(sample("{at}", if facing { 2 } else { 1 }, facing), "Poet {at % 3_000}")
+  })
+
+  recipe = json.decode_strict<Recipe>("""
+    \{"pages":1000,"pins":[\{"piece":"9980","page":501}],"rules":[
+    \{"name":"full","firm":true,"type":"blank_pages","at_most":0},
+    \{"name":"one each","firm":true,"type":"apart","pairs":"same_author","distance":"whole_issue"}]}
+    """)
+  drawer = poems.chunks(2).list().flat_map(pair => as_set(pair[0].id, pair))
+  expect recipe.compose(best_order(recipe, drawer)) is not none
 }
