@@ -59,6 +59,6 @@
 - An empty drawer gives an issue of blank pages, unless a firm rule forbids that.
 - A search that finds nothing leaves the earlier proposal in place.
 - At startup, a published issue that has no saved contents gets them. Once any are saved, going back
-  to the first release takes a backup.
+  to the first release takes a backup. Once a set is saved, so does going back to a release without sets.
 - At startup, a saved proposal that breaks a firm rule, as names are compared now, is withdrawn. Only the
   log says so. Every other proposal keeps its running order, and its `unmet` follows that comparison.
