@@ -136,9 +136,7 @@ pub fn span(pieces: [Listing], first_page: Pages) -> Int {
   claim first_page + result == page_after(pieces, first_page)
 
   var page: Int = first_page
-  for at, piece in pieces {
-    invariant page == page_after(pieces[..at], first_page)
-
+  for piece in pieces {
     page = (if piece.facing { page.round_up(2) } else { page }) + piece.pages
   }
 

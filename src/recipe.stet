@@ -63,6 +63,7 @@ pub fn Recipe.compose(self, order: [Piece]) -> Contents? {
 
   claim if result is not none { has_whole_sets(order) }
 
+  // Any numbering that keeps the recipe is one that pagination promises not to miss.
   prove every starts: List<Int> {
     if @allows(order, starts) {
       could_start_on(order.map(piece => @listing(piece)), starts, @pages)
@@ -167,7 +168,10 @@ pub fn Recipe.unmet_rules(self, order: [Piece]) -> List<Unmet> {
 
   var unmet = List<Unmet>()
   for at, rule in @rules {
+    // Each entry so far is right.
     invariant every entry in unmet { entry.rule < at and @is_described_by(entry, order) }
+
+    // And each rule so far has an entry unless it's met.
     invariant every done in 0..at {
       @rules[done].demand.value.is_met(order, @pages) != unmet.any(entry => entry.rule == done)
     }
