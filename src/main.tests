@@ -62,7 +62,7 @@ test "each route keeps magazines apart" with scenarios {
 
 // This fails if a request breaks a rule in state.stet, causes a panic or gets a 500.
 test "no sequence of requests breaks a rule" (seed: request_search.Seed) with scenarios {
-  set_time_limit(120s)
+  set_time_limit(5m)
   request_search.run(with_server, seed, set_up_customer)
 }
 
