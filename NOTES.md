@@ -1,11 +1,12 @@
 # Notes
 
 ## Open questions
-- Do the blank pages inside a set that's pinned to a page count toward the pinned pieces' length? They
-  do here, since no other pin could have them. So a set that takes pages 2 to 5 of 5, with one of them
-  blank, leaves room for one more pinned page, and a recipe that pins two gets 400.
-- Which refusal does a pin get if its piece is later in a set, and is in another issue too? Here it's
-  409 `piece_held`, which comes before every 400 about pins.
+- What should a move get if it would break a firm rule, take a pinned piece off its page or overrun the
+  issue? Its ticket names no such refusal, but rules 1 to 4 have to hold. Here it's 409 `breaks_issue`,
+  as for an edit of a piece.
+- Should moving a piece of a set take the whole set along? Here it doesn't, since "the other pieces keep
+  their order". A move that would split or reorder a set gets 409 `in_set`, by rule 13. So a set only
+  shifts as other pieces are moved past it, and two sets can't trade places.
 
 ## What must always hold
 1. A proposed issue never breaks a firm rule, even if an earlier release proposed it, and it names
@@ -27,6 +28,8 @@
     the set's order with no other piece between.
 14. No piece is in two sets, and a set names only pieces that its magazine has.
 15. A published set never changes.
+16. A move never changes which pieces an issue has, or its recipe.
+17. A refused move changes nothing.
 
 ## Other rules
 - Anyone who can reach the server may sign up, and an account has no quota in bytes.
@@ -47,6 +50,8 @@
 - `?unfilled=` with no name filters nothing.
 - A piece that's in an issue can't be deleted, and gets `piece_held` even if it's in a set. One that a
   rule only names can, and the rule's filter then matches nothing.
+- Pinning a piece that's in another issue gets 409 `piece_held` before any 400 about which pieces are
+  pinned or their room, even if it's later in a set.
 - A filter that names a piece of a set matches that piece alone.
 - On a set's routes, a 404 and a reader's 403 come before a bad body's 400.
 - Renaming a set that a running search has chosen is a change to it, so that search gets `changed`.
@@ -58,6 +63,7 @@
   gets 409 `published` if no field of that piece was ever set or cleared.
 - An empty drawer gives an issue of blank pages, unless a firm rule forbids that.
 - A search that finds nothing leaves the earlier proposal in place.
+- A search that succeeds replaces a move that was made while it ran, and doesn't get `changed` for it.
 - At startup, a published issue that has no saved contents gets them. Once any are saved, going back
   to the first release takes a backup. Once a set is saved, so does going back to a release without sets.
 - At startup, a saved proposal that breaks a firm rule, as names are compared now, is withdrawn. Only the
