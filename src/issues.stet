@@ -186,8 +186,7 @@ fn publish(
     viewer = access.admit(state, tx.user_id, magazine, :manage)
     version: Text? = if body.bytes.is_empty() { none } else { approval.read().version }
     var issue = unpublished(state, viewer, id)
-    contents = contents_of(state, viewer, id, issue)
-      else fail error.conflict("the issue has no proposal", code: "not_proposed")
+    contents = contents_of(state, viewer, id, issue) else fail not_proposed()
     if version is some(seen) and seen != version_of(issue, contents) {
       fail error.conflict("the proposal has changed since that version", code: "changed")
     }
@@ -250,6 +249,10 @@ pub fn unpublished(state: State, viewer: Viewer, id: Str) -> Issue {
   issue
 }
 
+pub fn not_proposed() -> error.Error {
+  error.conflict("the issue has no proposal", code: "not_proposed")
+}
+
 data BreaksIssue is Json { error: Text, message: Text, issue: Text, faults: Flat<Faults> }
 
 // The reply to an edit that has just spoiled the piece's issue, if it has. A change that returns
@@ -260,6 +263,10 @@ pub fn refusal_of_edit(edited: State, viewer: Viewer, piece_id: Str) -> Response
   faults =
     faults_of(edited, viewer, issue) else panic("a piece that's in an issue is never removed")
   if faults.broken.is_empty() and faults.pages_fit { return none }
+  breaks_issue(id, faults)
+}
+
+pub fn breaks_issue(id: Str, faults: Faults) -> Response {
   refusal = BreaksIssue {
     error: "breaks_issue",
     message: "the issue that has this piece would no longer follow its recipe",

@@ -18,6 +18,7 @@ import ./accounts
 import ./fields
 import ./issues
 import ./magazines
+import ./moves
 import ./pieces
 import ./proposals
 import ./sets
@@ -42,6 +43,7 @@ fn add_routes(edit router: http.Router<Text>) {
   fields.add_routes(edit router)
   issues.add_routes(edit router)
   proposals.add_routes(edit router)
+  moves.add_routes(edit router)
   router.health("/healthz", () => true)
 }
 

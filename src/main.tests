@@ -32,6 +32,7 @@ fn set_up_customer(name: Str) -> Customer {
   issue = office.draft(recipe, "{name} spring")
   expect office.editor.put(issue, issue_body(recipe, "{name} summer")).status() == 200
   expect office.propose(issue).status() == 200
+  expect office.move(issue, ode, note).status() == 200
   printed = office.draft(`{"pages":1}`, "{name} winter")
   expect office.publish(printed, office.propose(printed).text_at("version")).status() == 200
   expect office.editor.delete("{office.path}/pieces/{office.accept("{name} draft", 1)}").status()

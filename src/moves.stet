@@ -1,6 +1,19 @@
-// Moving a piece within a proposal.
+// The route that moves a piece within a proposal.
 import error
 import json { Json }
+import server/http { Request, Response, SignedIn }
+import server/private_rows { Private }
+import server/verbs { Verbs }
+import ./access { Viewer }
+import ./issues
+import ./recipe
+import ./state { database, State }
+
+pub fn add_routes(edit router: http.Router<Text>) {
+  router.with(issues.checks_whole_issue, group => {
+    group.write("POST /magazines/:magazine/issues/:id/move", move_piece)
+  })
+}
 
 // With no `before`, the piece goes last.
 data Move is Json { piece: Text, before: Text? }
@@ -34,4 +47,46 @@ fn Move.applied_to(self, order: [Text]) -> List<Text> {
 
 spec fn Move.is_made_in(self, order: [Text]) -> Bool {
   any at, id in order { id == @piece and order.get(at + 1) == @before }
+}
+
+fn move_piece(
+  caller: SignedIn<Text>,
+  request: Request,
+  magazine: Str,
+  id: Str,
+  body: http.Body,
+  move: http.Later<Move>,
+) -> Response {
+  database.write(request, caller, (state, tx) => {
+    rearrange(edit state, access.admit(state, tx.user_id, magazine, :manage), id, body, move)
+  })
+}
+
+// The editor's choice outranks a preference, but not a set, a firm rule, a pin or the page count.
+fn rearrange(
+  edit state: State,
+  viewer: Viewer,
+  id: Str,
+  body: http.Body,
+  move: http.Later<Move>,
+) -> Response {
+  var issue = issues.unpublished(state, viewer, id)
+  proposed = issue.order else fail issues.not_proposed()
+  if body.bytes.is_empty() {
+    fail error.with_field(error.bad_request("is needed"), "piece")
+  }
+
+  order = move.read().applied_to(proposed)
+  pieces = viewer.pieces(state, order) else panic("a piece that's in an issue is never removed")
+  contents = issue.recipe.compose(pieces) else {
+    if recipe.splits_a_set(pieces) {
+      fail error.conflict("a set's pieces have to stay together and in order", code: "in_set")
+    }
+
+    return issues.breaks_issue(id, issue.recipe.faults(pieces))
+  }
+
+  issue.order = order
+  state.issues.put(viewer.key(id), Private(viewer.magazine(), issue))
+  http.json_of(200, issues.view_of(id, issue, contents))
 }

@@ -1,22 +1,6 @@
 import tasks
-import server/scenarios { kill, Reply, set_disk_fault, start }
-import ./scenes { issue_body, open_office, pinning, sign_up, with_server }
-
-// The contents list in short, as in "1-1 Ode, 2-3 blank".
-fn contents(issue: Reply) -> Text {
-  List
-    .filled_by(issue.int_at("contents.size"), at => {
-      line = "contents.{at}"
-      title = if issue.json_at("{line}.piece") == "null" {
-        "blank"
-      } else {
-        issue.text_at("{line}.piece.title")
-      }
-
-      "{issue.int_at("{line}.first_page")}-{issue.int_at("{line}.last_page")} {title}"
-    })
-    .join(", ")
-}
+import server/scenarios { kill, set_disk_fault, start }
+import ./scenes { contents, issue_body, open_office, pinning, sign_up, with_server }
 
 test "a proposal fits around its pins, favors the oldest work and outlasts a crash" with scenarios {
   with_server(() => {

@@ -92,7 +92,7 @@ spec fn runs_from(order: [Piece], start: Int, ids: [Text]) -> Bool {
   0 <= start <= order.size - ids.size and every offset, id in ids { order[start + offset].id == id }
 }
 
-fn splits_a_set(order: [Piece]) -> Bool {
+pub fn splits_a_set(order: [Piece]) -> Bool {
   claim if order.all_distinct(piece => piece.id) { result != has_whole_sets(order) }
 
   any at in 0..order.size { not is_amid_its_set(order, at) }

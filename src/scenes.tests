@@ -81,6 +81,13 @@ pub fn Office.publish(self, issue: Str, version: Str) -> Reply {
 
 pub fn Office.propose(self, issue: Str) -> Reply { @editor.post("{issue}/proposal", "") }
 
+// With no `before`, the piece goes last.
+pub fn Office.move(self, issue: Str, piece: Str, before: Str? = none) -> Reply {
+  var body = json.object().put("piece", piece)
+  if before is some(next) { body = body.put("before", next) }
+  @editor.post("{issue}/move", body.finish())
+}
+
 pub fn set_body(pieces: List<Text>, title: Str = "Two Poems") -> Text {
   json.object().put("title", title).put("pieces", pieces).finish()
 }
@@ -88,4 +95,28 @@ pub fn set_body(pieces: List<Text>, title: Str = "Two Poems") -> Text {
 // Makes a set, and returns its path.
 pub fn Office.gather(self, pieces: List<Text>, title: Str = "Two Poems") -> Text {
   "{@path}/sets/{@editor.post("{@path}/sets", set_body(pieces, title)).text_at("id")}"
+}
+
+// The contents list in short, as in "1-1 Ode, 2-3 blank".
+pub fn contents(issue: Reply) -> Text {
+  List
+    .filled_by(issue.int_at("contents.size"), at => {
+      line = "contents.{at}"
+      title = if issue.json_at("{line}.piece") == "null" {
+        "blank"
+      } else {
+        issue.text_at("{line}.piece.title")
+      }
+
+      "{issue.int_at("{line}.first_page")}-{issue.int_at("{line}.last_page")} {title}"
+    })
+    .join(", ")
+}
+
+pub fn is_conflict(reply: Reply, code: Str) -> Bool {
+  reply.status() == 409 and reply.text_at("error") == code
+}
+
+pub fn is_bad(reply: Reply, field: Str) -> Bool {
+  reply.status() == 400 and reply.text_at("field") == field
 }

@@ -2,19 +2,13 @@ import tasks
 import server/scenarios { kill, start }
 import ./layout { Line }
 import ./piece { Pages }
-import ./scenes { issue_body, Office, open_office, pinning, set_body, sign_up, with_server }
+import ./scenes {
+  is_bad, is_conflict, issue_body, Office, open_office, pinning, set_body, sign_up, with_server,
+}
 
 // Accepts one-page pieces with these titles, in this order, and returns their ids by title.
 fn accept_all(office: Office, titles: Str) -> Map<Text, Text> {
   Map.of_pairs(titles.words().map(title => (Text(title), office.accept(title, 1))))
-}
-
-fn is_conflict(reply: scenarios.Reply, code: Str) -> Bool {
-  reply.status() == 409 and reply.text_at("error") == code
-}
-
-fn is_bad(reply: scenarios.Reply, field: Str) -> Bool {
-  reply.status() == 400 and reply.text_at("field") == field
 }
 
 test "a set has 2 to 20 different pieces of its magazine, which are in no other set"
