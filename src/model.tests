@@ -4,7 +4,7 @@
 import json { Json }
 import random { Rng }
 import server/scenarios { kill, Reply, start }
-import ./scenes { issue_body, Office, open_office, set_body, with_server }
+import ./scenes { is_bad, issue_body, Office, open_office, set_body, with_server }
 
 // ## The model
 
@@ -80,11 +80,15 @@ fn Model.dark_count(self, plan: Plan) -> Int {
   (plan.order else return 0).count(id => @works[id].is_dark)
 }
 
+fn Model.has_whole_sets(self, order: [Text]) -> Bool {
+  order.all(id => order.join(" ").contains(@run_of(id).join(" ")))
+}
+
 fn Model.is_sound(self, plan: Plan) -> Bool {
   held = @held(plan)
   @pages_of(plan) is not none
     and @dark_count(plan) <= 1
-    and held.all(id => held.join(" ").contains(@run_of(id).join(" ")))
+    and @has_whole_sets(held)
     and held.all(id => @plans.sum(other => @held(other).count(it => it == id)) == 1)
     and if plan.pin is some((id, _)) { held.has(id) } else { true }
 }
@@ -148,6 +152,20 @@ fn refusal_in(reply: Reply) -> Refusal {
   json.decode<Refusal>(reply.body)
 }
 
+fn Model.breakage(self, plan: Plan) -> Refusal {
+  dark = @dark_count(plan)
+  Refusal {
+    error: "breaks_issue",
+    issue: plan.path.cut_last('/').1,
+    broken: if dark > 1 {
+      [Unmet { name: "dark", misses: dark - 1, found: dark, too_close: [] }]
+    } else {
+      []
+    },
+    pages_fit: @pages_of(plan) is not none,
+  }
+}
+
 fn Model.compare(edit self, office: Office) {
   drawer = json.decode<Drawer>(office.reader.get("{office.path}/pieces").body).pieces
   expect drawer.map(piece => piece.id) == @works.keys()
@@ -207,17 +225,7 @@ fn Model.try_edit(edit self, work: Work, reply: Reply) {
   if holder?.is_published == true {
     expect refusal_in(reply) == Refusal { error: "published" }
   } else if holder is some(plan) and not edited.is_sound(plan) {
-    dark = edited.dark_count(plan)
-    expect refusal_in(reply) == Refusal {
-      error: "breaks_issue",
-      issue: plan.path.cut_last('/').1,
-      broken: if dark > 1 {
-        [Unmet { name: "dark", misses: dark - 1, found: dark, too_close: [] }]
-      } else {
-        []
-      },
-      pages_fit: edited.pages_of(plan) is not none,
-    }
+    expect refusal_in(reply) == edited.breakage(plan)
   } else {
     expect reply.status() == 200
     self = edited
@@ -355,6 +363,43 @@ fn Model.change_issue(edit self, office: Office, edit rng: Rng) {
   }
 }
 
+// Moves a piece, which is usually one that the issue has.
+fn Model.move_piece(edit self, office: Office, edit rng: Rng) {
+  at = rng.below(@plans.size)
+  var plan = @plans[at]
+  held = @held(plan)
+  ids = if held.size < 2 or rng.chance(0.1) { @works.keys() } else { held }
+  piece = rng.choice(ids) else return
+  before: Text? = if rng.chance(0.6) { rng.choice(ids) } else { none }
+  reply = office.move(plan.path, piece, before)
+
+  var order = List<Text>()
+  for id in held {
+    if before == id { order.push(piece) }
+    if id != piece { order.push(id) }
+  }
+
+  if before is none { order.push(piece) }
+  plan.order = order
+
+  if plan.is_published {
+    expect refusal_in(reply) == Refusal { error: "published" }
+  } else if @plans[at].order is none {
+    expect refusal_in(reply) == Refusal { error: "not_proposed" }
+  } else if not held.has(piece) {
+    expect is_bad(reply, "piece")
+  } else if before is some(id) and (id == piece or not held.has(id)) {
+    expect is_bad(reply, "before")
+  } else if not @has_whole_sets(order) {
+    expect refusal_in(reply) == Refusal { error: "in_set" }
+  } else if not @is_sound(plan) {
+    expect refusal_in(reply) == @breakage(plan)
+  } else {
+    expect reply.status() == 200 and reply.body == office.reader.get(plan.path).body
+    @plans[at] = plan
+  }
+}
+
 fn take_random_steps(seed: u32, has_sets: Bool) {
   var rng = random.new(seed), model = Model {}
   office = open_office()
@@ -379,6 +424,10 @@ fn take_random_steps(seed: u32, has_sets: Bool) {
     }
 
     model.compare(office)
+    if rng.chance(0.3) {
+      for _ in 0..3 { model.move_piece(office, edit rng) }
+      model.compare(office)
+    }
   }
 }
 

@@ -1,3 +1,4 @@
+import tasks
 import server/scenarios { kill, Reply, start }
 import ./scenes {
   contents, is_bad, is_conflict, Office, open_office, pinning, sign_up, with_server,
@@ -218,5 +219,42 @@ test "a piece can move past a set, but no move splits or reorders one" with scen
     }
 
     expect contents(moved(office, issue, c, a)) == "1-1 C, 2-2 A, 3-3 B"
+  })
+}
+
+test "when two editors move pieces at once, neither move is lost" with scenarios {
+  with_server(() => {
+    office = open_office()
+    other = Office { ..office, editor: sign_up("bo") }
+    expect office.appoint("bo", "editor").status() == 200
+    (a, b, c) = accept_abc(office)
+    d = office.accept("D", 1)
+    issue = office.draft(`{"pages":4}`)
+    _ = arrange(office, issue, [a, b, c, d])
+    (ours, theirs) = simulate(
+      only: [],
+      () => tasks.all(() => office.move(issue, b, a), () => other.move(issue, c)),
+    )
+
+    expect ours.status() == 200 and theirs.status() == 200
+    expect contents(office.reader.get(issue)) == "1-1 B, 2-2 A, 3-3 D, 4-4 C"
+  })
+}
+
+test "whatever fails, a move can't slip into an issue as its version is published" with scenarios {
+  set_time_limit(5m)
+  with_server(() => {
+    office = open_office()
+    (a, b) = (office.accept("A", 1), office.accept("B", 1))
+    issue = office.draft(`{"pages":2}`)
+    version = arrange(office, issue, [b]).text_at("version")
+    (publishing, moving) =
+      simulate(() => tasks.all(() => office.publish(issue, version), () => office.move(issue, a)))
+
+    shown = office.reader.get(issue)
+    is_published = shown.text_at("status") == "published"
+    if publishing.end is :status(200) { expect is_published }
+    if is_published { expect contents(shown) == "1-1 A, 2-2 B" }
+    if moving.end is :status(200) { expect contents(shown) == "1-1 B, 2-2 A" }
   })
 }
