@@ -7,7 +7,7 @@ import server/verbs { Verbs }
 import ./access { Viewer }
 import ./issues
 import ./recipe
-import ./state { database, State }
+import ./state { database, Issue, State }
 
 pub fn add_routes(edit router: http.Router<Text>) {
   router.with(issues.checks_whole_issue, group => {
@@ -70,6 +70,18 @@ fn rearrange(
   body: http.Body,
   move: http.Later<Move>,
 ) -> Response {
+  claim if fails or result.status != 200 { identical(state, old state) }
+
+  // Only this issue's running order changes, and it keeps the same pieces.
+  claim identical(state, State { ..old state, issues: state.issues })
+  claim state.issues.differs_only_at(old state.issues, viewer.key(id))
+  claim if viewer.issue(old state, id) is some(was) and was.order is some(earlier) {
+    viewer.issue(state, id) is some(now)
+      and now.order is some(later)
+      and identical(now, Issue { ..was, order: later })
+      and is_permutation(later, earlier)
+  }
+
   var issue = issues.unpublished(state, viewer, id)
   proposed = issue.order else fail issues.not_proposed()
   if body.bytes.is_empty() {
