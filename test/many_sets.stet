@@ -79,6 +79,15 @@ fn main() {
   }
 
   _ = api.request("/magazines/{magazine}/sets/{newest.id}", renaming)
+  reordering = web.Request {
+    method: "POST",
+    body: :json(json.object().put("piece", ids[998]).finish()),
+  }
+
+  if api.send("/magazines/{magazine}/issues/{issue}/move", reordering).status() != 409 {
+    panic("reordering the last set wasn't refused")
+  }
+
   published = api.post("/magazines/{magazine}/issues/{issue}/publish", :empty)
   if json.decode<Issue>(published.body) != proposed { panic("publishing has moved a piece") }
   _ = exec.stop(server, :kill, 0s)

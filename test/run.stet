@@ -104,6 +104,21 @@ fn check_contents(lines: [Line], pin: Pin) {
   if next_page != page_count + 1 { panic("the pages don't add up") }
 }
 
+data Move is Json { piece: Text, before: Text? = none }
+
+fn Issue.id_at(self, at: Int) -> Text { @contents[at].piece?.id else panic("a page is blank") }
+
+// Swaps the first two neighbors that have one page each, which takes no other piece off its page.
+fn swap_neighbors(api: web.Client, path: Url, issue: Issue) -> Issue {
+  lines = issue.contents
+  var at = 0
+  while lines[at + 1].last_page - lines[at].first_page > 1 { at += 1 }
+  move = Move { piece: issue.id_at(at + 1), before: issue.id_at(at) }
+  moved = api.post_json<Issue>(path, json.encode(move))
+  if moved.id_at(at) != move.piece { panic("the piece hasn't moved") }
+  moved
+}
+
 // Each of these musical notes is three characters once it's normalized, so a name made of them is
 // slow to compare. Every rule compares the authors.
 fn publish_long_names(api: web.Client) {
@@ -121,7 +136,9 @@ fn publish_long_names(api: web.Client) {
     List.filled(50, `{"name":"voices","firm":true,"type":"apart","pairs":"same_author"}`)
   body = web.Body.bytes("application/json", issue_body([], rules))
   issue = json.decode<Made>(api.post("/magazines/{magazine}/issues", body).body).id
-  _ = api.post("/magazines/{magazine}/issues/{issue}/proposal", :empty)
+  proposal = api.post("/magazines/{magazine}/issues/{issue}/proposal", :empty)
+  proposed = json.decode<Issue>(proposal.body)
+  _ = swap_neighbors(api, "/magazines/{magazine}/issues/{issue}/move", proposed)
   _ = api.post("/magazines/{magazine}/issues/{issue}/publish", :empty)
 }
 
@@ -196,6 +213,14 @@ fn main() {
     timed("refusing an edit", () => api.send("/magazines/{magazine}/pieces/{pin.piece}", longer))
   if refusal.status() != 409 { panic("a piece of a full issue wasn't refused another page") }
 
+  move_path: Url = "/magazines/{magazine}/issues/{issue}/move"
+  moved = timed("moving", () => swap_neighbors(api, move_path, proposed))
+  check_contents(moved.contents, pin)
+  unpinning = web.Request { method: "POST", body: :json(json.encode(Move { piece: pin.piece })) }
+  if timed("refusing a move", () => api.send(move_path, unpinning)).status() != 409 {
+    panic("moving a pinned piece off its page wasn't refused")
+  }
+
   seen = api.get_json<Versioned>("/magazines/{magazine}/issues/{issue}")
   approval = json.object().put("version", seen.version).finish()
   _ = timed(
@@ -207,7 +232,7 @@ fn main() {
   _ = exec.stop(server, :kill, 0s)
   server = timed("restarting", () => start())
   saved = timed("showing", () => api.get_json<Issue>("/magazines/{magazine}/issues/{issue}"))
-  if saved != proposed { panic("the issue is lost") }
+  if saved != moved { panic("the issue is lost") }
 
   // This comes last, since it uses up the editor's searches for a minute.
   timed("a crowd of searches", () => propose_in_a_crowd(api, magazine))
