@@ -1,8 +1,9 @@
+import json
 import tasks
 import server/scenarios { kill, start }
 import ./recipe { Pin }
 import ./samples { sample }
-import ./scenes { issue_body, open_office, pinning, sign_up, with_server }
+import ./scenes { is_bad, issue_body, open_office, pinning, sign_up, with_server }
 
 test "an editor writes, revises and deletes a recipe" with scenarios {
   with_server(() => {
@@ -257,6 +258,42 @@ test "a slip in a version's body publishes nothing, but no body publishes what's
     published = office.editor.post(path, each("", `{}`))
     expect published.text_at("status") == "published"
     expect published.int_at("contents.0.last_page") == 2
+  })
+}
+
+test "a publish with a parameter in its address is refused, and publishes nothing" with scenarios {
+  with_server(() => {
+    (office, outsider) = (open_office(), sign_up("bo"))
+    for title in ["A", "B", "C"] { _ = office.accept(title, 1) }
+    issue = office.draft(`{"pages":3}`)
+    path = "{issue}/publish"
+    proposed = office.propose(issue)
+    moved = office.move(issue, proposed.text_at("contents.0.piece.id"))
+    (stale, current) = (proposed.text_at("version"), moved.text_at("version"))
+    approval = json.object().put("version", current).finish()
+    for body in ["", "{approval}", `{"force":true}`, "["] {
+      for (query, field) in [
+        ("version={stale}", "version"),
+        ("version={current}", "version"),
+        ("verison={stale}", "verison"),
+        ("version=", "version"),
+        ("version", "version"),
+        ("version=%ff%", "version"),
+        ("&%76ersion=a&version=b", "version"),
+        ("={stale}", ""),
+      ] {
+        expect is_bad(office.editor.post("{path}?{query}", body), field)
+      }
+    }
+
+    expect office.reader.post("{path}?version={stale}", "").status() == 403
+    expect outsider.post("{path}?version={stale}", "").status() == 404
+    expect office.reader.get(issue).body == moved.body
+
+    expect office.editor.post(each(path, "{path}?"), approval).status() == 200
+    for unproposed in [issue, office.draft(`{"pages":1}`)] {
+      expect is_bad(office.editor.post("{unproposed}/publish?version={current}", ""), "version")
+    }
   })
 }
 
