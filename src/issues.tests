@@ -1,5 +1,6 @@
 import json
 import tasks
+import url
 import server/scenarios { kill, start }
 import ./recipe { Pin }
 import ./samples { sample }
@@ -294,6 +295,50 @@ test "a publish with a parameter in its address is refused, and publishes nothin
     for unproposed in [issue, office.draft(`{"pages":1}`)] {
       expect is_bad(office.editor.post("{unproposed}/publish?version={current}", ""), "version")
     }
+  })
+}
+
+// Where a client might put a version, and its name there if that isn't "version".
+type Place = address(Text?) | member(Text?)
+
+type Places = List<(Place, Bool)> where it.size <= 3
+
+// Each Bool says whether that version is stale.
+test "a publish goes ahead only if each version that it has is current, and where it belongs" (
+  places: Places,
+) with scenarios {
+  with_server(() => {
+    office = open_office()
+    ode = office.accept("Ode", 1)
+    issue = office.draft(`{"pages":2}`)
+    stale = office.propose(issue).text_at("version")
+    expect office.editor.patch("{office.path}/pieces/{ode}", `{"pages":2}`).status() == 200
+    shown = office.reader.get(issue)
+
+    var query = List<url.Param>(), members = List<Text>()
+    for (place, is_stale) in places {
+      value = if is_stale { stale } else { shown.text_at("version") }
+      match place {
+        :address(name) => query.push(url.Param { name: name else "version", value })
+        :member(name) => members.push("{json.quote(name else "version")}:{json.quote(value)}")
+      }
+    }
+
+    body = if members.is_empty() { "" } else { "\{{members.join(",")}}" }
+    reply = office.editor.post("{issue}/publish?{url.build_query(query)}", body)
+    expected = match places {
+      [] => 200
+      [(:member(name), is_stale)] if (name else "version") == "version" => if is_stale {
+        409
+      } else {
+        200
+      }
+      else => 400
+    }
+
+    expect reply.status() == expected
+    expect (office.reader.get(issue).body == shown.body) == (expected != 200)
+    if not query.is_empty() { expect query.any(param => is_bad(reply, param.name)) }
   })
 }
 
