@@ -30,6 +30,7 @@
 15. A published set never changes.
 16. A move never changes which pieces an issue has, or its recipe.
 17. A refused move changes nothing.
+18. Publishing never ignores a version in the body or the address.
 
 ## Other rules
 - Anyone who can reach the server may sign up, and an account has no quota in bytes.

@@ -4,6 +4,7 @@ import error
 import format { Flat }
 import json { Json }
 import sha256
+import url
 import server/http { Created, Reply, Request, Response, SignedIn }
 import server/private_rows { Private }
 import server/rules
@@ -173,6 +174,22 @@ data Approval { version: Text? }
 
 Approval is Json { null_is_none = false }
 
+// An `error.Error` would leave `field` out for a parameter whose name is empty.
+data BadParameter is Json { error: Text, message: Text, field: Text }
+
+// Any parameter in a publish's address is refused, since it might be a version under another name.
+fn refusal_of_address(request: Request) -> Response? {
+  (_, query) = request.target().cut('?')
+  parameter = try url.parse_query(try query).first()
+  refusal = BadParameter {
+    error: "bad_request",
+    message: "a publish takes no parameters in its address, and a version goes in its body",
+    field: parameter.name,
+  }
+
+  http.json(400, json.encode(refusal))
+}
+
 // Makes the proposal final, so that its pieces can never return to the drawer and be printed again.
 fn publish(
   caller: SignedIn<Text>,
@@ -184,6 +201,7 @@ fn publish(
 ) -> Response {
   database.write(request, caller, (state, tx) => {
     viewer = access.admit(state, tx.user_id, magazine, :manage)
+    if refusal_of_address(request) is some(refusal) { return refusal }
     version: Text? = if body.bytes.is_empty() { none } else { approval.read().version }
     var issue = unpublished(state, viewer, id)
     contents = contents_of(state, viewer, id, issue) else fail not_proposed()
