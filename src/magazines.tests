@@ -1,6 +1,6 @@
 import tasks
 import server/scenarios { anonymous }
-import ./scenes { open_office, sign_up, with_server }
+import ./scenes { is_bad, open_office, sign_up, with_server }
 
 test "anyone who has signed up can found up to 20 magazines" with scenarios {
   with_server(() => {
@@ -30,6 +30,22 @@ test "an editor appoints and dismisses staff, and a reader can't" with scenarios
     expect office.editor.delete("{staff}/{id}").status() == 204
     expect bo.get(staff).status() == 404
     expect bo.get("/magazines").int_at("magazines.size") == 0
+  })
+}
+
+test "a name that's an email address is appointed like any other" with scenarios {
+  (name, retyped) = each(("bo@example.com", "BO@example.com"), ("bo@home", "Bo@Home"))
+  with_server(() => {
+    (office, bo) = (open_office(), sign_up(name))
+    pieces = "{office.path}/pieces"
+    expect bo.get(pieces).status() == 404
+    expect office.appoint(name, "reader").status() == 200
+    expect bo.get(pieces).status() == 200
+
+    expect office.appoint(retyped, "editor").status() == 200
+    staff = json.decode<StaffList>(bo.get("{office.path}/staff").body).staff
+    expect staff.size == 3 and staff.any(seat => seat.name == name and seat.role is :editor)
+    expect is_bad(office.appoint("nobody@example.com", "reader"), "name")
   })
 }
 
