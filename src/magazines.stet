@@ -79,7 +79,9 @@ data Appointment is Json { name: Text, role: Role }
 fn appoint(caller: SignedIn<Text>, request: Request, magazine: Str, new: Appointment) -> Response {
   database.write(request, caller, (state, tx) => {
     viewer = access.admit(state, tx.user_id, magazine, :manage)
-    account = error.check_field("name", tx.members.by_name(new.name), "nobody has that name")
+
+    // An email address is only a name here. None is ever confirmed, so `by_name` wouldn't find one.
+    account = error.check_field("name", tx.members.any_by_name(new.name), "nobody has that name")
     state.staff.put(viewer.key(account.id), new.role)
     check_staff(state, magazine)
     http.json_of(200, StaffView { id: account.id, name: account.name, role: new.role })
