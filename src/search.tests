@@ -1,8 +1,8 @@
 import format { Flat }
 import json
 import ./piece { Choice, Details, FieldName, Pages }
-import ./recipe { Contents, Pin, Rule }
-import ./rule { Apart, BlankPages, Demand, Quota }
+import ./recipe { Contents, Pin, Rule, Weight }
+import ./rule { Apart, BlankPages, Demand, Filter, Quota }
 import ./samples {
   as_set, pinnable, random_drawer, random_filter, random_recipe, sample, tagged, with_random_sets,
   written_by,
@@ -349,4 +349,66 @@ test "a long issue is filled with pairs of poems, though a few have a facing one
     """)
   drawer = poems.chunks(2).list().flat_map(pair => as_set(pair[0].id, pair))
   expect recipe.compose(best_order(recipe, drawer)) is not none
+}
+
+// ## Poems and stories
+
+fn poems(count: Size) -> List<Piece> {
+  List.filled(count, tagged(sample("poem"), "form", ["poem"]))
+}
+
+fn story(pages: Pages) -> Piece { tagged(sample("story", pages), "form", ["story"]) }
+
+// Gives each piece its position as an id, and each run of this many an author of its own.
+fn numbered(pieces: [Piece], per_author: Int = 1) -> List<Piece> {
+  List.filled_by(pieces.size, at => {
+    written_by(Piece("{at}", pieces[at].details, pieces[at].fields), "Author {at / per_author}")
+  })
+}
+
+fn firmly(demand: Demand) -> Rule { Rule { name: "Rule", firm: true, demand: Flat(demand) } }
+
+fn preferably(demand: Demand, weight: Weight) -> Rule {
+  Rule { name: "Preference", firm: false, weight, demand: Flat(demand) }
+}
+
+fn of_form(form: Choice, at_least: rule.Count = 0, at_most: rule.Count = 1_000) -> Demand {
+  var of = Filter {}
+  of.fields["form"] = form
+  :quota(Quota { of, at_least, at_most })
+}
+
+const full = Demand.blank_pages(BlankPages { at_most: 0 })
+const one_each = Demand.apart(Apart { pairs: :same_author, distance: :whole_issue })
+const forms_apart = Demand.apart(Apart { pairs: :same_value("form") })
+const any_piece = Demand.quota(Quota { at_least: 1 })
+
+// The positions of the pieces that the search chooses, which have to miss just this many
+// preferences.
+fn selection(recipe: Recipe, drawer: [Piece], unmet: Size = 0) -> List<Int> {
+  order = best_order(recipe, drawer)
+  expect recipe.compose(order)?.unmet.size == unmet
+  numbers(0, drawer.size).filter(at => order.any(piece => piece.id == drawer[at].id))
+}
+
+fn numbers(first: Int, count: Size, step: Int = 1) -> List<Int> {
+  List.filled_by(count, at => first + at * step)
+}
+
+test "a heavy preference doesn't spoil a light one for one piece per author" {
+  set_time_limit(120s)
+  rules: List<Rule> = match each(1, 5, 10, 0) {
+    0 => [preferably(full, 10), preferably(one_each, 1)]
+    weight => [firmly(full), preferably(one_each, 1), preferably(any_piece, weight)]
+  }
+
+  drawer = numbered(poems(240), per_author: 3)
+  expect selection(Recipe { pages: 64, rules }, drawer) == numbers(0, 64, step: 3)
+}
+
+test "a heavy preference doesn't spoil a light one that keeps two forms apart" {
+  set_time_limit(120s)
+  drawer = numbered(poems(96) + List.filled(96, story(1)))
+  rules = [firmly(full), preferably(forms_apart, 1), preferably(of_form("poem", at_least: 1), 10)]
+  expect selection(Recipe { pages: 96, rules }, drawer) == numbers(0, 48) + numbers(96, 48)
 }
