@@ -412,3 +412,27 @@ test "a heavy preference doesn't spoil a light one that keeps two forms apart" {
   rules = [firmly(full), preferably(forms_apart, 1), preferably(of_form("poem", at_least: 1), 10)]
   expect selection(Recipe { pages: 96, rules }, drawer) == numbers(0, 48) + numbers(96, 48)
 }
+
+test "where every preference can be met, no weights leave one unmet, or change the selection" {
+  set_time_limit(120s)
+  var rng = random.new(each(0..6))
+  drawer = random_drawer(edit rng, 200, 10)
+  var recipe = planted_recipe(edit rng, drawer, 25, 12)
+  unweighted = selection(recipe, drawer)
+  for edit rule in recipe.rules { rule.weight = rng.between(1, 10) }
+  expect selection(recipe, drawer) == unweighted
+}
+
+test "a preference that no issue can meet spoils no other, whatever their weights" {
+  set_time_limit(120s)
+  var rng = random.new(each(0..4))
+  (pages, per_author) = (rng.between(40, 56), rng.between(2, 3))
+  drawer = numbered(poems((pages + rng.below(4)) * per_author), per_author)
+  rules = [
+    preferably(full, rng.between(1, 10)),
+    preferably(one_each, rng.between(1, 2)),
+    preferably(of_form("essay", at_least: 1), rng.between(3, 10)),
+  ]
+
+  expect selection(Recipe { pages, rules }, drawer, unmet: 1) == numbers(0, pages, step: per_author)
+}
