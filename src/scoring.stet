@@ -35,12 +35,15 @@ type Measure = total(Total) | spacing(Spacing)
 // `weight` is none for a firm rule.
 data Scored { measure: Measure, weight: Int? }
 
+// What a miss of a preference costs: nothing, one, or its rule's weight.
+pub type Weighing = firm_only | equal | by_weight
+
 pub type Scorer {
   pub readonly page_count: Int,
   members: Lists,  // Each candidate's pieces, as positions in the drawer.
   footprints: List<Footprint>,
   rules: List<Scored>,
-  pub skips_preferences: Bool = false,
+  pub weighing: Weighing = :by_weight,
 
   // The work done so far, which is about one step for each piece or mark that a rule looked at.
   pub readonly steps: Int = 0,
@@ -161,7 +164,7 @@ pub fn Scorer.score(edit self, order: [Size], ceiling: Cost = worst) -> Cost {
   var cost = Cost { firm: @overflow(order) }
   @steps += 4 * (order.size + 10)  // This covers making the order, too.
   for rule in @rules {
-    if cost > ceiling or (@skips_preferences and rule.weight is not none) { break }
+    if cost > ceiling or (@weighing is :firm_only and rule.weight is not none) { break }
     @steps += order.size + 1
     misses = match rule.measure {
       :total(total) => {
@@ -172,7 +175,7 @@ pub fn Scorer.score(edit self, order: [Size], ceiling: Cost = worst) -> Cost {
         spacing.misses(order, @members, edit @last_seen, edit @clock, edit @steps)
     }
 
-    cost.add(misses, rule.weight)
+    cost.add(misses, rule.weight, @weighing)
   }
 
   cost
@@ -197,15 +200,23 @@ pub fn Scorer.floor(edit self, chosen: [Size]) -> Cost {
       :spacing(_) => 0
     }
 
-    cost.add(misses, rule.weight)
+    cost.add(misses, rule.weight, @weighing)
   }
 
   // Running one page past the end is only one miss, and might meet every quota.
   min(cost, Cost { firm: 1 })
 }
 
-fn Cost.add(edit self, misses: Int, weight: Int?) {
-  if weight is some(each) { @preference += misses * each } else { @firm += misses }
+fn Cost.add(edit self, misses: Int, weight: Int?, weighing: Weighing) {
+  if weight is some(each) { @preference += misses * weighing.cost_of(each) } else { @firm += misses }
+}
+
+fn Weighing.cost_of(self, weight: Int) -> Int {
+  match self {
+    :firm_only => 0
+    :equal => 1
+    :by_weight => weight
+  }
 }
 
 // How many pages run into a pinned piece, or past the end.

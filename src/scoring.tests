@@ -11,6 +11,7 @@ test "a score agrees with the recipe's own judgment, and is never under the floo
   if each(false, true) { drawer = with_random_sets(edit rng, drawer) }
   recipe = random_recipe(edit rng, pinnable(drawer))
   var scorer = Scorer(recipe, drawer)
+  scorer.weighing = each(Weighing.all)
   everyone = List.filled_by(scorer.candidate_count(), at => Size(at))
   for _ in 0..20 {
     order = rng.sample(everyone, min(rng.below(7), everyone.size))
@@ -30,9 +31,12 @@ test "a score agrees with the recipe's own judgment, and is never under the floo
     unmet = recipe.unmet_rules(pieces)
     expect cost.firm - scorer.overflow(order)
       == unmet.filter(it => it.firm).sum(it => it.shortfall.value.misses)
-    expect cost.preference == unmet
-      .filter(it => not it.firm)
-      .sum(it => it.shortfall.value.misses * recipe.rules[it.rule].weight)
+    missed = unmet.filter(it => not it.firm)
+    expect cost.preference == match scorer.weighing {
+      :firm_only => 0
+      :equal => missed.sum(it => it.shortfall.value.misses)
+      :by_weight => missed.sum(it => it.shortfall.value.misses * recipe.rules[it.rule].weight)
+    }
   }
 }
 

@@ -8,7 +8,7 @@ import random { Rng }
 import ./packing
 import ./piece { Piece }
 import ./recipe { Recipe }
-import ./scoring { Cost, Scorer }
+import ./scoring { Cost, Scorer, Weighing }
 
 // This is about a second of work, or ten or more for the largest issue and drawer.
 pub const usual_steps = 1_500_000_000
@@ -17,9 +17,9 @@ pub const usual_steps = 1_500_000_000
 // The drawer has to be oldest first, and to have the pinned pieces and only whole sets.
 pub fn best_order(recipe: Recipe, drawer: [Piece], max_steps: Int = usual_steps) -> List<Piece> {
   var search = Search(recipe, drawer)
-  search.improve(max_steps / 4 * 3, skips_preferences: true)
+  search.improve(max_steps / 4 * 3, :firm_only)
   if search.best.cost.firm == 0 {
-    search.improve((max_steps - search.scorer.steps) / 3, skips_preferences: false)
+    search.meet_preferences(max_steps)
     search.seat_oldest(max_steps / 10 * 9)
     search.swap_in_older(max_steps)
   }
@@ -37,7 +37,7 @@ type Search {
   is_kept: List<Bool>,  // No move takes these candidates out of the issue.
   by_length: Map<Int, List<Size>>,
   sought: List<List<Size>>,  // The candidates that count toward each quota that has a minimum.
-  heaviest_weight: Int,
+  weights: List<Int>,        // Each weight that a preference has, once.
   has_facing_sets: Bool,
 }
 
@@ -64,8 +64,7 @@ fn Search.new(recipe: Recipe, drawer: [Piece]) -> Search {
 
   cost = scorer.score(order)
   by_length = everyone.group_by(at => scorer.pages_of(at))
-  heaviest_weight =
-    recipe.rules.filter(rule => not rule.firm).map(rule => Int(rule.weight)).max() else 1
+  weights = Set.of(recipe.rules.filter(rule => not rule.firm).map(rule => Int(rule.weight))).keys()
   Search {
     has_facing_sets: scorer.has_facing_sets(),
     scorer,
@@ -75,13 +74,22 @@ fn Search.new(recipe: Recipe, drawer: [Piece]) -> Search {
     is_pinned,
     by_length,
     sought,
-    heaviest_weight,
+    weights,
+  }
+}
+
+// Weights only matter if some preference has to be missed. So they're left out of the first try,
+// and if that meets every preference, the issue is the same whatever they are.
+fn Search.meet_preferences(edit self, max_steps: Int) {
+  @improve((max_steps - @scorer.steps) / 3, :equal)
+  if @best.cost.preference > 0 and @weights.size > 1 {
+    @improve((max_steps - @scorer.steps) / 3, :by_weight)
   }
 }
 
 // Tries to get the best attempt's cost down to nothing.
-fn Search.improve(edit self, steps: Int, skips_preferences: Bool) {
-  @scorer.skips_preferences = skips_preferences
+fn Search.improve(edit self, steps: Int, weighing: Weighing) {
+  @scorer.weighing = weighing
   start = Attempt { order: @best.order, cost: @scorer.score(@best.order) }
   allowance = Allowance { until_step: @scorer.steps + steps, moves: 10_000 * (@is_kept.size + 10) }
   @best = @anneal(start, Cost {}, allowance)
@@ -170,7 +178,7 @@ fn Search.with_newcomer(edit self, newcomer: Size, until_step: Int) -> Attempt {
 
 data Allowance { until_step: Int, moves: Int }
 
-// The heat is about how many misses of the heaviest preference a move may add. These were tuned on
+// The heat is about how many misses of a preference a move may add. These were tuned on
 // the planted recipes in search.tests.
 const first_heat = 0.45
 const short_order_heat = 10.0
@@ -184,6 +192,7 @@ fn Search.anneal(edit self, take start: Attempt, goal: Cost, allowance: Allowanc
     // A short order is soon rebuilt, and may have to pass through worse ones to get anywhere.
     var current = copy best, heat = max(first_heat, short_order_heat / F64(best.order.size + 1))
     cooling = (final_heat / heat).pow(1.0 / F64(round_length))
+    miss_cost = @draw_miss_cost()
     for _ in 0..round_length {
       if best.cost <= goal or moves_left == 0 or @scorer.steps >= allowance.until_step {
         return best
@@ -195,7 +204,7 @@ fn Search.anneal(edit self, take start: Attempt, goal: Cost, allowance: Allowanc
       trial.clear()
       trial.extend(current.order)
       @shake(edit trial)
-      ceiling = @ceiling(current.cost, goal, heat)
+      ceiling = @ceiling(current.cost, goal, heat, miss_cost)
       cost = @scorer.score(trial, ceiling)
       if cost <= ceiling {
         swap(edit current.order, edit trial)
@@ -208,13 +217,19 @@ fn Search.anneal(edit self, take start: Attempt, goal: Cost, allowance: Allowanc
   }
 }
 
+// What a round takes one miss to cost. A heat that suits a heavy preference would never let a light
+// one settle, so each weight gets rounds of its own.
+fn Search.draw_miss_cost(edit self) -> Int {
+  if @scorer.weighing is :by_weight { @weights[@rng.below(@weights.size)] } else { 1 }
+}
+
 // The highest cost that the next move may have. A preference only counts against it for what it
-// costs beyond the goal, and a miss of a firm rule counts as two of the heaviest preference.
-fn Search.ceiling(edit self, current: Cost, goal: Cost, heat: F64) -> Cost {
+// costs beyond the goal, and a miss of a firm rule counts as two of a preference.
+fn Search.ceiling(edit self, current: Cost, goal: Cost, heat: F64, miss_cost: Int) -> Cost {
   slack = -heat * (1.0 - @rng.float()).ln()
   Cost {
     firm: current.firm + whole(slack / 2.0),
-    preference: max(current.preference, goal.preference) + whole(slack * F64(@heaviest_weight)),
+    preference: max(current.preference, goal.preference) + whole(slack * F64(miss_cost)),
   }
 }
 
