@@ -436,3 +436,25 @@ test "a preference that no issue can meet spoils no other, whatever their weight
 
   expect selection(Recipe { pages, rules }, drawer, unmet: 1) == numbers(0, pages, step: per_author)
 }
+
+test "a limit on stories is kept by filling the issue with poems" {
+  drawer = numbered(List.filled(4, story(6)) + poems(24))
+  one_story = of_form("story", at_most: 1)
+  rules = each(
+    [firmly(full), firmly(one_story)],
+    [firmly(:blank_pages(BlankPages { at_most: 2 })), firmly(one_story)],
+    [firmly(full), preferably(one_story, 1)],
+    [firmly(full), preferably(one_story, 10)],
+  )
+  expect selection(Recipe { pages: 24, rules }, drawer) == numbers(0, 1) + numbers(4, 18)
+
+  only_poems = Recipe { pages: 24, rules: [firmly(full), firmly(of_form("story", at_most: 0))] }
+  expect selection(only_poems, drawer) == numbers(4, 24)
+}
+
+test "one piece per author is kept by filling the issue with poems" {
+  var drawer = numbered(List.filled(4, story(6)) + poems(24))
+  for edit piece in drawer[..4] { piece = written_by(piece, "Pat") }
+  recipe = Recipe { pages: 24, rules: [firmly(full), firmly(one_each)] }
+  expect selection(recipe, drawer) == numbers(0, 1) + numbers(4, 18)
+}
