@@ -458,3 +458,46 @@ test "one piece per author is kept by filling the issue with poems" {
   recipe = Recipe { pages: 24, rules: [firmly(full), firmly(one_each)] }
   expect selection(recipe, drawer) == numbers(0, 1) + numbers(4, 18)
 }
+
+fn is_story(piece: Piece) -> Bool { piece.details.title == "story" }
+
+// The oldest pieces that fill these pages with no more than this many stories.
+fn oldest_filling(drawer: [Piece], pages: Size, max_stories: Int) -> List<Int> {
+  // fewest[at][room] is the fewest stories with which the pieces from `at` on can fill that room.
+  var fewest = List.filled(drawer.size + 1, List.filled(pages + 1, max_stories + 1))
+  fewest[drawer.size][0] = 0
+  for at, piece in reverse drawer {
+    fewest[at] = fewest[at + 1]
+    for room in piece.details.pages..=pages {
+      stories = fewest[at + 1][room - piece.details.pages] + if is_story(piece) { 1 } else { 0 }
+      fewest[at][room] = min(fewest[at][room], stories)
+    }
+  }
+
+  var taken = List<Int>(), room: Int = pages
+  for at, piece in drawer {
+    stories = (taken + [at]).count(it => is_story(drawer[it]))
+    if fewest[at + 1].get(room - piece.details.pages) is some(rest)
+        and stories + rest <= max_stories {
+      taken.push(at)
+      room -= piece.details.pages
+    }
+  }
+
+  taken
+}
+
+fn firm_or_not(edit rng: Rng, demand: Demand) -> Rule {
+  if rng.chance(0.6) { firmly(demand) } else { preferably(demand, rng.between(1, 10)) }
+}
+
+test "stories among many poems give the oldest full issue that keeps their limit" {
+  set_time_limit(120s)
+  var rng = random.new(each(0..300))
+  var pieces = List.filled_by(rng.between(5, 15), _ => story(rng.between(5, 15)))
+  pieces += List.filled_by(80, _ => sample("poem", rng.between(1, 2)))
+  drawer = numbered(rng.sample(pieces, pieces.size))
+  (pages, at_most) = (rng.between(32, 64), rng.between(0, 3))
+  rules = [full, of_form("story", at_most: at_most)].map(demand => firm_or_not(edit rng, demand))
+  expect selection(Recipe { pages, rules }, drawer) == oldest_filling(drawer, pages, at_most)
+}
