@@ -146,6 +146,9 @@ fn Lists.sums(self, amount: fn(Size) -> Int) -> List<Int> {
   List.filled_by(@size(), n => @of(n).sum(item => amount(item)))
 }
 
+// Counts work that the search did itself.
+pub fn Scorer.charge(edit self, steps: Int) { @steps += steps }
+
 pub fn Scorer.candidate_count(self) -> Size { @members.size() }
 
 // The candidate's pieces in printing order, as positions in the drawer.

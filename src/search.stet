@@ -36,6 +36,7 @@ type Search {
   is_pinned: List<Bool>,
   is_kept: List<Bool>,  // No move takes these candidates out of the issue.
   by_length: Map<Int, List<Size>>,
+  shortest_first: List<Size>,
   sought: List<List<Size>>,  // The candidates that count toward each quota that has a minimum.
   weights: List<Int>,        // Each weight that a preference has, once.
   has_facing_sets: Bool,
@@ -67,6 +68,7 @@ fn Search.new(recipe: Recipe, drawer: [Piece]) -> Search {
   weights = Set.of(recipe.rules.filter(rule => not rule.firm).map(rule => Int(rule.weight))).keys()
   Search {
     has_facing_sets: scorer.has_facing_sets(),
+    shortest_first: everyone.sorted_by(at => scorer.pages_of(at)),
     scorer,
     rng: random.new(1),
     best: Attempt { order, cost },
@@ -186,13 +188,14 @@ const final_heat = 0.08
 
 // Simulated annealing, which ends as soon as it reaches the goal. Each round starts from the best
 // attempt so far, and cools half as fast as the one before, so an easy goal is reached quickly.
+// After each round, a tenth as much work goes to larger moves.
 fn Search.anneal(edit self, take start: Attempt, goal: Cost, allowance: Allowance) -> Attempt {
   var best = start, trial = List<Size>(), moves_left = allowance.moves, round_length = 32
   loop {
     // A short order is soon rebuilt, and may have to pass through worse ones to get anywhere.
     var current = copy best, heat = max(first_heat, short_order_heat / F64(best.order.size + 1))
     cooling = (final_heat / heat).pow(1.0 / F64(round_length))
-    miss_cost = @draw_miss_cost()
+    (first_step, miss_cost) = (@scorer.steps, @draw_miss_cost())
     for _ in 0..round_length {
       if best.cost <= goal or moves_left == 0 or @scorer.steps >= allowance.until_step {
         return best
@@ -213,6 +216,7 @@ fn Search.anneal(edit self, take start: Attempt, goal: Cost, allowance: Allowanc
       }
     }
 
+    best = @rebuild_repeatedly(best, goal, (@scorer.steps - first_step) / 10, allowance.until_step)
     round_length *= 2
   }
 }
@@ -317,4 +321,85 @@ fn Search.pick(edit self, room: Int) -> Size? {
 // Any position in a list, with the early ones likelier, since those candidates are older.
 fn early(edit rng: Rng, size: Size) -> Size {
   if rng.chance(0.5) { rng.below(size) } else { rng.below(1 + rng.below(1 + rng.below(size))) }
+}
+
+// ## Larger moves
+
+// Ends once `patience` steps have gone by with no gain.
+fn Search.rebuild_repeatedly(
+  edit self,
+  take start: Attempt,
+  goal: Cost,
+  patience: Int,
+  last_step: Int,
+) -> Attempt {
+  var best = start, until_step = min(@scorer.steps + patience, last_step)
+  while best.cost > goal and @scorer.steps < until_step {
+    rebuilt = @rebuild(best.order, goal, until_step)
+    if rebuilt.cost < best.cost { until_step = min(@scorer.steps + patience, last_step) }
+    if rebuilt.cost <= best.cost { best = rebuilt }
+  }
+
+  best
+}
+
+// Takes pieces out and fills their pages, all in one move. Small moves can't trade a long story for
+// many poems, since each page that's blank along the way may count as a miss.
+fn Search.rebuild(edit self, take order: List<Size>, goal: Cost, until_step: Int) -> Attempt {
+  @scorer.charge(40 * (order.size + 10) + 4 * @is_kept.size)
+  for _ in 0..@rng.below(3) {
+    at = @rng.weighted(order.map(candidate => F64(@scorer.pages_of(candidate)))) else break
+    moved = order.remove(at)
+    if @is_kept[moved] { order.insert(@rng.below(order.size + 1), moved) }
+  }
+
+  while @scorer.steps < until_step and @find_misfit(order, goal) is some(misfit) {
+    order.retain(candidate => candidate != misfit)
+  }
+
+  @refill(order, goal, until_step)
+}
+
+// The oldest piece that puts the goal out of reach, along with the older ones and those that are
+// kept. The second story in an issue that allows one is such a piece.
+fn Search.find_misfit(edit self, order: [Size], goal: Cost) -> Size? {
+  if @scorer.floor(order) <= goal { return none }
+  @scorer.charge(40 * order.size)
+  ranked = order.sorted_by(candidate => (not @is_kept[candidate], candidate))
+  ends = List.filled_by(ranked.size, at => at + 1)
+  misfit = try ranked.get(ends.partition_point(end => @scorer.floor(ranked[..end]) <= goal))
+  if @is_kept[misfit] { none } else { misfit }
+}
+
+// Puts in waiting pieces that lower the cost, until too many in a row haven't. After one that
+// doesn't, it tries a shorter one if there is any, and so finds a few poems among many stories.
+fn Search.refill(edit self, take order: List<Size>, goal: Cost, until_step: Int) -> Attempt {
+  var is_seated = List.filled(@is_kept.size, false)
+  for candidate in order { is_seated[candidate] = true }
+  var waiting = @shortest_first.filter(candidate => not is_seated[candidate])
+
+  var cost = @scorer.score(order), refused = List<Size>()
+  while cost > goal and refused.size < order.size + 10 and @scorer.steps < until_step {
+    shortest = @scorer.pages_of(waiting.first() else break)
+    var longest = @scorer.room(order)
+    if longest < shortest { break }
+    if refused.last() is some(last) and @scorer.pages_of(last) > shortest {
+      longest = min(longest, @scorer.pages_of(last) - 1)
+    }
+
+    fitting = waiting.partition_point(candidate => @scorer.pages_of(candidate) <= longest)
+    at = @rng.below(order.size + 1)
+    order.insert(at, waiting.remove(@rng.below(fitting)))
+    fuller = @scorer.score(order, cost)
+    if fuller < cost {
+      cost = fuller
+      refused.clear()
+    } else {
+      refused.push(order.remove(at))
+    }
+
+    @scorer.charge(100 + waiting.size / 4)
+  }
+
+  Attempt { order, cost }
 }
