@@ -96,6 +96,35 @@ test "when nothing fits, the reply says what stood in the way, and nothing is he
   })
 }
 
+test "a pin and a limit on stories are refused only if the poems run short" with scenarios {
+  set_time_limit(120s)
+  poem_count = each(24, 17)
+  with_server(() => {
+    office = open_office()
+    office.define_fields()
+    stories = List.filled_by(4, number => office.accept("Story {number}", 6))
+    for story in stories {
+      expect office.describe(story, "form", ["story"]).status() == 200
+    }
+
+    poems = List.filled_by(poem_count, number => office.accept("Poem {number}", 1))
+    issue = office.draft("""
+      \{"pages":24,"pins":[\{"piece":"{poems[0]}","page":4}],"rules":[
+      \{"name":"Full","firm":true,"type":"blank_pages","at_most":0},
+      \{"name":"One story","firm":true,"type":"quota","of":\{"fields":\{"form":"story"}},"at_most":1}]}
+      """)
+
+    reply = office.propose(issue)
+    if poem_count == 24 {
+      expect reply.status() == 200 and contents(reply).contains(" 4-4 Poem 0,")
+      expect reply.contains(stories[0]) and poems[..18].all(poem => reply.contains(poem))
+    } else {
+      expect reply.status() == 422 and reply.text_at("error") == "no_fit"
+      expect office.editor.get(issue).text_at("status") == "draft"
+    }
+  })
+}
+
 test "a proposal holds its pieces until it's withdrawn, or its recipe changes" with scenarios {
   with_server(() => {
     office = open_office()

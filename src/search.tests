@@ -501,3 +501,13 @@ test "stories among many poems give the oldest full issue that keeps their limit
   rules = [full, of_form("story", at_most: at_most)].map(demand => firm_or_not(edit rng, demand))
   expect selection(Recipe { pages, rules }, drawer) == oldest_filling(drawer, pages, at_most)
 }
+
+test "a long story goes on the side of a pin that has room, or waits if neither has" {
+  drawer = numbered([story(12)] + poems(24))
+  recipe = Recipe { pages: 24, pins: [Pin { piece: "1", page: 12 }], rules: [firmly(full)] }
+  expect selection(recipe, drawer) == numbers(0, 13)
+  expect best_order(recipe, drawer).last()?.id == "0"
+
+  pins = [Pin { piece: "1", page: 8 }, Pin { piece: "2", page: 16 }]
+  expect selection(Recipe { ..recipe, pins }, drawer) == numbers(1, 24)
+}
