@@ -511,3 +511,43 @@ test "a long story goes on the side of a pin that has room, or waits if neither 
   pins = [Pin { piece: "1", page: 8 }, Pin { piece: "2", page: 16 }]
   expect selection(Recipe { ..recipe, pins }, drawer) == numbers(1, 24)
 }
+
+fn can_pack(lengths: [Int], gaps: [Int]) -> Bool {
+  length = lengths.first() else return true
+  numbers(0, gaps.size).any(at => {
+    var rest = copy gaps
+    rest[at] -= length
+    rest[at] >= 0 and can_pack(lengths[1..], rest)
+  })
+}
+
+test "stories and poems around pinned pages give the oldest full issue that there is" {
+  set_time_limit(120s)
+  var rng = random.new(each(0..300))
+  pages = rng.between(48, 96)
+  pieces = List.filled_by(rng.between(3, 12), _ => story(rng.between(5, 25))) + poems(pages)
+  drawer = numbered(if rng.chance(0.2) { pieces } else { rng.sample(pieces, pieces.size) })
+  pinned_pages = rng.sample(numbers(1, pages), rng.between(1, 3)).sorted()
+  pinned = rng.sample(drawer.filter(piece => not is_story(piece)), pinned_pages.size)
+  pins = List.filled_by(pinned.size, at => Pin { piece: pinned[at].id, page: pinned_pages[at] })
+  at_most = if rng.chance(0.5) { rng.between(1, 3) } else { 1_000 }
+  rules = [full, of_form("story", at_most: at_most)].map(demand => firm_or_not(edit rng, demand))
+
+  // Poems can fill whatever is left, so each piece in turn goes in if there's a place for it.
+  edges = [0] + pinned_pages + [pages + 1]
+  gaps = List.filled_by(edges.size - 1, at => edges[at + 1] - edges[at] - 1)
+  var oldest = List<Int>(), stories = List<Int>(), room = gaps.sum()
+  for at, piece in drawer {
+    length: Int = if pinned.has(piece) { 0 } else { piece.details.pages }
+    if length > room { continue }
+    if is_story(piece) {
+      if stories.size == at_most or not can_pack(stories + [length], gaps) { continue }
+      stories.push(length)
+    }
+
+    oldest.push(at)
+    room -= length
+  }
+
+  expect selection(Recipe { pages, pins, rules }, drawer) == oldest
+}
