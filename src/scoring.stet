@@ -162,6 +162,28 @@ pub fn Scorer.room(self, order: [Size]) -> Int {
   @page_count - order.sum(candidate => @pages_of(candidate))
 }
 
+pub fn Scorer.pinned_page(self, candidate: Size) -> Int? { @footprints[candidate].pinned_page }
+
+// The part of an order from `start` up to `end`, which has a pinned page or an end of the issue on
+// each side. It has `pages`, of which its candidates leave `room`.
+pub data Gap { start: Size, end: Size, pages: Int, room: Int }
+
+pub fn Scorer.gaps(edit self, order: [Size]) -> List<Gap> {
+  var gaps = List<Gap>(), start: Size = 0, first_page = 1
+  for end in 0..=order.size {
+    end_page = if end == order.size { @page_count + 1 } else { @pinned_page(order[end]) else continue }
+    pages = end_page - first_page
+    gaps.push(Gap { start, end, pages, room: pages - order[start..end].sum(it => @pages_of(it)) })
+
+    shape = @footprints[order.get(end) else break].shape
+    start = end + 1
+    first_page = end_page + shape.pages + if shape.needs_blank_from(end_page) { 1 } else { 0 }
+  }
+
+  @steps += 2 * order.size + 20 * gaps.size
+  gaps
+}
+
 // Gives up once the cost is over `ceiling`, and returns what it has counted by then.
 pub fn Scorer.score(edit self, order: [Size], ceiling: Cost = worst) -> Cost {
   var cost = Cost { firm: @overflow(order) }

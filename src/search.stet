@@ -8,7 +8,7 @@ import random { Rng }
 import ./packing
 import ./piece { Piece }
 import ./recipe { Recipe }
-import ./scoring { Cost, Scorer, Weighing }
+import ./scoring { Cost, Gap, Scorer, Weighing }
 
 // This is about a second of work, or ten or more for the largest issue and drawer.
 pub const usual_steps = 1_500_000_000
@@ -357,7 +357,7 @@ fn Search.rebuild(edit self, take order: List<Size>, goal: Cost, until_step: Int
     order.retain(candidate => candidate != misfit)
   }
 
-  @refill(order, goal, until_step)
+  @refill(@repack(order), goal, until_step)
 }
 
 // The oldest piece that puts the goal out of reach, along with the older ones and those that are
@@ -371,6 +371,36 @@ fn Search.find_misfit(edit self, order: [Size], goal: Cost) -> Size? {
   if @is_kept[misfit] { none } else { misfit }
 }
 
+// Shares the pieces out among the gaps between pinned pages, longest first. Each stays in its gap
+// if there's still room there. One that fits in none is taken out, unless it's kept.
+fn Search.repack(edit self, order: [Size]) -> List<Size> {
+  gaps = @scorer.gaps(order)
+  var rooms = gaps.map(gap => gap.pages), loose = List<Place>(), placed = List<Place>()
+  for gap, Gap { start, end, .. } in gaps {
+    for at in start..end { loose.push(Place { gap, at }) }
+    if end < order.size { placed.push(Place { gap, is_pin: true, at: end }) }
+  }
+
+  for place in loose.sorted_by(it => -@scorer.pages_of(order[it.at])) {
+    pages = @scorer.pages_of(order[place.at])
+    var gap = place.gap
+    if rooms[gap] < pages {
+      @scorer.charge(4 * gaps.size)
+      gap = @rng.weighted(rooms.map(room => if room < pages { 0.0 } else { 1.0 })) else gap
+    }
+
+    if rooms[gap] >= pages or @is_kept[order[place.at]] {
+      rooms[gap] -= pages
+      placed.push(Place { gap, at: place.at })
+    }
+  }
+
+  placed.sorted().map(place => order[place.at])
+}
+
+// Where the candidate that's now `at` goes. A pin comes last in its gap.
+data Place is Ordered { gap: Size, is_pin: Bool = false, at: Size }
+
 // Puts in waiting pieces that lower the cost, until too many in a row haven't. After one that
 // doesn't, it tries a shorter one if there is any, and so finds a few poems among many stories.
 fn Search.refill(edit self, take order: List<Size>, goal: Cost, until_step: Int) -> Attempt {
@@ -381,14 +411,14 @@ fn Search.refill(edit self, take order: List<Size>, goal: Cost, until_step: Int)
   var cost = @scorer.score(order), refused = List<Size>()
   while cost > goal and refused.size < order.size + 10 and @scorer.steps < until_step {
     shortest = @scorer.pages_of(waiting.first() else break)
-    var longest = @scorer.room(order)
-    if longest < shortest { break }
+    gap = @rng.choice(@scorer.gaps(order).filter(it => it.room >= shortest)) else break
+    var longest = gap.room
     if refused.last() is some(last) and @scorer.pages_of(last) > shortest {
       longest = min(longest, @scorer.pages_of(last) - 1)
     }
 
     fitting = waiting.partition_point(candidate => @scorer.pages_of(candidate) <= longest)
-    at = @rng.below(order.size + 1)
+    at = @rng.between(gap.start, gap.end)
     order.insert(at, waiting.remove(@rng.below(fitting)))
     fuller = @scorer.score(order, cost)
     if fuller < cost {
