@@ -551,3 +551,13 @@ test "stories and poems around pinned pages give the oldest full issue that ther
 
   expect selection(Recipe { pages, pins, rules }, drawer) == oldest
 }
+
+// ## Fillers
+
+test "the only poems that can fill the longest issue are found in the largest drawer" {
+  set_time_limit(120s)
+  drawer = numbered(List.filled(9_000, story(1)) + poems(1_000))
+  rules = [firmly(full), firmly(of_form("story", at_most: 0)), firmly(one_each)]
+  recipe = Recipe { pages: 1_000, pins: [Pin { piece: "9999", page: 500 }], rules }
+  expect recipe.compose(best_order(recipe, drawer)) is not none
+}
