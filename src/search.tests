@@ -1,8 +1,9 @@
 import format { Flat }
 import json
+import ./layout
 import ./piece { Choice, Details, FieldName, Pages }
 import ./recipe { Contents, Pin, Rule, Weight }
-import ./rule { Apart, BlankPages, Demand, Filter, Quota }
+import ./rule { Apart, BlankPages, Demand, Filter, Pairs, Quota }
 import ./samples {
   as_set, pinnable, random_drawer, random_filter, random_recipe, sample, tagged, with_random_sets,
   written_by,
@@ -560,4 +561,84 @@ test "the only poems that can fill the longest issue are found in the largest dr
   rules = [firmly(full), firmly(of_form("story", at_most: 0)), firmly(one_each)]
   recipe = Recipe { pages: 1_000, pins: [Pin { piece: "9999", page: 500 }], rules }
   expect recipe.compose(best_order(recipe, drawer)) is not none
+}
+
+// Lays out pinned work with fillers and blank pages between, and returns the tightest firm rules
+// which that issue keeps. The drawer has no filler to spare, and they're its newest pieces.
+fn planted_fillers(edit rng: Rng, size: Size) -> (Recipe, List<Piece>) {
+  loose = random_drawer(edit rng, size, 4)
+  work = with_random_sets(edit rng, loose)
+  var hidden = List<Piece>(), fillers = List<Piece>(), recipe = Recipe { pages: 1 }, page = 1
+  for leader in pinnable(work) {
+    for _ in 0..rng.below(4) {
+      filler = sample("Filler {fillers.size}")
+      hidden.push(filler)
+      fillers.push(filler)
+      page += 1
+    }
+
+    if rng.chance(0.3) { continue }
+    page += rng.below(4)
+    if leader.details.facing { page = page.round_up(2) }
+    recipe.pins += [Pin { piece: leader.id, page }]
+    ids: List<Text> = if leader.set is some(set) { set.pieces } else { [leader.id] }
+    run = ids.filter_map(id => work.first_where(piece => piece.id == id))
+    page += layout.span(recipe.run(run), page)
+    hidden += run
+  }
+
+  recipe.pages = max(page - 1, 1)
+  recipe.pins = rng.sample(recipe.pins, recipe.pins.size)
+  recipe.rules = tightest_demands(edit rng, hidden, recipe).map(demand => firmly(demand))
+  expect recipe.compose(hidden) is not none
+  (recipe, work + fillers)
+}
+
+// None of these counts a piece that has no values and an author of its own, or keeps one apart.
+fn tightest_demands(edit rng: Rng, order: [Piece], recipe: Recipe) -> List<Demand> {
+  blanks = recipe.pages - order.sum(piece => Int(piece.details.pages))
+  var demands: List<Demand> = [:blank_pages(BlankPages { at_most: blanks })]
+  var clashes: List<Pairs> = [:same_author, :same_value("form"), :same_value("theme")]
+  for _ in 0..20 {
+    if rng.sample(recipe.pins, min(recipe.pins.size, 2)) is [one, other] {
+      clashes.push(:matching(Filter { piece: one.piece }, Filter { piece: other.piece }))
+    }
+
+    quota = Quota { of: random_filter(edit rng) }
+    if quota.of.fields.is_empty() { continue }
+    found = order.sum(piece => quota.share(piece))
+    demands.push(:quota(Quota { ..quota, at_least: found, at_most: found }))
+  }
+
+  for pairs in clashes {
+    aparts =
+      numbers(1, order.size).map(it => Demand.apart(Apart { pairs, distance: :pieces_between(it) }))
+    kept = aparts.partition_point(apart => apart.assess(order, recipe.pages).misses == 0)
+    demands.extend(aparts[..kept].last_items(1))
+  }
+
+  demands
+}
+
+test "if pinned pages and fillers can keep the recipe, a search of any length finds an issue" (
+  seed: u32,
+  max_steps: u16,
+) {
+  set_time_limit(120s)
+  var rng = random.new(seed)
+  (planted, drawer) = planted_fillers(edit rng, rng.below(40))
+
+  // A preference may well count the fillers, or keep them apart.
+  unwelcome: List<Demand> = [
+    :quota(Quota { at_most: 0 }),
+    :apart(Apart { pairs: :matching(Filter {}, Filter {}) }),
+  ]
+  recipe = Recipe {
+    ..planted,
+    rules: planted.rules + unwelcome.map(it => preferably(it, rng.between(1, 10))),
+  }
+
+  for steps in [0, 10 * Int(max_steps)] {
+    expect recipe.compose(best_order(recipe, drawer, steps)) is not none
+  }
 }
