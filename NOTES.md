@@ -31,6 +31,9 @@
 16. A move never changes which pieces an issue has, or its recipe.
 17. A refused move changes nothing.
 18. Publishing never ignores a version in the body or the address.
+19. If every pin has a page, and the pinned work and fillers alone can keep the recipe, the search never
+    gives `no_fit`. A filler is a waiting one-page piece, in no set, that no firm quota counts and no
+    firm rule keeps apart from another piece.
 
 ## Other rules
 - Anyone who can reach the server may sign up, and an account has no quota in bytes.

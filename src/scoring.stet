@@ -3,6 +3,8 @@
 // positions among the candidates.
 //
 // This only steers the search. `Recipe.compose` has the last word on whether an order is allowed.
+part fillers
+
 import ./layout { Run, Shape }
 import ./piece { Piece }
 import ./recipe { Recipe }
@@ -21,7 +23,7 @@ const worst = Cost { firm: Int.max_value() }
 data Footprint { shape: Shape, has_blanks: Bool, facing: Bool, pinned_page: Int? }
 
 // The candidates' shares have to add up to something in this range.
-data Total { shares: List<Int>, at_least: Int, at_most: Int }
+data Total { shares: List<Int>, at_least: Int, at_most: Int, is_quota: Bool }
 
 // A piece can't follow one that it clashes with by `reach` places or fewer. There's a list of marks
 // for each piece, in the order of the candidates.
@@ -103,11 +105,13 @@ fn measure_of(demand: Demand, drawer: [Piece], members: Lists, page_count: Int) 
       shares: members.sums(at => quota.share(drawer[at])),
       at_least: quota.at_least,
       at_most: quota.at_most,
+      is_quota: true,
     })
     :blank_pages(limit) => :total(Total {
       shares: members.sums(at => drawer[at].details.pages),
       at_least: page_count - limit.at_most,
       at_most: Int.max_value(),
+      is_quota: false,
     })
     :apart(apart) => :spacing(spacing_of(apart, drawer, members))
   }

@@ -18,6 +18,7 @@ pub const usual_steps = 1_500_000_000
 pub fn best_order(recipe: Recipe, drawer: [Piece], max_steps: Int = usual_steps) -> List<Piece> {
   var search = Search(recipe, drawer)
   search.improve(max_steps / 4 * 3, :firm_only)
+  search.fall_back_on_fillers()
   if search.best.cost.firm == 0 {
     search.meet_preferences(max_steps)
     search.seat_oldest(max_steps / 10 * 9)
@@ -78,6 +79,15 @@ fn Search.new(recipe: Recipe, drawer: [Piece]) -> Search {
     sought,
     weights,
   }
+}
+
+// If the pins need nothing but fillers to keep the recipe, finding an issue takes no luck, and no
+// steps. What follows never trades that issue for one that breaks a firm rule.
+fn Search.fall_back_on_fillers(edit self) {
+  if @best.cost.firm == 0 { return }
+  order = @scorer.with_fillers(@best.order.filter(candidate => @is_pinned[candidate])) else return
+  cost = @scorer.score(order)
+  if cost.firm == 0 { @best = Attempt { order, cost } }
 }
 
 // Weights only matter if some preference has to be missed. So they're left out of the first try,
