@@ -256,7 +256,9 @@ fn Search.shake(edit self, edit order: List<Size>) {
   match @rng.below(10) {
     0 | 1 if order.size > 1 => {
       moved = order.remove(@rng.below(order.size))
-      order.insert(@rng.below(order.size + 1), moved)
+
+      // Where every pair of neighbors matters, the last place may be the only one that's harmless.
+      order.insert(if @rng.chance(0.1) { order.size } else { @rng.below(order.size + 1) }, moved)
     }
     2 | 3 if order.size > 1 => {
       // Two pieces of the same length can change places without disturbing any other's page.

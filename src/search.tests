@@ -414,6 +414,14 @@ test "a heavy preference doesn't spoil a light one that keeps two forms apart" {
   expect selection(Recipe { pages: 96, rules }, drawer) == numbers(0, 48) + numbers(96, 48)
 }
 
+test "two forms are kept apart in longer issues too" {
+  set_time_limit(120s)
+  pages = each(160, 200, 220, 240)
+  drawer = numbered(poems(pages) + List.filled(pages, story(1)))
+  recipe = Recipe { pages, rules: [firmly(full), preferably(forms_apart, 1)] }
+  expect selection(recipe, drawer) == numbers(0, pages / 2) + numbers(pages, pages / 2)
+}
+
 test "where every preference can be met, no weights leave one unmet, or change the selection" {
   set_time_limit(120s)
   var rng = random.new(each(0..6))
