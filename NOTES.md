@@ -1,12 +1,7 @@
 # Notes
 
 ## Open questions
-- What should a move get if it would break a firm rule, take a pinned piece off its page or overrun the
-  issue? Its ticket names no such refusal, but rules 1 to 4 have to hold. Here it's 409 `breaks_issue`,
-  as for an edit of a piece.
-- Should moving a piece of a set take the whole set along? Here it doesn't, since "the other pieces keep
-  their order". A move that would split or reorder a set gets 409 `in_set`, by rule 13. So a set only
-  shifts as other pieces are moved past it, and two sets can't trade places.
+None.
 
 ## What must always hold
 1. A proposed issue never breaks a firm rule, even if an earlier release proposed it, and it names
@@ -66,6 +61,12 @@
 - Sending a published piece the details or values that it already has gets 200. But clearing a field
   gets 409 `published` if no field of that piece was ever set or cleared.
 - An empty drawer gives an issue of blank pages, unless a firm rule forbids that.
+- Any change to a recipe withdraws its proposal, even renaming a rule or listing the pins in another
+  order, and even if its running order was arranged by hand.
+- Each move has to keep the recipe by itself, and there's no swap. So two sets can't trade places, and a
+  full issue may allow no move at all.
+- A publish whose address ends in a bare `?` has no parameter. One that has a parameter gets 400 even if
+  there's no such issue.
 - A search that finds nothing leaves the earlier proposal in place.
 - A search that succeeds replaces a move that was made while it ran, and doesn't get `changed` for it.
 - At startup, a published issue that has no saved contents gets them. Once any are saved, going back

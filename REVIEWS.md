@@ -1,5 +1,8 @@
 # Reviews
 
+The bugs below have since been fixed, and a version in a publish's address now gets 400. The owner settled
+the other questions as the program answers them.
+
 ## 2027-01-08, at 33ed3ac
 
 A second look at the same code, where the review below didn't go. It found two more bugs.
