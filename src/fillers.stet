@@ -1,5 +1,6 @@
-// An issue made of just the pinned work and fillers, which is worked out with no search. A filler is
-// a one-page piece, in no set, that no firm quota counts and no firm rule keeps apart from another.
+// An issue made of just the pinned work and fillers, which is worked out with no search. A filler
+// is a one-page piece, in no set, that no firm quota counts and no firm rule keeps apart from
+// another.
 //
 // To the firm rules all fillers are alike, and one more never does harm. So all that matters is
 // where they go, when there are too few for every page.
@@ -38,7 +39,9 @@ fn Scorer.fillers(self) -> List<Size> {
   for rule in @rules {
     if rule.weight is not none { continue }
     match rule.measure {
-      :total(total) => if total.is_quota { fillers.retain(candidate => total.shares[candidate] == 0) }
+      :total(total) => if total.is_quota {
+        fillers.retain(candidate => total.shares[candidate] == 0)
+      }
       :spacing(spacing) => {
         var bearers = List.filled(spacing.mark_count, 0)
         for mark in spacing.bears.items { bearers[mark] += 1 }

@@ -175,7 +175,12 @@ pub data Gap { start: Size, end: Size, pages: Int, room: Int }
 pub fn Scorer.gaps(edit self, order: [Size]) -> List<Gap> {
   var gaps = List<Gap>(), start: Size = 0, first_page = 1
   for end in 0..=order.size {
-    end_page = if end == order.size { @page_count + 1 } else { @pinned_page(order[end]) else continue }
+    end_page = if end == order.size {
+      @page_count + 1
+    } else {
+      @pinned_page(order[end]) else continue
+    }
+
     pages = end_page - first_page
     gaps.push(Gap { start, end, pages, room: pages - order[start..end].sum(it => @pages_of(it)) })
 
@@ -237,7 +242,11 @@ pub fn Scorer.floor(edit self, chosen: [Size]) -> Cost {
 }
 
 fn Cost.add(edit self, misses: Int, weight: Int?, weighing: Weighing) {
-  if weight is some(each) { @preference += misses * weighing.cost_of(each) } else { @firm += misses }
+  if weight is some(each) {
+    @preference += misses * weighing.cost_of(each)
+  } else {
+    @firm += misses
+  }
 }
 
 fn Weighing.cost_of(self, weight: Int) -> Int {
