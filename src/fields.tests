@@ -1,6 +1,6 @@
 import tasks
 import server/scenarios
-import ./scenes { open_office, with_server }
+import ./scenes { is_conflict, open_office, with_server }
 
 test "a reader fills in the fields that an editor has defined" with scenarios {
   with_server(() => {
@@ -41,10 +41,10 @@ test "a field can't lose what a piece uses" with scenarios {
     office.define_fields()
     (ode, theme) = (office.accept("Ode", 1), "{office.path}/fields/theme")
     expect office.describe(ode, "theme", ["sea", "home"]).status() == 200
-    expect office.editor.put(theme, `{"choices":["sea"],"multiple":true}`).status() == 409
-    expect office.editor.put(theme, `{"choices":["sea","home"]}`).status() == 409
+    expect is_conflict(office.editor.put(theme, `{"choices":["sea"],"multiple":true}`), "in_use")
+    expect is_conflict(office.editor.put(theme, `{"choices":["sea","home"]}`), "in_use")
     expect office.editor.put(theme, `{"choices":["sea","home"],"multiple":true}`).status() == 200
-    expect office.editor.delete(theme).text_at("error") == "in_use"
+    expect is_conflict(office.editor.delete(theme), "in_use")
 
     expect office.editor.delete("{office.path}/pieces/{ode}").status() == 204
     expect office.editor.delete(theme).status() == 204

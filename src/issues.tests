@@ -4,14 +4,14 @@ import url
 import server/scenarios { kill, start }
 import ./recipe { Pin }
 import ./samples { sample }
-import ./scenes { is_bad, issue_body, open_office, pinning, sign_up, with_server }
+import ./scenes { is_bad, is_conflict, issue_body, open_office, pinning, sign_up, with_server }
 
 test "an editor writes, revises and deletes a recipe" with scenarios {
   with_server(() => {
     office = open_office()
     issue = office.draft(`{"pages":8}`)
     expect office.reader.put(issue, issue_body(`{"pages":12}`)).status() == 403
-    expect office.editor.put(issue, issue_body(`{"pages":0}`)).text_at("field") == "recipe.pages"
+    expect is_bad(office.editor.put(issue, issue_body(`{"pages":0}`)), "recipe.pages")
     expect office.editor.put(issue, issue_body(`{"pages":12}`)).status() == 200
     expect office.reader.get(issue).int_at("recipe.pages") == 12
     expect office.reader.get("{office.path}/issues").int_at("issues.0.pages") == 12
@@ -35,13 +35,13 @@ test "a recipe names only fields, choices and pieces that exist" with scenarios 
       `"type":"apart","pairs":{"matching":[{},{"fields":{"era":"old"}}]}`,
     ] {
       refusal = office.editor.post("{office.path}/issues", issue_body(with_rule(demand)))
-      expect refusal.status() == 400 and refusal.text_at("field") == "recipe.rules[0]"
+      expect is_bad(refusal, "recipe.rules[0]")
     }
 
     _ = office.draft(with_rule(`"type":"quota","of":{"fields":{"mood":"dark"}}`))
     mood = "{office.path}/fields/mood"
-    expect office.editor.delete(mood).text_at("error") == "in_use"
-    expect office.editor.put(mood, `{"choices":["light"]}`).text_at("error") == "in_use"
+    expect is_conflict(office.editor.delete(mood), "in_use")
+    expect is_conflict(office.editor.put(mood, `{"choices":["light"]}`), "in_use")
     expect office.editor.put(mood, `{"choices":["dark"]}`).status() == 200
   })
 }
@@ -58,11 +58,14 @@ test "pins that can't be honored are refused" with scenarios {
       pinning(8, [("nothing", 1)]),
     ] {
       refusal = office.editor.post("{office.path}/issues", issue_body(recipe))
-      expect refusal.status() == 400 and refusal.text_at("field") == "recipe.pins"
+      expect is_bad(refusal, "recipe.pins")
     }
 
     _ = office.draft(pinning(8, [(poem, 6), (tale, 1)]))
-    expect office.editor.patch("{office.path}/pieces/{tale}", `{"pages":6}`).status() == 409
+    expect is_conflict(
+      office.editor.patch("{office.path}/pieces/{tale}", `{"pages":6}`),
+      "breaks_issue",
+    )
     expect office.editor.patch("{office.path}/pieces/{tale}", `{"pages":5}`).status() == 200
   })
 }
@@ -75,8 +78,8 @@ test "a pinned piece belongs to its issue until it's let go" with scenarios {
     (spring, summer) = (office.draft(recipe), office.draft(`{"pages":4}`))
     expect spring.ends_with(office.reader.get(piece).text_at("issue"))
     expect office.reader.get("{office.path}/pieces?waiting=true").int_at("pieces.size") == 0
-    expect office.editor.put(summer, issue_body(recipe)).text_at("error") == "piece_held"
-    expect office.editor.delete(piece).text_at("error") == "piece_held"
+    expect is_conflict(office.editor.put(summer, issue_body(recipe)), "piece_held")
+    expect is_conflict(office.editor.delete(piece), "piece_held")
 
     expect office.editor.delete(spring).status() == 204
     expect office.reader.get("{office.path}/pieces?waiting=true").int_at("pieces.size") == 1
@@ -102,20 +105,22 @@ test "a published issue and its pieces never change" with scenarios {
     office.define_fields()
     ode = office.accept("Ode", 1)
     issue = office.draft(`{"pages":2}`)
-    expect office.editor.post("{issue}/publish", "").text_at("error") == "not_proposed"
+    expect is_conflict(office.editor.post("{issue}/publish", ""), "not_proposed")
     expect office.propose(issue).status() == 200
     published = office.editor.post("{issue}/publish", "")
     expect published.text_at("status") == "published"
 
-    expect office.propose(issue).text_at("error") == "published"
-    expect office.editor.put(issue, issue_body(`{"pages":3}`)).text_at("error") == "published"
+    expect is_conflict(office.propose(issue), "published")
+    expect is_conflict(office.editor.put(issue, issue_body(`{"pages":3}`)), "published")
     for path in [issue, "{issue}/proposal"] {
-      expect office.editor.delete(path).text_at("error") == "published"
+      expect is_conflict(office.editor.delete(path), "published")
     }
 
-    expect office.editor.patch("{office.path}/pieces/{ode}", `{"pages":2}`).text_at("error")
-      == "published"
-    expect office.describe(ode, "mood", ["dark"]).status() == 409
+    expect is_conflict(
+      office.editor.patch("{office.path}/pieces/{ode}", `{"pages":2}`),
+      "published",
+    )
+    expect is_conflict(office.describe(ode, "mood", ["dark"]), "published")
     kill()
     start([])
     expect office.reader.get(issue).body == published.body
@@ -207,7 +212,7 @@ test "a proposal that someone has replaced isn't published by its old version" w
     expect office.appoint("bo", "editor").status() == 200
     _ = office.accept("A", 1)
     issue = office.draft(`{"pages":2}`)
-    expect office.publish(issue, "x").text_at("error") == "not_proposed"
+    expect is_conflict(office.publish(issue, "x"), "not_proposed")
     first = office.propose(issue).text_at("version")
     kill()
     start([])
@@ -216,13 +221,13 @@ test "a proposal that someone has replaced isn't published by its old version" w
 
     replaced = bo.post("{issue}/proposal", "")
     refusal = office.publish(issue, first)
-    expect refusal.status() == 409 and refusal.text_at("error") == "changed"
+    expect is_conflict(refusal, "changed")
     expect office.editor.get(issue).body == replaced.body
 
     published = office.publish(issue, replaced.text_at("version"))
     expect published.status() == 200 and not published.body.contains("version")
     expect published.json_at("contents") == replaced.json_at("contents")
-    expect office.publish(issue, first).text_at("error") == "published"
+    expect is_conflict(office.publish(issue, first), "published")
   })
 }
 
@@ -234,9 +239,7 @@ test "a slip in a version's body publishes nothing, but no body publishes what's
     issue = office.draft(`{"pages":2}`)
     first = office.propose(issue).text_at("version")
     expect office.editor.patch("{office.path}/pieces/{a}", `{"pages":2}`).status() == 200
-    for stale in [first, ""] {
-      expect office.publish(issue, stale).text_at("error") == "changed"
-    }
+    for stale in [first, ""] { expect is_conflict(office.publish(issue, stale), "changed") }
 
     path = "{issue}/publish"
     for slip in [
@@ -385,7 +388,7 @@ test "a refused edit names the issue and what it would break" with scenarios {
       == `[{"rule":0,"name":"Nothing dark","firm":true,"misses":1,"found":1,"too_close":[]}]`
     expect long.json_at("pages_fit") == "false" and long.json_at("broken") == "[]"
     for refusal in [dark, long] {
-      expect refusal.status() == 409 and refusal.text_at("error") == "breaks_issue"
+      expect is_conflict(refusal, "breaks_issue")
       expect issue == "{office.path}/issues/{refusal.text_at("issue")}"
     }
 
@@ -396,7 +399,7 @@ test "a refused edit names the issue and what it would break" with scenarios {
       office.describe(a, "mood", ["dark"]),
       office.editor.patch(piece, `{"pages":2}`),
     ] {
-      expect refusal.status() == 409 and refusal.text_at("error") == "published"
+      expect is_conflict(refusal, "published")
     }
 
     expect office.reader.get(piece).body == before
@@ -414,7 +417,7 @@ test "a draft only refuses an edit that leaves its pins no room" with scenarios 
     expect office.editor.patch("{office.path}/pieces/{b}", `{"author":"Bo"}`).status() == 200
 
     refusal = office.editor.patch("{office.path}/pieces/{a}", `{"pages":2}`)
-    expect refusal.status() == 409 and refusal.text_at("error") == "breaks_issue"
+    expect is_conflict(refusal, "breaks_issue")
     expect issue == "{office.path}/issues/{refusal.text_at("issue")}"
     expect refusal.json_at("pages_fit") == "false" and refusal.json_at("broken") == "[]"
     expect office.editor.patch("{office.path}/pieces/{b}", `{"pages":3}`).status() == 200
@@ -433,7 +436,7 @@ test "a published piece may be sent what's already saved for it" with scenarios 
     expect office.editor.patch("{office.path}/pieces/{ode}", `{"pages":1}`).status() == 200
     expect office.describe(ode, "theme", ["sea", "war"]).status() == 200
     expect office.describe(ode, "mood", []).status() == 200
-    expect office.describe(ode, "theme", ["war", "sea"]).text_at("error") == "published"
-    expect office.describe(unread, "mood", []).text_at("error") == "published"
+    expect is_conflict(office.describe(ode, "theme", ["war", "sea"]), "published")
+    expect is_conflict(office.describe(unread, "mood", []), "published")
   })
 }

@@ -1,6 +1,6 @@
 import tasks
 import server/scenarios { anonymous }
-import ./scenes { is_bad, open_office, sign_up, with_server }
+import ./scenes { is_bad, is_conflict, open_office, sign_up, with_server }
 
 test "anyone who has signed up can found up to 20 magazines" with scenarios {
   with_server(() => {
@@ -11,7 +11,7 @@ test "anyone who has signed up can found up to 20 magazines" with scenarios {
       expect ann.post("/magazines", `{"title":"Lantern"}`).text_at("title") == "Lantern"
     }
 
-    expect ann.post("/magazines", `{"title":"Lantern"}`).text_at("error") == "too_many"
+    expect is_conflict(ann.post("/magazines", `{"title":"Lantern"}`), "too_many")
   })
 }
 
@@ -20,7 +20,7 @@ test "an editor appoints and dismisses staff, and a reader can't" with scenarios
     (office, bo) = (open_office(), sign_up("bo"))
     staff = "{office.path}/staff"
     expect bo.get(staff).status() == 404
-    expect office.appoint("nobody", "reader").text_at("field") == "name"
+    expect is_bad(office.appoint("nobody", "reader"), "name")
     expect office.reader.post(staff, `{"name":"bo","role":"reader"}`).status() == 403
 
     id = office.appoint("bo", "reader").text_at("id")
@@ -53,8 +53,8 @@ test "the last editor can leave only once there's another" with scenarios {
   with_server(() => {
     office = open_office()
     seat = "{office.path}/staff/{office.appoint("ann", "editor").text_at("id")}"
-    expect office.editor.delete(seat).text_at("error") == "last_editor"
-    expect office.appoint("ann", "reader").text_at("error") == "last_editor"
+    expect is_conflict(office.editor.delete(seat), "last_editor")
+    expect is_conflict(office.appoint("ann", "reader"), "last_editor")
     expect office.appoint("ann-reader", "editor").status() == 200
     expect office.editor.delete(seat).status() == 204
   })

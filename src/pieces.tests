@@ -1,6 +1,6 @@
 import random
 import server/scenarios { kill, start }
-import ./scenes { open_office, sign_up, with_server }
+import ./scenes { is_bad, open_office, sign_up, with_server }
 
 test "the drawer lists the oldest work first, and outlasts a crash" with scenarios {
   with_server(() => {
@@ -55,7 +55,7 @@ test "a slip in the name of an unfilled field is refused" with scenarios {
     expect sign_up("bo").get(slip).status() == 404
     for member in [office.editor, office.reader] {
       refusal = member.get(slip)
-      expect refusal.status() == 400 and refusal.text_at("field") == "unfilled"
+      expect is_bad(refusal, "unfilled")
     }
   })
 }
@@ -77,7 +77,7 @@ test "the pieces listed as unfilled are those that are left to fill in" (seed: u
       if office.reader.get("{office.path}/fields").body.contains(json.quote(name)) {
         expect json.decode<PieceList>(listed.body).pieces.map(piece => piece.id) == ids[finished..]
       } else {
-        expect listed.status() == 400 and listed.text_at("field") == "unfilled"
+        expect is_bad(listed, "unfilled")
       }
     }
   })

@@ -1,6 +1,6 @@
 import tasks
 import server/scenarios { kill, set_disk_fault, start }
-import ./scenes { contents, issue_body, open_office, pinning, sign_up, with_server }
+import ./scenes { contents, is_conflict, issue_body, open_office, pinning, sign_up, with_server }
 
 test "a proposal fits around its pins, favors the oldest work and outlasts a crash" with scenarios {
   with_server(() => {
@@ -66,10 +66,10 @@ test "unmet preferences are named, and no later edit can break a firm rule" with
       == `[{"rule":1,"name":"an essay","firm":false,"misses":1,"found":0,"too_close":[]}]`
 
     piece = "{office.path}/pieces/{ode}"
-    expect office.describe(ode, "mood", ["dark"]).status() == 409
-    expect office.editor.patch(piece, `{"pages":3}`).status() == 409
-    expect office.editor.patch(piece, `{"facing":true}`).status() == 409
-    expect office.editor.delete(piece).status() == 409
+    expect is_conflict(office.describe(ode, "mood", ["dark"]), "breaks_issue")
+    expect is_conflict(office.editor.patch(piece, `{"pages":3}`), "breaks_issue")
+    expect is_conflict(office.editor.patch(piece, `{"facing":true}`), "breaks_issue")
+    expect is_conflict(office.editor.delete(piece), "piece_held")
 
     // Edits that the recipe allows show in the proposal at once.
     expect office.describe(ode, "form", ["essay"]).status() == 200
@@ -178,7 +178,7 @@ test "a piece that's described during the search can't break the proposal" with 
     if described.status() == 409 {
       expect contents(proposed) == "1-2 Ode"
     } else if proposed.status() == 409 {
-      expect described.status() == 200 and proposed.text_at("error") == "changed"
+      expect described.status() == 200 and is_conflict(proposed, "changed")
     } else {
       expect described.status() == 200 and contents(proposed) == "1-2 blank"
     }
@@ -235,7 +235,8 @@ test "a long search isn't stopped at a request's CPU limit" with scenarios {
 }
 
 // The search of requests in main.tests found this.
-test "nor is a search that offers a place to hundreds of pieces in vain" with scenarios {
+test "a search that offers a place to hundreds of pieces in vain isn't stopped at the CPU limit"
+    with scenarios {
   set_time_limit(120s)
   with_server(() => {
     office = open_office()

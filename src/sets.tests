@@ -327,9 +327,9 @@ test "a set that's made or changed during a search is never split by it" with sc
     )
 
     if changed.status() == 409 {
-      expect changed.text_at("error") == "piece_held" and pages_in(proposed) is "ABC" | "CAB"
+      expect is_conflict(changed, "piece_held") and pages_in(proposed) is "ABC" | "CAB"
     } else if proposed.status() == 409 {
-      expect proposed.text_at("error") == "changed" and waiting(office) == "ABCD"
+      expect is_conflict(proposed, "changed") and waiting(office) == "ABCD"
     } else {
       expect match change {
         "make" => pages_in(proposed) == "AB."
