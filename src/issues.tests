@@ -268,7 +268,7 @@ test "a slip in a version's body publishes nothing, but no body publishes what's
 test "a publish with a parameter in its address is refused, and publishes nothing" with scenarios {
   with_server(() => {
     (office, outsider) = (open_office(), sign_up("bo"))
-    for title in ["A", "B", "C"] { _ = office.accept(title, 1) }
+    _ = office.accept_all(["A", "B", "C"])
     issue = office.draft(`{"pages":3}`)
     path = "{issue}/publish"
     proposed = office.propose(issue)
@@ -428,7 +428,7 @@ test "a published piece may be sent what's already saved for it" with scenarios 
   with_server(() => {
     office = open_office()
     office.define_fields()
-    (ode, unread) = (office.accept("Ode", 1), office.accept("Tale", 1))
+    [ode, unread] = office.accept_all(["Ode", "Tale"])
     expect office.describe(ode, "theme", ["sea", "war"]).status() == 200
     issue = office.draft(`{"pages":2}`)
     expect office.publish(issue, office.propose(issue).text_at("version")).status() == 200

@@ -36,15 +36,10 @@ fn unmoved(office: Office, issue: Str, piece: Str, before: Str? = none) -> Reply
   reply
 }
 
-fn accept_abc(office: Office) -> (Text, Text, Text) {
-  (office.accept("A", 1), office.accept("B", 1), office.accept("C", 1))
-}
-
 test "a piece goes just before another, or last, and the rest keep their order" with scenarios {
   with_server(() => {
     office = open_office()
-    (a, b, c) = accept_abc(office)
-    d = office.accept("D", 1)
+    [a, b, c, d] = office.accept_all(["A", "B", "C", "D"])
     issue = office.draft(`{"pages":4}`)
     _ = arrange(office, issue, [a, b, c, d])
     expect contents(moved(office, issue, d, a)) == "1-1 D, 2-2 A, 3-3 B, 4-4 C"
@@ -94,7 +89,7 @@ test "a move outranks a preference, and unmet and the version follow it" with sc
 test "the new order outlasts a restart, and is what gets published" with scenarios {
   with_server(() => {
     office = open_office()
-    (a, b, c) = accept_abc(office)
+    [a, b, c] = office.accept_all(["A", "B", "C"])
     issue = office.draft(`{"pages":3}`)
     first = arrange(office, issue, [a, b, c])
     expect moved(office, issue, a, b).body == first.body
@@ -117,7 +112,7 @@ test "who is asking comes first, then the issue's status, then the piece and its
   with_server(() => {
     (office, outsider) = (open_office(), sign_up("bo"))
     c = office.accept("C", 1, "2026-06-01")
-    (a, b) = (office.accept("A", 1), office.accept("B", 1))
+    [a, b] = office.accept_all(["A", "B"])
     issue = office.draft(`{"pages":2}`)
     path = "{issue}/move"
     a_last = "\{\"piece\":\"{a}\"}"
@@ -148,7 +143,7 @@ test "who is asking comes first, then the issue's status, then the piece and its
 test "moves don't count as searches, and a new search replaces them" with scenarios {
   with_server(() => {
     office = open_office()
-    _ = accept_abc(office)
+    _ = office.accept_all(["A", "B", "C"])
     issue = office.draft(`{"pages":3}`)
     (began, proposed) = (Clock.now(), office.propose(issue))
     var first = proposed.text_at("contents.0.piece.id")
@@ -195,7 +190,7 @@ test "a move can't overrun the issue" with scenarios {
 test "a pinned piece can move in the running order, but never off its page" with scenarios {
   with_server(() => {
     office = open_office()
-    (a, b, c) = accept_abc(office)
+    [a, b, c] = office.accept_all(["A", "B", "C"])
     issue = office.draft(pinning(4, [(a, 2), (b, none)]))
     _ = arrange(office, issue, [b, c])
     expect contents(office.reader.get(issue)) == "1-1 blank, 2-2 A, 3-3 B, 4-4 C"
@@ -207,7 +202,7 @@ test "a pinned piece can move in the running order, but never off its page" with
 test "a piece can move past a set, but no move splits or reorders one" with scenarios {
   with_server(() => {
     office = open_office()
-    (a, b, c) = accept_abc(office)
+    [a, b, c] = office.accept_all(["A", "B", "C"])
     _ = office.gather([a, b])
     issue = office.draft(`{"pages":3}`)
     first = arrange(office, issue, [c])
@@ -227,8 +222,7 @@ test "when two editors move pieces at once, neither move is lost" with scenarios
     office = open_office()
     other = Office { ..office, editor: sign_up("bo") }
     expect office.appoint("bo", "editor").status() == 200
-    (a, b, c) = accept_abc(office)
-    d = office.accept("D", 1)
+    [a, b, c, d] = office.accept_all(["A", "B", "C", "D"])
     issue = office.draft(`{"pages":4}`)
     _ = arrange(office, issue, [a, b, c, d])
     (ours, theirs) = simulate(
@@ -245,7 +239,7 @@ test "whatever fails, a move can't slip into an issue as its version is publishe
   set_time_limit(5m)
   with_server(() => {
     office = open_office()
-    (a, b) = (office.accept("A", 1), office.accept("B", 1))
+    [a, b] = office.accept_all(["A", "B"])
     issue = office.draft(`{"pages":2}`)
     version = arrange(office, issue, [b]).text_at("version")
     (publishing, moving) =

@@ -46,7 +46,7 @@ test "a slip in the name of an unfilled field is refused" with scenarios {
   with_server(() => {
     office = open_office()
     expect office.editor.put("{office.path}/fields/mood", `{"choices":["light"]}`).status() == 200
-    (a, b) = (office.accept("A", 1), office.accept("B", 1))
+    [a, b] = office.accept_all(["A", "B"])
     expect office.describe(b, "mood", ["light"]).status() == 200
     unread = office.reader.get("{office.path}/pieces?unfilled=mood")
     expect unread.int_at("pieces.size") == 1 and unread.text_at("pieces.0.id") == a

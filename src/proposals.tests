@@ -145,7 +145,7 @@ test "whatever fails, two issues that are proposed at once share no piece" with 
   set_time_limit(5m)
   with_server(() => {
     office = open_office()
-    for title in ["First", "Second"] { _ = office.accept(title, 1) }
+    _ = office.accept_all(["First", "Second"])
     issues = [office.draft(`{"pages":1}`), office.draft(`{"pages":1}`)]
 
     // One person's searches take turns, so it takes two editors for them to overlap.
@@ -197,7 +197,7 @@ test "one person gets 30 searches a minute" with scenarios {
 test "one editor's searches take turns, so neither spoils the other" with scenarios {
   with_server(() => {
     office = open_office()
-    for title in ["First", "Second"] { _ = office.accept(title, 1) }
+    _ = office.accept_all(["First", "Second"])
     issues = [office.draft(`{"pages":1}`), office.draft(`{"pages":1}`)]
     replies = simulate(only: [], () => tasks.map_index(2, i => office.propose(issues[i])))
     expect replies.map(reply => contents(reply)).sorted() == ["1-1 First", "1-1 Second"]

@@ -1,4 +1,5 @@
 // Helpers for the tests that run the real server on a simulated network, disk and clock.
+import arrays
 import json
 import server/scenarios { Reply, TestClient, anonymous, as_user }
 import ./main
@@ -42,6 +43,17 @@ pub fn Office.accept(
     .put("facing", facing)
     .put("accepted_on", on)
   @editor.post("{@path}/pieces", details.finish()).text_at("id")
+}
+
+// Accepts one-page pieces by different authors, in this order, and returns their ids.
+pub fn Office.accept_all<n>(self, titles: [Str; n]) -> [Text; n] {
+  arrays.map(titles, title => @accept(title, 1))
+}
+
+// The titles of the pieces that are in no issue, oldest first, as in "Ode Tale".
+pub fn Office.waiting(self) -> Text {
+  drawer = @reader.get("{@path}/pieces?waiting=true")
+  List.filled_by(drawer.int_at("pieces.size"), at => drawer.text_at("pieces.{at}.title")).join(" ")
 }
 
 pub fn Office.define_fields(self) {

@@ -3,12 +3,8 @@ import server/scenarios { kill, start }
 import ./layout { Line }
 import ./piece { Pages }
 import ./scenes {
-  is_bad, is_conflict, issue_body, Office, open_office, pinning, set_body, sign_up, with_server,
-}
-
-// Accepts one-page pieces with these titles, in this order, and returns their ids by title.
-fn accept_all(office: Office, titles: Str) -> Map<Text, Text> {
-  Map.of_pairs(titles.words().map(title => (Text(title), office.accept(title, 1))))
+  contents, is_bad, is_conflict, issue_body, Office, open_office, pinning, set_body, sign_up,
+  with_server,
 }
 
 test "a set has 2 to 20 different pieces of its magazine, which are in no other set"
@@ -51,9 +47,9 @@ test "readers see sets, a page at a time, and outsiders don't" with scenarios {
   with_server(() => {
     (office, outsider) = (open_office(), sign_up("bo"))
     sets = "{office.path}/sets"
-    ids = accept_all(office, "A B C D")
-    set = office.gather([ids["A"], ids["B"]])
-    _ = office.gather([ids["C"], ids["D"]], "Two More")
+    [a, b, c, d] = office.accept_all(["A", "B", "C", "D"])
+    set = office.gather([a, b])
+    _ = office.gather([c, d], "Two More")
 
     first = office.reader.get("{sets}?limit=1")
     expect first.json_at("sets") == "[{office.reader.get(set).body}]"
@@ -63,7 +59,7 @@ test "readers see sets, a page at a time, and outsiders don't" with scenarios {
     for path in [sets, set] { expect outsider.get(path).status() == 404 }
     for (client, status) in [(office.reader, 403), (outsider, 404)] {
       expect client.delete(set).status() == status
-      for body in [set_body([ids["B"], ids["A"]]), set_body([])] {
+      for body in [set_body([b, a]), set_body([])] {
         expect client.post(sets, body).status() == status
         expect client.put(set, body).status() == status
       }
@@ -74,9 +70,9 @@ test "readers see sets, a page at a time, and outsiders don't" with scenarios {
 test "a piece shows its set, and can't be deleted until that's dissolved" with scenarios {
   with_server(() => {
     office = open_office()
-    ids = accept_all(office, "A B")
-    set = office.gather(ids.values())
-    piece = "{office.path}/pieces/{ids[each("A", "B")]}"
+    [a, b] = office.accept_all(["A", "B"])
+    set = office.gather([a, b])
+    piece = "{office.path}/pieces/{each(a, b)}"
     shown = office.reader.get(piece)
     expect set == "{office.path}/sets/{shown.text_at("set.id")}"
     expect shown.text_at("set.title") == "Two Poems"
@@ -84,7 +80,7 @@ test "a piece shows its set, and can't be deleted until that's dissolved" with s
 
     expect office.editor.delete(set).status() == 204
     expect office.editor.get(set).status() == 404 and office.editor.delete(set).status() == 404
-    expect office.editor.put(set, set_body(ids.values())).status() == 404
+    expect office.editor.put(set, set_body([a, b])).status() == 404
     expect not office.reader.get(piece).body.contains(`"set"`)
     expect office.editor.delete(piece).status() == 204
   })
@@ -93,17 +89,16 @@ test "a piece shows its set, and can't be deleted until that's dissolved" with s
 test "a set is refused for another set, then a published piece, then a held one" with scenarios {
   with_server(() => {
     office = open_office()
-    ids = accept_all(office, "Printed Held A B C")
+    [printed, held, a, b, c] = office.accept_all(["Printed", "Held", "A", "B", "C"])
     issue = office.draft(`{"pages":1}`)
     expect office.publish(issue, office.propose(issue).text_at("version")).status() == 200
-    _ = office.draft(pinning(1, [(ids["Held"], none)]))
-    _ = office.gather([ids["A"], ids["B"]])
-    for (titles, code) in [
-      ("Held Printed A", "in_set"),
-      ("Held Printed", "published"),
-      ("C Held", "piece_held"),
+    _ = office.draft(pinning(1, [(held, none)]))
+    _ = office.gather([a, b])
+    for (body, code) in [
+      (set_body([held, printed, a]), "in_set"),
+      (set_body([held, printed]), "published"),
+      (set_body([c, held]), "piece_held"),
     ] {
-      body = set_body(titles.words().map(title => ids[title]))
       expect is_conflict(office.editor.post("{office.path}/sets", body), code)
     }
   })
@@ -114,11 +109,11 @@ test "whatever fails, a piece that two sets and a deletion race for goes to just
   set_time_limit(5m)
   with_server(() => {
     office = open_office()
-    ids = accept_all(office, "A B C")
-    (sets, piece) = ("{office.path}/sets", "{office.path}/pieces/{ids["A"]}")
+    [a, b, c] = office.accept_all(["A", "B", "C"])
+    (sets, piece) = ("{office.path}/sets", "{office.path}/pieces/{a}")
     replies = simulate(() => tasks.map_index(3, i => match i {
-      0 => office.editor.post(sets, set_body([ids["A"], ids["B"]]))
-      1 => office.editor.post(sets, set_body([ids["C"], ids["A"]]))
+      0 => office.editor.post(sets, set_body([a, b]))
+      1 => office.editor.post(sets, set_body([c, a]))
       else => office.editor.delete(piece)
     }))
 
@@ -132,14 +127,6 @@ test "whatever fails, a piece that two sets and a deletion race for goes to just
 
 data Proposal is Json { contents: List<Line> }
 
-// The title on each page, or a dot for a blank one.
-fn pages_in(reply: scenarios.Reply) -> Text {
-  lines = json.decode<Proposal>(reply.body).contents
-  lines
-    .map(line => (line.piece?.title else ".").repeat(line.last_page - line.first_page + 1))
-    .join("")
-}
-
 // Proposes an issue, and deletes it again.
 fn try_recipe(office: Office, recipe: Str) -> scenarios.Reply {
   issue = office.draft(recipe)
@@ -148,21 +135,16 @@ fn try_recipe(office: Office, recipe: Str) -> scenarios.Reply {
   proposed
 }
 
-fn waiting(office: Office) -> Text {
-  drawer = office.reader.get("{office.path}/pieces?waiting=true")
-  List.filled_by(drawer.int_at("pieces.size"), at => drawer.text_at("pieces.{at}.title")).join("")
-}
-
 test "a set goes in whole when its oldest piece would, or else is passed over" with scenarios {
   with_server(() => {
     office = open_office()
-    ids = accept_all(office, "A B C D")
-    set = office.gather([ids["D"], ids["A"]])
-    expect pages_in(try_recipe(office, `{"pages":1}`)) == "B"
+    [a, _, _, d] = office.accept_all(["A", "B", "C", "D"])
+    set = office.gather([d, a])
+    expect contents(try_recipe(office, `{"pages":1}`)) == "1-1 B"
 
     proposed = office.propose(office.draft(`{"pages":3}`))
-    expect pages_in(proposed) is "BDA" | "DAB"
-    expect waiting(office) == "C"
+    expect contents(proposed) is "1-1 B, 2-2 D, 3-3 A" | "1-1 D, 2-2 A, 3-3 B"
+    expect office.waiting() == "C"
     for piece in json.decode<Proposal>(proposed.body).contents.filter_map(line => line.piece) {
       shown = piece.set.map(label => "{office.path}/sets/{label.id} {label.title}")
       expect shown == if piece.title == "B" { none } else { some("{set} Two Poems") }
@@ -183,9 +165,10 @@ test "one piece per author admits a poet's set, but not another of their pieces"
     _ = office.gather([a, b])
     adjacent = `"type":"apart","pairs":"same_author"`
     anywhere = adjacent + `,"distance":"whole_issue"`
-    expect pages_in(try_recipe(office, three_pages([], true, anywhere))) is "ABD" | "DAB"
-    expect pages_in(try_recipe(office, three_pages([], true, `"type":"quota","at_most":1`)))
-      == "C.."
+    expect contents(try_recipe(office, three_pages([], true, anywhere))) is "1-1 A, 2-2 B, 3-3 D"
+      | "1-1 D, 2-2 A, 3-3 B"
+    expect contents(try_recipe(office, three_pages([], true, `"type":"quota","at_most":1`)))
+      == "1-1 C, 2-3 blank"
 
     cases: List<(Text, List<(Text, Text)>)> = [
       (three_pages([(a, 1), (c, 3)], false, anywhere), [(b, c)]),
@@ -206,18 +189,18 @@ test "one piece per author admits a poet's set, but not another of their pieces"
 test "a pin holds all of a set, and the blank page inside it" with scenarios {
   with_server(() => {
     office = open_office()
-    ids = accept_all(office, "A B C")
-    (a, f) = (ids["A"], office.accept("F", 2, facing: true))
+    [a, _, c] = office.accept_all(["A", "B", "C"])
+    f = office.accept("F", 2, facing: true)
     _ = office.gather([a, f])
     (issue, piece) = (office.draft(pinning(5, [(a, 2)])), "{office.path}/pieces/{f}")
-    expect issue.ends_with(office.reader.get(piece).text_at("issue")) and waiting(office) == "BC"
-    expect pages_in(office.propose(issue)) == "BA.FF"
+    expect issue.ends_with(office.reader.get(piece).text_at("issue")) and office.waiting() == "B C"
+    expect contents(office.propose(issue)) == "1-1 B, 2-2 A, 3-3 blank, 4-5 F"
     expect office.editor.delete("{issue}/proposal").status() == 204
-    expect issue.ends_with(office.reader.get(piece).text_at("issue")) and waiting(office) == "BC"
+    expect issue.ends_with(office.reader.get(piece).text_at("issue")) and office.waiting() == "B C"
     expect is_conflict(office.editor.delete(piece), "piece_held")
 
     for recipe in [
-      pinning(5, [(a, 2), (ids["C"], 3)]),
+      pinning(5, [(a, 2), (c, 3)]),
       pinning(4, [(a, 2)]),
       pinning(5, [(f, none)]),
       pinning(9, [(a, 1), (f, none)]),
@@ -233,16 +216,16 @@ test "a pin holds all of a set, and the blank page inside it" with scenarios {
 test "a pinned set's later piece can't outgrow its room, or go in another issue" with scenarios {
   with_server(() => {
     office = open_office()
-    ids = accept_all(office, "A B C D")
-    _ = office.gather([ids["A"], ids["B"]])
-    issue = office.draft(pinning(4, [(ids["A"], 1), (ids["C"], 3)]))
-    refusal = office.editor.patch("{office.path}/pieces/{ids["B"]}", `{"pages":2}`)
+    [a, b, c, _] = office.accept_all(["A", "B", "C", "D"])
+    _ = office.gather([a, b])
+    issue = office.draft(pinning(4, [(a, 1), (c, 3)]))
+    refusal = office.editor.patch("{office.path}/pieces/{b}", `{"pages":2}`)
     expect is_conflict(refusal, "breaks_issue") and issue.ends_with(refusal.text_at("issue"))
     expect refusal.json_at("broken") == "[]" and refusal.json_at("pages_fit") == "false"
-    expect pages_in(office.propose(office.draft(`{"pages":4}`))) == "D..."
+    expect contents(office.propose(office.draft(`{"pages":4}`))) == "1-1 D, 2-4 blank"
 
-    expect office.editor.delete(issue).status() == 204 and waiting(office) == "ABC"
-    too_short = issue_body(pinning(1, [(ids["A"], none)]))
+    expect office.editor.delete(issue).status() == 204 and office.waiting() == "A B C"
+    too_short = issue_body(pinning(1, [(a, none)]))
     expect is_bad(office.editor.post("{office.path}/issues", too_short), "recipe.pins")
   })
 }
@@ -250,13 +233,13 @@ test "a pinned set's later piece can't outgrow its room, or go in another issue"
 test "a proposed set can only be renamed, and a published one never changes" with scenarios {
   with_server(() => {
     office = open_office()
-    ids = accept_all(office, "A B C D").values()
-    set = office.gather(ids[..2])
+    [a, b, c, d] = office.accept_all(["A", "B", "C", "D"])
+    set = office.gather([a, b])
     issue = office.draft(`{"pages":3}`)
     seen = office.propose(issue)
-    expect pages_in(seen) is "ABC" | "CAB"
+    expect contents(seen) is "1-1 A, 2-2 B, 3-3 C" | "1-1 C, 2-2 A, 3-3 B"
 
-    renamed = office.editor.put(set, set_body(ids[..2], "Diptych"))
+    renamed = office.editor.put(set, set_body([a, b], "Diptych"))
     expect renamed.status() == 200
     expect office.reader.get(issue).json_at("contents")
       == seen.json_at("contents").replace("Two Poems", "Diptych")
@@ -267,14 +250,14 @@ test "a proposed set can only be renamed, and a published one never changes" wit
         expect office.editor.post("{issue}/publish", "").status() == 200
       }
 
-      expect is_conflict(office.editor.put(set, set_body(ids[..2].reversed(), "Diptych")), code)
+      expect is_conflict(office.editor.put(set, set_body([b, a], "Diptych")), code)
       expect is_conflict(office.editor.delete(set), code)
-      expect is_conflict(office.editor.put(set, set_body(ids[2..])), code)
-      expect is_conflict(office.editor.post("{office.path}/sets", set_body(ids[2..])), code)
+      expect is_conflict(office.editor.put(set, set_body([c, d])), code)
+      expect is_conflict(office.editor.post("{office.path}/sets", set_body([c, d])), code)
     }
 
-    expect is_conflict(office.editor.put(set, set_body(ids[..2])), "published")
-    expect office.editor.put(set, set_body(ids[..2], "Diptych")).status() == 200
+    expect is_conflict(office.editor.put(set, set_body([a, b])), "published")
+    expect office.editor.put(set, set_body([a, b], "Diptych")).status() == 200
     published = office.reader.get(issue).body
     expect published.count("Diptych") == 2
     kill()
@@ -284,6 +267,12 @@ test "a proposed set can only be renamed, and a published one never changes" wit
   })
 }
 
+fn set_from(page: Int) -> Text {
+  "{page}-{page} A, {page + 1}-{page + 1} B, {page + 2}-{page + 2} C"
+}
+
+fn story_from(page: Int) -> Text { "{page}-{page + 4} S" }
+
 test "the oldest sets and stories alternate to fill an issue" with scenarios {
   set_time_limit(120s)
   with_server(() => {
@@ -291,26 +280,28 @@ test "the oldest sets and stories alternate to fill an issue" with scenarios {
     office.define_fields()
     for number in 0..30 {
       // The 12 oldest of each have capitals for titles.
-      poems = accept_all(office, if number < 12 { "A B C" } else { "a b c" }).values()
+      poems = office.accept_all(if number < 12 { ["A", "B", "C"] } else { ["a", "b", "c"] })
       for id in poems { expect office.describe(id, "form", ["poem"]).status() == 200 }
       _ = office.gather(poems)
       story = office.accept(if number < 12 { "S" } else { "s" }, 5)
       expect office.describe(story, "form", ["story"]).status() == 200
     }
 
-    pages = pages_in(office.propose(office.draft("""
+    proposed = office.propose(office.draft("""
       \{"pages":96,"rules":[\{"name":"full","firm":true,"type":"blank_pages","at_most":0},
       \{"name":"forms","firm":true,"type":"apart","pairs":\{"same_value":"form"}}]}
-      """)))
-    expect pages == "ABCSSSSS".repeat(12) or pages == "SSSSSABC".repeat(12)
+      """))
+    sets_first = List.filled_by(12, at => "{set_from(8 * at + 1)}, {story_from(8 * at + 4)}")
+    stories_first = List.filled_by(12, at => "{story_from(8 * at + 1)}, {set_from(8 * at + 6)}")
+    expect [sets_first.join(", "), stories_first.join(", ")].has(contents(proposed))
   })
 }
 
 test "a set that's made or changed during a search is never split by it" with scenarios {
   with_server(() => {
     office = open_office()
-    ids = accept_all(office, "A B C D").values()
-    set = office.gather(ids[..2])
+    [a, b, c, d] = office.accept_all(["A", "B", "C", "D"])
+    set = office.gather([a, b])
     issue = office.draft(`{"pages":3}`)
     change = each("make", "grow", "reverse", "dissolve")
     (proposed, changed) = simulate(
@@ -318,24 +309,25 @@ test "a set that's made or changed during a search is never split by it" with sc
       () => tasks.all(
         () => office.propose(issue),
         () => match change {
-          "make" => office.editor.post("{office.path}/sets", set_body(ids[2..]))
-          "grow" => office.editor.put(set, set_body([ids[0], ids[1], ids[3]]))
-          "reverse" => office.editor.put(set, set_body([ids[1], ids[0]]))
+          "make" => office.editor.post("{office.path}/sets", set_body([c, d]))
+          "grow" => office.editor.put(set, set_body([a, b, d]))
+          "reverse" => office.editor.put(set, set_body([b, a]))
           else => office.editor.delete(set)
         },
       ),
     )
 
     if changed.status() == 409 {
-      expect is_conflict(changed, "piece_held") and pages_in(proposed) is "ABC" | "CAB"
+      expect is_conflict(changed, "piece_held")
+      expect contents(proposed) is "1-1 A, 2-2 B, 3-3 C" | "1-1 C, 2-2 A, 3-3 B"
     } else if proposed.status() == 409 {
-      expect is_conflict(proposed, "changed") and waiting(office) == "ABCD"
+      expect is_conflict(proposed, "changed") and office.waiting() == "A B C D"
     } else {
       expect match change {
-        "make" => pages_in(proposed) == "AB."
-        "grow" => pages_in(proposed) == "ABD"
-        "reverse" => pages_in(proposed) is "BAC" | "CBA"
-        else => waiting(office) == "D" and not proposed.body.contains(`"set"`)
+        "make" => contents(proposed) == "1-1 A, 2-2 B, 3-3 blank"
+        "grow" => contents(proposed) == "1-1 A, 2-2 B, 3-3 D"
+        "reverse" => contents(proposed) is "1-1 B, 2-2 A, 3-3 C" | "1-1 C, 2-2 B, 3-3 A"
+        else => office.waiting() == "D" and not proposed.body.contains(`"set"`)
       }
     }
   })
