@@ -3,8 +3,9 @@ import tasks
 import url
 import server/scenarios { kill, start }
 import ./recipe { Pin }
-import ./samples { sample }
-import ./scenes { is_bad, is_conflict, issue_body, open_office, pinning, sign_up, with_server }
+import ./rule { Apart, Demand, Filter, Quota }
+import ./samples { firmly, having, sample }
+import ./scenes { is_bad, is_conflict, issue_body, open_office, recipe_json, sign_up, with_server }
 
 test "an editor writes, revises and deletes a recipe" with scenarios {
   with_server(() => {
@@ -20,25 +21,22 @@ test "an editor writes, revises and deletes a recipe" with scenarios {
   })
 }
 
-fn with_rule(demand: Str) -> Text {
-  `{"pages":8,"rules":[{"name":"a","firm":true,` + demand + "}]}"
-}
-
 test "a recipe names only fields, choices and pieces that exist" with scenarios {
   with_server(() => {
     office = open_office()
     office.define_fields()
-    for demand in [
-      `"type":"quota","of":{"fields":{"mood":"drak"}}`,
-      `"type":"quota","of":{"piece":"nothing"}`,
-      `"type":"apart","pairs":{"same_value":"era"}`,
-      `"type":"apart","pairs":{"matching":[{},{"fields":{"era":"old"}}]}`,
-    ] {
-      refusal = office.editor.post("{office.path}/issues", issue_body(with_rule(demand)))
-      expect is_bad(refusal, "recipe.rules[0]")
+    misnamed: List<Demand> = [
+      :quota(Quota { of: having("mood", "drak") }),
+      :quota(Quota { of: Filter { piece: "nothing" } }),
+      :apart(Apart { pairs: :same_value("era") }),
+      :apart(Apart { pairs: :matching(Filter {}, having("era", "old")) }),
+    ]
+    for demand in misnamed {
+      body = issue_body(recipe_json(8, rules: [firmly(demand)]))
+      expect is_bad(office.editor.post("{office.path}/issues", body), "recipe.rules[0]")
     }
 
-    _ = office.draft(with_rule(`"type":"quota","of":{"fields":{"mood":"dark"}}`))
+    _ = office.draft(recipe_json(8, rules: [firmly(:quota(Quota { of: having("mood", "dark") }))]))
     mood = "{office.path}/fields/mood"
     expect is_conflict(office.editor.delete(mood), "in_use")
     expect is_conflict(office.editor.put(mood, `{"choices":["light"]}`), "in_use")
@@ -51,17 +49,17 @@ test "pins that can't be honored are refused" with scenarios {
     office = open_office()
     (poem, tale) = (office.accept("Poem", 2, facing: true), office.accept("Tale", 4))
     for recipe in [
-      pinning(8, [(poem, 3)]),
-      pinning(8, [(tale, 6)]),
-      pinning(8, [(poem, 4), (tale, 1)]),
-      pinning(5, [(poem, none), (tale, none)]),
-      pinning(8, [("nothing", 1)]),
+      recipe_json(8, [(poem, 3)]),
+      recipe_json(8, [(tale, 6)]),
+      recipe_json(8, [(poem, 4), (tale, 1)]),
+      recipe_json(5, [(poem, none), (tale, none)]),
+      recipe_json(8, [("nothing", 1)]),
     ] {
       refusal = office.editor.post("{office.path}/issues", issue_body(recipe))
       expect is_bad(refusal, "recipe.pins")
     }
 
-    _ = office.draft(pinning(8, [(poem, 6), (tale, 1)]))
+    _ = office.draft(recipe_json(8, [(poem, 6), (tale, 1)]))
     expect is_conflict(
       office.editor.patch("{office.path}/pieces/{tale}", `{"pages":6}`),
       "breaks_issue",
@@ -74,7 +72,7 @@ test "a pinned piece belongs to its issue until it's let go" with scenarios {
   with_server(() => {
     office = open_office()
     ode = office.accept("Ode", 1)
-    (piece, recipe) = ("{office.path}/pieces/{ode}", pinning(4, [(ode, 1)]))
+    (piece, recipe) = ("{office.path}/pieces/{ode}", recipe_json(4, [(ode, 1)]))
     (spring, summer) = (office.draft(recipe), office.draft(`{"pages":4}`))
     expect spring.ends_with(office.reader.get(piece).text_at("issue"))
     expect office.reader.get("{office.path}/pieces?waiting=true").int_at("pieces.size") == 0
@@ -90,7 +88,7 @@ test "a pinned piece belongs to its issue until it's let go" with scenarios {
 test "when three issues pin the same piece at once, one gets it" with scenarios {
   with_server(() => {
     office = open_office()
-    body = issue_body(pinning(4, [(office.accept("Ode", 1), none)]))
+    body = issue_body(recipe_json(4, [(office.accept("Ode", 1), none)]))
     statuses = simulate(only: [], () => {
       tasks.map_index(3, _ => office.editor.post("{office.path}/issues", body).status())
     })

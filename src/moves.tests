@@ -1,7 +1,7 @@
 import tasks
 import server/scenarios { kill, Reply, start }
 import ./scenes {
-  contents, is_bad, is_conflict, Office, open_office, pinning, sign_up, with_server,
+  contents, is_bad, is_conflict, Office, open_office, recipe_json, sign_up, with_server,
 }
 
 const abcd: List<Text> = ["a", "b", "c", "d"]
@@ -191,7 +191,7 @@ test "a pinned piece can move in the running order, but never off its page" with
   with_server(() => {
     office = open_office()
     [a, b, c] = office.accept_all(["A", "B", "C"])
-    issue = office.draft(pinning(4, [(a, 2), (b, none)]))
+    issue = office.draft(recipe_json(4, [(a, 2), (b, none)]))
     _ = arrange(office, issue, [b, c])
     expect contents(office.reader.get(issue)) == "1-1 blank, 2-2 A, 3-3 B, 4-4 C"
     expect contents(moved(office, issue, a, c)) == "1-1 B, 2-2 A, 3-3 C, 4-4 blank"

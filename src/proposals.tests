@@ -1,6 +1,8 @@
 import tasks
 import server/scenarios { kill, set_disk_fault, start }
-import ./scenes { contents, is_conflict, issue_body, open_office, pinning, sign_up, with_server }
+import ./scenes {
+  contents, is_conflict, issue_body, open_office, recipe_json, sign_up, with_server,
+}
 
 test "a proposal fits around its pins, favors the oldest work and outlasts a crash" with scenarios {
   with_server(() => {
@@ -8,7 +10,7 @@ test "a proposal fits around its pins, favors the oldest work and outlasts a cra
     _ = office.accept("New tale", 3, "2026-09-01")
     _ = office.accept("Old tale", 3, "2024-02-29")
     _ = office.accept("Spread", 2, "2025-01-01", facing: true)
-    issue = office.draft(pinning(7, [(office.accept("Letter", 1, "9999-12-31"), 4)]))
+    issue = office.draft(recipe_json(7, [(office.accept("Letter", 1, "9999-12-31"), 4)]))
     expect office.reader.post("{issue}/proposal", "").status() == 403
 
     expect contents(office.propose(issue)) is "1-1 blank, 2-3 Spread, 4-4 Letter, 5-7 Old tale"
@@ -91,7 +93,7 @@ test "when nothing fits, the reply says what stood in the way, and nothing is he
     expect refusal.text_at("broken.0.name") == "a crowd" and refusal.int_at("broken.0.found") == 1
     expect office.editor.get(issue).text_at("status") == "draft"
 
-    expect office.propose(office.draft(pinning(2, [(spread, none)]))).json_at("pages_fit")
+    expect office.propose(office.draft(recipe_json(2, [(spread, none)]))).json_at("pages_fit")
       == "false"
   })
 }

@@ -1,10 +1,12 @@
-// Pieces and recipes for the tests that need no server.
+// Pieces, rules and recipes for the tests to build on.
 import format { Flat }
 import random { Rng }
 import time { Date }
 import ./piece { Choice, Description, Details, Membership, Pages, Piece, SetLabel }
-import ./recipe { Pin, Recipe, Rule }
-import ./rule { Apart, BlankPages, Demand, Distance, Filter, Pairs, Quota }
+import ./recipe { Pin, Recipe, Rule, Weight }
+import ./rule { Apart, BlankPages, Count, Demand, Distance, Filter, Pairs, Quota }
+
+// ## Pieces
 
 // The piece's id is also its title and its author.
 pub fn sample(id: Str, pages: Pages = 1, facing: Bool = false) -> Piece {
@@ -27,6 +29,34 @@ pub fn as_set(id: Str, pieces: [Piece]) -> List<Piece> {
   set = Membership { label: SetLabel { id, title: id }, pieces: pieces.map(piece => piece.id) }
   pieces.map(piece => Piece(piece.id, piece.details, piece.fields, set: set))
 }
+
+// ## Rules
+
+pub fn as_rule(demand: Demand, firm: Bool) -> Rule {
+  Rule { name: "Rule", firm, demand: Flat(demand) }
+}
+
+pub fn firmly(demand: Demand) -> Rule { as_rule(demand, firm: true) }
+
+pub fn preferably(demand: Demand, weight: Weight = 1) -> Rule {
+  Rule { ..as_rule(demand, firm: false), weight }
+}
+
+pub fn having(field: Str, value: Choice) -> Filter {
+  Filter { fields: Map.of_pairs([(field, value)]) }
+}
+
+pub fn of_form(form: Choice, at_least: Count = 0, at_most: Count = 1_000) -> Demand {
+  :quota(Quota { of: having("form", form), at_least, at_most })
+}
+
+pub const full = Demand.blank_pages(BlankPages { at_most: 0 })
+pub const any_piece = Demand.quota(Quota { at_least: 1 })
+pub const one_per_author = Demand.apart(Apart { pairs: :same_author, distance: :whole_issue })
+pub const authors_apart = Demand.apart(Apart { pairs: :same_author })
+pub const forms_apart = Demand.apart(Apart { pairs: :same_value("form") })
+
+// ## Drawn at random
 
 const forms: List<Choice> = ["poem", "story", "essay"]
 const themes: List<Choice> = ["sea", "home", "war", "love", "work"]

@@ -4,7 +4,7 @@ import json
 import server/scenarios { Reply, TestClient, anonymous, as_user }
 import ./main
 import ./piece { Pages }
-import ./recipe { Pin }
+import ./recipe { Pin, Recipe, Rule }
 
 pub fn with_server(scene: fn()) { scenarios.run(main.main, scene) }
 
@@ -74,12 +74,9 @@ pub fn issue_body(recipe: Str, title: Str = "Spring") -> Text {
   "\{\"title\":{json.quote(title)},\"recipe\":{recipe}}"
 }
 
-// A recipe that has only pins, each of which is a piece's id and perhaps its page.
-pub fn pinning(pages: Int, pins: List<(Text, Pages?)>) -> Text {
-  json.object()
-    .put("pages", pages)
-    .put("pins", pins.map(((piece, page)) => Pin { piece, page }))
-    .finish()
+// Each pin is a piece's id, and perhaps its page.
+pub fn recipe_json(pages: Pages, pins: List<(Text, Pages?)> = [], rules: List<Rule> = []) -> Text {
+  json.encode(Recipe { pages, pins: pins.map(((piece, page)) => Pin { piece, page }), rules })
 }
 
 // Creates an issue, and returns its path.

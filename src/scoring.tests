@@ -1,9 +1,8 @@
-import format { Flat }
-import json
 import random
-import ./recipe { Rule }
-import ./rule { BlankPages }
-import ./samples { pinnable, random_drawer, random_recipe, sample, with_random_sets }
+import ./rule { Quota }
+import ./samples {
+  firmly, full, pinnable, preferably, random_drawer, random_recipe, sample, with_random_sets,
+}
 
 test "a score agrees with the recipe's own judgment, and is never under the floor" (seed: u32) {
   var rng = random.new(seed)
@@ -41,22 +40,13 @@ test "a score agrees with the recipe's own judgment, and is never under the floo
 }
 
 test "pieces that run past the end don't miss a limit on blank pages" {
-  limit = Rule {
-    name: "full",
-    firm: false,
-    demand: Flat(Demand.blank_pages(BlankPages { at_most: 0 })),
-  }
-
-  var scorer = Scorer(Recipe { pages: 2, rules: [limit] }, [sample("a", 3)])
+  var scorer = Scorer(Recipe { pages: 2, rules: [preferably(full)] }, [sample("a", 3)])
   expect scorer.score([0]) == Cost { firm: 1 }
 }
 
 test "an order that meets its quotas by running past the end isn't under the floor" {
-  recipe = json.decode_strict<Recipe>("""
-    \{"pages":2,"rules":[
-    \{"name":"long","firm":true,"type":"quota","unit":"pages","at_least":3},
-    \{"name":"long","firm":false,"type":"quota","unit":"pages","at_least":3}]}
-    """)
+  long = Demand.quota(Quota { unit: :pages, at_least: 3 })
+  recipe = Recipe { pages: 2, rules: [firmly(long), preferably(long)] }
   var scorer = Scorer(recipe, [sample("a", 3)])
   expect scorer.floor([]) <= scorer.score([0])
 }

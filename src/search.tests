@@ -1,17 +1,18 @@
 import format { Flat }
-import json
 import ./layout
 import ./piece { Choice, Details, FieldName, Pages }
-import ./recipe { Contents, Pin, Rule, Weight }
+import ./recipe { Contents, Pin, Rule }
 import ./rule { Apart, BlankPages, Demand, Filter, Pairs, Quota }
 import ./samples {
-  as_set, pinnable, random_drawer, random_filter, random_recipe, sample, tagged, with_random_sets,
-  written_by,
+  any_piece, as_rule, as_set, authors_apart, firmly, forms_apart, full, of_form, one_per_author,
+  pinnable, preferably, random_drawer, random_filter, random_recipe, sample, tagged,
+  with_random_sets, written_by,
 }
 
+// ## Small drawers
+
 // The ids that the search chooses, sorted. The drawer is oldest first.
-fn chosen(recipe_json: Str, drawer: [Piece]) -> Text? {
-  recipe = json.decode_strict<Recipe>(recipe_json)
+fn chosen(recipe: Recipe, drawer: [Piece]) -> Text? {
   order = best_order(recipe, drawer)
   _ = try recipe.compose(order)
   order.map(piece => piece.id).sorted().join("")
@@ -19,21 +20,17 @@ fn chosen(recipe_json: Str, drawer: [Piece]) -> Text? {
 
 test "the oldest work that fits goes in, even if that leaves a page blank" {
   drawer = [sample("a", 3), sample("b", 4), sample("c", 2), sample("d", 2)]
-  expect chosen(`{"pages":4}`, drawer) == "a"
-  expect chosen(`{"pages":5}`, drawer) == "ac"
-  expect chosen(`{"pages":2}`, []) == ""
-  expect chosen(
-    `{"pages":4,"rules":[{"name":"full","firm":true,"type":"blank_pages","at_most":0}]}`,
-    drawer,
-  ) == "b"
+  expect chosen(Recipe { pages: 4 }, drawer) == "a"
+  expect chosen(Recipe { pages: 5 }, drawer) == "ac"
+  expect chosen(Recipe { pages: 2 }, []) == ""
+  expect chosen(Recipe { pages: 4, rules: [firmly(full)] }, drawer) == "b"
 }
 
 test "a preference or a pin comes before waiting" {
   drawer = [sample("a", 2), sample("b", 2), tagged(sample("c", 2), "form", ["poem"])]
-  poem =
-    `{"name":"a poem","firm":false,"type":"quota","of":{"fields":{"form":"poem"}},"at_least":1}`
-  expect chosen("\{\"pages\":4,\"rules\":[{poem}]}", drawer) == "ac"
-  expect chosen(`{"pages":4,"pins":[{"piece":"c","page":2}]}`, drawer) == "c"
+  a_poem = preferably(of_form("poem", at_least: 1))
+  expect chosen(Recipe { pages: 4, rules: [a_poem] }, drawer) == "ac"
+  expect chosen(Recipe { pages: 4, pins: [Pin { piece: "c", page: 2 }] }, drawer) == "c"
 }
 
 fn preference_cost(recipe: Recipe, contents: Contents) -> Int {
@@ -64,8 +61,7 @@ fn best_rank(recipe: Recipe, drawer: [Piece], edit order: List<Piece>) -> (Int, 
   best
 }
 
-// A bounded search doesn't promise this of every drawer, so the seeds are fixed. Of the first
-// 10,000, it falls short on one, 3322, where its preferences cost 16 and 11 is possible.
+// A bounded search doesn't promise this of every drawer, so the seeds are fixed.
 test "in these small drawers, it finds the very best issue whenever there is one" {
   set_time_limit(120s)
   var rng = random.new(each(0..500)), nothing = List<Piece>()
@@ -74,13 +70,12 @@ test "in these small drawers, it finds the very best issue whenever there is one
   expect rank(recipe, drawer, best_order(recipe, drawer)) == best_rank(recipe, drawer, edit nothing)
 }
 
+// ## Tight recipes and long issues
+
 // Hides a full issue in the drawer, and returns a recipe that it only just meets. The rules that
 // aren't firm can all be met too.
 fn planted_recipe(edit rng: Rng, drawer: [Piece], pieces: Size, rules: Size) -> Recipe {
-  var aparts: List<Demand> = [
-    :apart(Apart { pairs: :same_author }),
-    :apart(Apart { pairs: :same_value("form") }),
-  ]
+  var aparts: List<Demand> = [authors_apart, forms_apart]
   while aparts.size < rules / 3 {
     (one, other) = (random_filter(edit rng), random_filter(edit rng))
     if one.fields.size + other.fields.size > 2 {
@@ -98,18 +93,14 @@ fn planted_recipe(edit rng: Rng, drawer: [Piece], pieces: Size, rules: Size) -> 
     pages += piece.details.pages
   }
 
-  var demands = aparts + [Demand.blank_pages(BlankPages { at_most: 0 })]
+  var demands = aparts + [full]
   while demands.size < rules {
     quota = Quota { of: random_filter(edit rng) }
     found = hidden.sum(piece => quota.share(piece))
     demands.push(:quota(Quota { ..quota, at_least: max(found - 1, 0), at_most: found + 1 }))
   }
 
-  Recipe {
-    pages,
-    pins,
-    rules: demands.map(it => Rule { name: "Rule", firm: rng.chance(0.6), demand: Flat(it) }),
-  }
+  Recipe { pages, pins, rules: demands.map(it => as_rule(it, firm: rng.chance(0.6))) }
 }
 
 test "a tight recipe of a real size is met in full, and no older piece could be swapped in" {
@@ -153,8 +144,8 @@ fn varied_drawer(edit rng: Rng, size: Size, choice_count: Size) -> List<Piece> {
 
 // No two neighbors share a value.
 fn varied_recipe(pages: Pages, firm: Bool) -> Recipe {
-  demands = traits.map(name => Demand.apart(Apart { pairs: :same_value(name) }))
-  Recipe { pages, rules: demands.map(it => Rule { name: "Varied", firm, demand: Flat(it) }) }
+  rules = traits.map(name => as_rule(:apart(Apart { pairs: :same_value(name) }), firm))
+  Recipe { pages, rules }
 }
 
 test "a long issue of varied work is filled from a deep drawer" {
@@ -186,14 +177,14 @@ test "no page is left blank that one of the oldest waiting pieces could have had
   }
 }
 
+// ## Pins
+
 test "eight pinned pieces that fill the issue exactly are put in an order that fits" {
   lengths: List<Pages> = [2, 12, 4, 2, 2, 4, 2, 2]
   drawer = List.filled_by(lengths.size, at => sample("{at}", lengths[at], facing: at is 3 | 4))
-  recipe = """
-    \{"pages":31,"pins":[\{"piece":"1"},\{"piece":"4"},\{"piece":"5"},\{"piece":"3"},\{"piece":"6"},
-    \{"piece":"2","page":15},\{"piece":"7","page":30},\{"piece":"0","page":1}]}
-    """
-  expect chosen(recipe, drawer) == "01234567"
+  pins = ["1", "4", "5", "3", "6"].map(piece => Pin { piece })
+    + [Pin { piece: "2", page: 15 }, Pin { piece: "7", page: 30 }, Pin { piece: "0", page: 1 }]
+  expect chosen(Recipe { pages: 31, pins }, drawer) == "01234567"
 }
 
 // Lays pieces end to end, with up to two blank pages among them, and pins them all. About a third
@@ -223,12 +214,14 @@ test "up to 30 pinned pieces that can all fit aren't refused" {
   expect recipe.compose(best_order(recipe, pieces)) is not none
 }
 
+// ## Sets
+
 test "a set has waited as long as its oldest piece, and is passed over if it can't fit" {
   set = as_set("s", [sample("d"), sample("a")])
   drawer = [set[1], sample("b"), sample("c"), set[0]]
-  expect chosen(`{"pages":3}`, drawer) == "abd"
-  expect chosen(`{"pages":2}`, drawer) == "ad"
-  expect chosen(`{"pages":1}`, drawer) == "b"
+  expect chosen(Recipe { pages: 3 }, drawer) == "abd"
+  expect chosen(Recipe { pages: 2 }, drawer) == "ad"
+  expect chosen(Recipe { pages: 1 }, drawer) == "b"
 }
 
 // A bounded search doesn't promise this of every drawer, so the seeds are fixed.
@@ -319,11 +312,7 @@ fn planted_sets(edit rng: Rng, pages: Int, set_count: Size) -> (Recipe, List<Pie
   }
 
   rng.shuffle(edit sets)
-  demands: List<Demand> = [
-    :blank_pages(BlankPages { at_most: 0 }),
-    :apart(Apart { pairs: :same_author, distance: :whole_issue }),
-  ]
-  rules = demands.map(it => Rule { name: "Rule", firm: true, demand: Flat(it) })
+  rules = [firmly(full), firmly(one_per_author)]
   (Recipe { pages: next_page - 1, pins, rules }, sets.flat_map(set => set))
 }
 
@@ -343,11 +332,8 @@ test "a long issue is filled with pairs of poems, though a few have a facing one
     written_by(sample("{at}", if facing { 2 } else { 1 }, facing), "Poet {at % 3_000}")
   })
 
-  recipe = json.decode_strict<Recipe>("""
-    \{"pages":1000,"pins":[\{"piece":"9980","page":501}],"rules":[
-    \{"name":"full","firm":true,"type":"blank_pages","at_most":0},
-    \{"name":"one each","firm":true,"type":"apart","pairs":"same_author","distance":"whole_issue"}]}
-    """)
+  rules = [firmly(full), firmly(one_per_author)]
+  recipe = Recipe { pages: 1_000, pins: [Pin { piece: "9980", page: 501 }], rules }
   drawer = poems.chunks(2).list().flat_map(pair => as_set(pair[0].id, pair))
   expect recipe.compose(best_order(recipe, drawer)) is not none
 }
@@ -367,23 +353,6 @@ fn numbered(pieces: [Piece], per_author: Int = 1) -> List<Piece> {
   })
 }
 
-fn firmly(demand: Demand) -> Rule { Rule { name: "Rule", firm: true, demand: Flat(demand) } }
-
-fn preferably(demand: Demand, weight: Weight) -> Rule {
-  Rule { name: "Preference", firm: false, weight, demand: Flat(demand) }
-}
-
-fn of_form(form: Choice, at_least: rule.Count = 0, at_most: rule.Count = 1_000) -> Demand {
-  var of = Filter {}
-  of.fields["form"] = form
-  :quota(Quota { of, at_least, at_most })
-}
-
-const full = Demand.blank_pages(BlankPages { at_most: 0 })
-const one_each = Demand.apart(Apart { pairs: :same_author, distance: :whole_issue })
-const forms_apart = Demand.apart(Apart { pairs: :same_value("form") })
-const any_piece = Demand.quota(Quota { at_least: 1 })
-
 // The positions of the pieces that the search chooses, which have to miss just this many
 // preferences.
 fn selection(recipe: Recipe, drawer: [Piece], unmet: Size = 0) -> List<Int> {
@@ -398,11 +367,12 @@ fn numbers(first: Int, count: Size, step: Int = 1) -> List<Int> {
 
 test "a heavy preference doesn't spoil a light one for one piece per author" {
   set_time_limit(120s)
-  rules: List<Rule> = match each(1, 5, 10, 0) {
-    0 => [preferably(full, 10), preferably(one_each, 1)]
-    weight => [firmly(full), preferably(one_each, 1), preferably(any_piece, weight)]
-  }
-
+  rules: List<Rule> = each(
+    [firmly(full), preferably(one_per_author, 1), preferably(any_piece, 1)],
+    [firmly(full), preferably(one_per_author, 1), preferably(any_piece, 5)],
+    [firmly(full), preferably(one_per_author, 1), preferably(any_piece, 10)],
+    [preferably(full, 10), preferably(one_per_author, 1)],
+  )
   drawer = numbered(poems(240), per_author: 3)
   expect selection(Recipe { pages: 64, rules }, drawer) == numbers(0, 64, step: 3)
 }
@@ -439,7 +409,7 @@ test "a preference that no issue can meet spoils no other, whatever their weight
   drawer = numbered(poems((pages + rng.below(4)) * per_author), per_author)
   rules = [
     preferably(full, rng.between(1, 10)),
-    preferably(one_each, rng.between(1, 2)),
+    preferably(one_per_author, rng.between(1, 2)),
     preferably(of_form("essay", at_least: 1), rng.between(3, 10)),
   ]
 
@@ -464,7 +434,7 @@ test "a limit on stories is kept by filling the issue with poems" {
 test "one piece per author is kept by filling the issue with poems" {
   var drawer = numbered(List.filled(4, story(6)) + poems(24))
   for edit piece in drawer[..4] { piece = written_by(piece, "Pat") }
-  recipe = Recipe { pages: 24, rules: [firmly(full), firmly(one_each)] }
+  recipe = Recipe { pages: 24, rules: [firmly(full), firmly(one_per_author)] }
   expect selection(recipe, drawer) == numbers(0, 1) + numbers(4, 18)
 }
 
@@ -566,7 +536,7 @@ test "stories and poems around pinned pages give the oldest full issue that ther
 test "the only poems that can fill the longest issue are found in the largest drawer" {
   set_time_limit(120s)
   drawer = numbered(List.filled(9_000, story(1)) + poems(1_000))
-  rules = [firmly(full), firmly(of_form("story", at_most: 0)), firmly(one_each)]
+  rules = [firmly(full), firmly(of_form("story", at_most: 0)), firmly(one_per_author)]
   recipe = Recipe { pages: 1_000, pins: [Pin { piece: "9999", page: 500 }], rules }
   expect recipe.compose(best_order(recipe, drawer)) is not none
 }

@@ -2,8 +2,10 @@ import tasks
 import server/scenarios { kill, start }
 import ./layout { Line }
 import ./piece { Pages }
+import ./rule { Demand, Quota }
+import ./samples { authors_apart, firmly, one_per_author, preferably }
 import ./scenes {
-  contents, is_bad, is_conflict, issue_body, Office, open_office, pinning, set_body, sign_up,
+  contents, is_bad, is_conflict, issue_body, Office, open_office, recipe_json, set_body, sign_up,
   with_server,
 }
 
@@ -92,7 +94,7 @@ test "a set is refused for another set, then a published piece, then a held one"
     [printed, held, a, b, c] = office.accept_all(["Printed", "Held", "A", "B", "C"])
     issue = office.draft(`{"pages":1}`)
     expect office.publish(issue, office.propose(issue).text_at("version")).status() == 200
-    _ = office.draft(pinning(1, [(held, none)]))
+    _ = office.draft(recipe_json(1, [(held, none)]))
     _ = office.gather([a, b])
     for (body, code) in [
       (set_body([held, printed, a]), "in_set"),
@@ -152,10 +154,6 @@ test "a set goes in whole when its oldest piece would, or else is passed over" w
   })
 }
 
-fn three_pages(pins: List<(Text, Pages?)>, firm: Bool, demand: Str) -> Text {
-  pinning(3, pins).trim_suffix("}") + `,"rules":[{"name":"One each","firm":` + "{firm},{demand}}]}"
-}
-
 test "one piece per author admits a poet's set, but not another of their pieces" with scenarios {
   with_server(() => {
     office = open_office()
@@ -163,24 +161,23 @@ test "one piece per author admits a poet's set, but not another of their pieces"
     c = office.accept("C", 1, author: "Pat")
     _ = office.accept("D", 1, author: "Bo")
     _ = office.gather([a, b])
-    adjacent = `"type":"apart","pairs":"same_author"`
-    anywhere = adjacent + `,"distance":"whole_issue"`
-    expect contents(try_recipe(office, three_pages([], true, anywhere))) is "1-1 A, 2-2 B, 3-3 D"
-      | "1-1 D, 2-2 A, 3-3 B"
-    expect contents(try_recipe(office, three_pages([], true, `"type":"quota","at_most":1`)))
-      == "1-1 C, 2-3 blank"
+    expect contents(try_recipe(office, recipe_json(3, rules: [
+      firmly(one_per_author),
+    ]))) is "1-1 A, 2-2 B, 3-3 D" | "1-1 D, 2-2 A, 3-3 B"
+    one_piece = recipe_json(3, rules: [firmly(:quota(Quota { at_most: 1 }))])
+    expect contents(try_recipe(office, one_piece)) == "1-1 C, 2-3 blank"
 
-    cases: List<(Text, List<(Text, Text)>)> = [
-      (three_pages([(a, 1), (c, 3)], false, anywhere), [(b, c)]),
-      (three_pages([(c, 1), (a, 2)], false, anywhere), [(c, a), (c, b)]),
-      (three_pages([(c, 1), (a, 2)], false, adjacent), [(c, a)]),
+    cases: List<(List<(Text, Pages?)>, Demand, List<(Text, Text)>)> = [
+      ([(a, 1), (c, 3)], one_per_author, [(b, c)]),
+      ([(c, 1), (a, 2)], one_per_author, [(c, a), (c, b)]),
+      ([(c, 1), (a, 2)], authors_apart, [(c, a)]),
     ]
-    for (recipe, too_close) in cases {
-      proposed = try_recipe(office, recipe)
+    for (pins, demand, too_close) in cases {
+      proposed = try_recipe(office, recipe_json(3, pins, [preferably(demand)]))
       expect proposed.int_at("unmet.0.misses") == too_close.size
       expect proposed.json_at("unmet.0.too_close") == json.encode(too_close)
 
-      refusal = try_recipe(office, recipe.replace("false", "true"))
+      refusal = try_recipe(office, recipe_json(3, pins, [firmly(demand)]))
       expect refusal.json_at("broken.0.too_close") == json.encode(too_close)
     }
   })
@@ -192,7 +189,7 @@ test "a pin holds all of a set, and the blank page inside it" with scenarios {
     [a, _, c] = office.accept_all(["A", "B", "C"])
     f = office.accept("F", 2, facing: true)
     _ = office.gather([a, f])
-    (issue, piece) = (office.draft(pinning(5, [(a, 2)])), "{office.path}/pieces/{f}")
+    (issue, piece) = (office.draft(recipe_json(5, [(a, 2)])), "{office.path}/pieces/{f}")
     expect issue.ends_with(office.reader.get(piece).text_at("issue")) and office.waiting() == "B C"
     expect contents(office.propose(issue)) == "1-1 B, 2-2 A, 3-3 blank, 4-5 F"
     expect office.editor.delete("{issue}/proposal").status() == 204
@@ -200,15 +197,15 @@ test "a pin holds all of a set, and the blank page inside it" with scenarios {
     expect is_conflict(office.editor.delete(piece), "piece_held")
 
     for recipe in [
-      pinning(5, [(a, 2), (c, 3)]),
-      pinning(4, [(a, 2)]),
-      pinning(5, [(f, none)]),
-      pinning(9, [(a, 1), (f, none)]),
+      recipe_json(5, [(a, 2), (c, 3)]),
+      recipe_json(4, [(a, 2)]),
+      recipe_json(5, [(f, none)]),
+      recipe_json(9, [(a, 1), (f, none)]),
     ] {
       expect is_bad(office.editor.put(issue, issue_body(recipe)), "recipe.pins")
     }
 
-    rival = issue_body(pinning(5, [(each(a, f), none)]))
+    rival = issue_body(recipe_json(5, [(each(a, f), none)]))
     expect is_conflict(office.editor.post("{office.path}/issues", rival), "piece_held")
   })
 }
@@ -218,14 +215,14 @@ test "a pinned set's later piece can't outgrow its room, or go in another issue"
     office = open_office()
     [a, b, c, _] = office.accept_all(["A", "B", "C", "D"])
     _ = office.gather([a, b])
-    issue = office.draft(pinning(4, [(a, 1), (c, 3)]))
+    issue = office.draft(recipe_json(4, [(a, 1), (c, 3)]))
     refusal = office.editor.patch("{office.path}/pieces/{b}", `{"pages":2}`)
     expect is_conflict(refusal, "breaks_issue") and issue.ends_with(refusal.text_at("issue"))
     expect refusal.json_at("broken") == "[]" and refusal.json_at("pages_fit") == "false"
     expect contents(office.propose(office.draft(`{"pages":4}`))) == "1-1 D, 2-4 blank"
 
     expect office.editor.delete(issue).status() == 204 and office.waiting() == "A B C"
-    too_short = issue_body(pinning(1, [(a, none)]))
+    too_short = issue_body(recipe_json(1, [(a, none)]))
     expect is_bad(office.editor.post("{office.path}/issues", too_short), "recipe.pins")
   })
 }
