@@ -1,10 +1,11 @@
 // These tests break each rule in `State.rules` on purpose. The routes never do, so nothing else
 // would notice if a rule were weakened or removed.
 
-import format { Flat }
+import arrays
 import ./piece { Choice }
 import ./recipe { Pin }
-import ./rule { Apart, Demand, Filter, Quota }
+import ./rule { Quota }
+import ./samples { as_rule, authors_apart, having, preferably }
 
 fn ode_of(pages: piece.Pages) -> Details {
   accepted_on = Date { year: 2026, month: 1, day: 1 }
@@ -13,10 +14,20 @@ fn ode_of(pages: piece.Pages) -> Details {
 
 fn stored_piece(pages: piece.Pages) -> Private<Details> { Private("m", ode_of(pages)) }
 
-fn stored_issue(pinned: List<Text>, pages: piece.Pages = 2) -> Private<Issue> {
-  recipe = Recipe { pages, pins: pinned.map(piece => Pin { piece }) }
-  Private("m", Issue { title: "Spring", recipe })
+// It's a draft, unless it's given a running order.
+fn stored_issue(
+  pages: piece.Pages = 2,
+  pinned: List<Text> = [],
+  rules: List<Rule> = [],
+  order: List<Text>? = none,
+  is_published: Bool = false,
+) -> Private<Issue> {
+  recipe = Recipe { pages, pins: pinned.map(piece => Pin { piece }), rules }
+  Private("m", Issue { title: "Spring", recipe, order, is_published })
 }
+
+const spring = ("m", "spring")
+const summer = ("m", "summer")
 
 // Ann has founded the magazine "m", and Rita is its reader.
 fn sample_state() -> State {
@@ -26,7 +37,7 @@ fn sample_state() -> State {
   state.staff.put(("m", "rita"), :reader)
   state.pieces.put(("m", "ode"), stored_piece(2))
   state.pieces.put(("m", "tale"), stored_piece(5))
-  state.issues.put(("m", "spring"), stored_issue(["ode"]))
+  state.issues.put(spring, stored_issue(pinned: ["ode"]))
   state
 }
 
@@ -143,27 +154,25 @@ test "only a piece that exists has values" {
 }
 
 test "only an editor changes an issue" {
-  expect is_allowed("ann", state => state.issues.remove(("m", "spring")))
-  expect not is_allowed("rita", state => state.issues.remove(("m", "spring")))
-}
-
-fn asking_for(mood: Str) -> Private<Issue> {
-  quota = Quota { of: Filter { fields: Map.of_pairs([("mood", mood)]) } }
-  rule = Rule { name: "A mood", firm: false, demand: Flat(Demand.quota(quota)) }
-  Private("m", Issue { title: "Summer", recipe: Recipe { pages: 2, rules: [rule] } })
+  expect is_allowed("ann", state => state.issues.remove(spring))
+  expect not is_allowed("rita", state => state.issues.remove(spring))
 }
 
 test "a recipe names only fields and choices that exist" {
   var before = sample_state()
   mood = ("m", "mood")
-  key = ("m", each("spring", "summer"))
-  expect not is_allowed_from(before, "ann", state => state.issues.put(key, asking_for("wry")))
+  key = each(spring, summer)
+  [wry, grim] = arrays.map(["wry", "grim"], value => {
+    stored_issue(rules: [preferably(:quota(Quota { of: having("mood", value) }))])
+  })
+
+  expect not is_allowed_from(before, "ann", state => state.issues.put(key, wry))
 
   before.fields.put(mood, stored_moods(["dark", "wry"]))
-  expect is_allowed_from(before, "ann", state => state.issues.put(key, asking_for("wry")))
-  expect not is_allowed_from(before, "ann", state => state.issues.put(key, asking_for("grim")))
+  expect is_allowed_from(before, "ann", state => state.issues.put(key, wry))
+  expect not is_allowed_from(before, "ann", state => state.issues.put(key, grim))
 
-  before.issues.put(key, asking_for("wry"))
+  before.issues.put(key, wry)
   expect is_allowed_from(before, "ann", state => state.fields.put(mood, stored_moods(["wry"])))
   expect not is_allowed_from(before, "ann", state => state.fields.put(mood, stored_moods(["dark"])))
   expect not is_allowed_from(before, "ann", state => state.fields.remove(mood))
@@ -171,20 +180,18 @@ test "a recipe names only fields and choices that exist" {
 
 test "no piece belongs to two issues" {
   issues = sample_state().issues
-  expect issues.has_conflict(("m", "summer"), stored_issue(["tale", "ode"], 9))
-  expect not issues.has_conflict(("m", "summer"), stored_issue(["tale"], 9))
+  expect issues.has_conflict(summer, stored_issue(9, pinned: ["tale", "ode"]))
+  expect not issues.has_conflict(summer, stored_issue(9, pinned: ["tale"]))
 
   // This one has the ode in its running order, but not among its pins.
-  expect issues.has_conflict(("m", "summer"), ode_in(is_published: each(false, true)))
+  unpinned = stored_issue(order: ["ode"], is_published: each(false, true))
+  expect issues.has_conflict(summer, unpinned)
 }
 
 test "an issue follows its recipe" {
-  expect is_allowed("ann", state => state.issues.put(("m", "summer"), stored_issue(["tale"], 5)))
-  expect not is_allowed(
-    "ann",
-    state => state.issues.put(("m", "summer"), stored_issue(["tale"], 4)),
-  )
-  expect not is_allowed("ann", state => state.issues.put(("m", "summer"), stored_issue(["lost"])))
+  expect is_allowed("ann", state => state.issues.put(summer, stored_issue(5, pinned: ["tale"])))
+  expect not is_allowed("ann", state => state.issues.put(summer, stored_issue(4, pinned: ["tale"])))
+  expect not is_allowed("ann", state => state.issues.put(summer, stored_issue(pinned: ["lost"])))
 }
 
 test "editing a piece doesn't spoil its issue" {
@@ -192,43 +199,30 @@ test "editing a piece doesn't spoil its issue" {
   expect not is_allowed("ann", state => state.pieces.remove(("m", "ode")))
 }
 
-fn proposed(order: List<Text>) -> Private<Issue> {
-  Private("m", Issue {
-    title: "Spring",
-    recipe: Recipe { pages: 6, pins: [Pin { piece: "ode" }] },
-    order,
-  })
-}
-
 test "a proposal is only saved if its recipe allows it" {
-  expect is_allowed("ann", state => state.issues.put(("m", "spring"), proposed(["ode"])))
-  for order in [proposed(["tale"]), proposed(["ode", "tale"]), proposed(["ode", "ode"])] {
-    expect not is_allowed("ann", state => state.issues.put(("m", "spring"), order))
+  proposal = stored_issue(6, pinned: ["ode"], order: ["ode"])
+  expect is_allowed("ann", state => state.issues.put(spring, proposal))
+  orders: List<List<Text>> = [["tale"], ["ode", "tale"], ["ode", "ode"]]
+  for order in orders {
+    unsound = stored_issue(6, pinned: ["ode"], order: order)
+    expect not is_allowed("ann", state => state.issues.put(spring, unsound))
   }
 
-  expect sample_state().issues.has_conflict(("m", "summer"), proposed(["ode"]))
+  expect sample_state().issues.has_conflict(summer, proposal)
 }
 
 test "a published issue never changes" {
   var before = sample_state()
-  issue = Issue { title: "Spring", recipe: Recipe { pages: 2 }, order: ["ode"], is_published: true }
-  before.issues.put(("m", "spring"), Private("m", issue))
-  expect not is_allowed_from(before, "ann", state => state.issues.remove(("m", "spring")))
-  expect not is_allowed_from(before, "ann", state => state.issues.put(("m", "spring"), proposed([
-    "ode",
-  ])))
+  before.issues.put(spring, stored_issue(order: ["ode"], is_published: true))
+  proposal = stored_issue(6, pinned: ["ode"], order: ["ode"])
+  expect not is_allowed_from(before, "ann", state => state.issues.remove(spring))
+  expect not is_allowed_from(before, "ann", state => state.issues.put(spring, proposal))
   expect not is_allowed_from(
     before,
     "ann",
     state => state.pieces.put(("m", "ode"), stored_piece(1)),
   )
   expect is_allowed_from(before, "ann", state => state.pieces.put(("m", "tale"), stored_piece(1)))
-}
-
-const spring = ("m", "spring")
-
-fn ode_in(is_published: Bool) -> Private<Issue> {
-  Private("m", Issue { title: "Spring", recipe: Recipe { pages: 2 }, order: ["ode"], is_published })
 }
 
 // The contents of an issue of this many pages that has just the ode.
@@ -238,16 +232,17 @@ fn printed_in(pages: piece.Pages) -> Private<Contents> {
 }
 
 fn publish(edit state: State, take contents: Private<Contents>) {
-  state.issues.put(spring, ode_in(is_published: true))
+  state.issues.put(spring, stored_issue(order: ["ode"], is_published: true))
   state.printed.put(spring, contents)
 }
 
 test "publishing an issue saves its own contents, and nothing else saves any" {
   expect is_allowed("ann", state => publish(edit state, printed_in(2)))
   expect not is_allowed("ann", state => publish(edit state, printed_in(3)))
-  expect not is_allowed("ann", state => state.issues.put(spring, ode_in(is_published: true)))
+  published = stored_issue(order: ["ode"], is_published: true)
+  expect not is_allowed("ann", state => state.issues.put(spring, published))
   expect not is_allowed("ann", state => {
-    state.issues.put(spring, ode_in(is_published: false))
+    state.issues.put(spring, stored_issue(order: ["ode"]))
     state.printed.put(spring, printed_in(2))
   })
 }
@@ -265,27 +260,17 @@ test "names are only compared the first release's way for an issue that it publi
     before.pieces.put(("m", id), Private("m", Details { ..ode_of(1), author }))
   }
 
-  voices = Rule {
-    name: "Voices",
-    firm: each(true, false),
-    demand: Flat(Demand.apart(Apart { pairs: :same_author })),
-  }
-
-  issue = Issue {
-    title: "Spring",
-    recipe: Recipe { pages: 2, rules: [voices] },
-    order: ["ode", "tale"],
-    is_published: true,
-  }
-
-  contents = access.admit(before, "ann", "m", :look).compose(before, issue, :first_release)
+  voices = as_rule(authors_apart, firm: each(true, false))
+  issue = stored_issue(rules: [voices], order: ["ode", "tale"], is_published: true)
+  viewer = access.admit(before, "ann", "m", :look)
+  contents = viewer.compose(before, viewer.open(issue), :first_release)
     else panic("that release saw two authors")
   expect not is_allowed_from(before, "ann", state => {
-    state.issues.put(spring, Private("m", issue))
+    state.issues.put(spring, issue)
     state.printed.put(spring, Private("m", contents))
   })
 
-  before.issues.put(spring, Private("m", issue))
+  before.issues.put(spring, issue)
   expect is_allowed_from(before, "ann", state => state.printed.put(spring, Private("m", contents)))
 }
 
@@ -301,10 +286,6 @@ fn state_with_set() -> State {
   for id in ["a", "b", "c"] { state.pieces.put(("m", id), stored_piece(1)) }
   state.sets.put(pair, stored_set(["a", "b"]))
   state
-}
-
-fn running(order: List<Text>, is_published: Bool = false) -> Private<Issue> {
-  Private("m", Issue { title: "Spring", recipe: Recipe { pages: 3 }, order, is_published })
 }
 
 test "only an editor changes a set" {
@@ -331,9 +312,9 @@ test "a set that's in an issue can only be renamed, and not even that once it's 
   renamed = stored_set(["a", "b"], "Twins")
   stage = each("draft", "proposed", "published")
   issue = if stage == "draft" {
-    stored_issue(["a"])
+    stored_issue(pinned: ["a"])
   } else {
-    running(["a", "b"], stage == "published")
+    stored_issue(3, order: ["a", "b"], is_published: stage == "published")
   }
 
   before.issues.put(spring, issue)
@@ -352,17 +333,21 @@ test "a piece that's in an issue can't join a set" {
 
 test "an issue has all of a set or none of it" {
   before = state_with_set()
-  for whole in [stored_issue(["a"]), running(["c", "a", "b"]), running(["c"])] {
+  for whole in [
+    stored_issue(pinned: ["a"]),
+    stored_issue(3, order: ["c", "a", "b"]),
+    stored_issue(3, order: ["c"]),
+  ] {
     expect is_allowed_from(before, "ann", state => state.issues.put(spring, whole))
   }
 
   for split in [
-    stored_issue(["b"]),
-    stored_issue(["a"], pages: 1),
-    running(["a"]),
-    running(["b"]),
-    running(["b", "a"]),
-    running(["a", "c", "b"]),
+    stored_issue(pinned: ["b"]),
+    stored_issue(1, pinned: ["a"]),
+    stored_issue(3, order: ["a"]),
+    stored_issue(3, order: ["b"]),
+    stored_issue(3, order: ["b", "a"]),
+    stored_issue(3, order: ["a", "c", "b"]),
   ] {
     expect not is_allowed_from(before, "ann", state => state.issues.put(spring, split))
   }
@@ -371,6 +356,6 @@ test "an issue has all of a set or none of it" {
 test "editing a later piece of a pinned set doesn't spoil its draft" {
   var before = state_with_set()
   expect is_allowed_from(before, "ann", state => state.pieces.put(("m", "b"), stored_piece(2)))
-  before.issues.put(spring, stored_issue(["a"]))
+  before.issues.put(spring, stored_issue(pinned: ["a"]))
   expect not is_allowed_from(before, "ann", state => state.pieces.put(("m", "b"), stored_piece(2)))
 }
