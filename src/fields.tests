@@ -1,6 +1,6 @@
 import tasks
 import server/scenarios
-import ./scenes { is_conflict, open_office, with_server }
+import ./scenes { contents, is_conflict, open_office, with_server }
 
 test "a reader fills in the fields that an editor has defined" with scenarios {
   with_server(() => {
@@ -48,6 +48,39 @@ test "a field can't lose what a piece uses" with scenarios {
 
     expect office.editor.delete("{office.path}/pieces/{ode}").status() == 204
     expect office.editor.delete(theme).status() == 204
+  })
+}
+
+test "a published piece goes on using its field and its choice" with scenarios {
+  with_server(() => {
+    office = open_office()
+    form = "{office.path}/fields/form"
+    expect office.editor.put(form, `{"choices":["poem","story"]}`).status() == 200
+    [a, _] = office.accept_all(["A", "B"])
+    expect office.describe(a, "form", ["poem"]).status() == 200
+    issue = office.draft(`{"pages":1}`)
+    expect contents(office.publish(issue, office.propose(issue).text_at("version"))) == "1-1 A"
+
+    expect is_conflict(office.editor.delete(form), "in_use")
+    expect is_conflict(office.editor.put(form, `{"choices":["story"]}`), "in_use")
+    expect office.editor.put(form, `{"choices":["poem"]}`).status() == 200
+    expect office.listed("unfilled=form") == "B" and office.listed("unfilled=") == "A B"
+  })
+}
+
+test "a magazine has at most 50 fields, which can still be redefined" with scenarios {
+  with_server(() => {
+    office = open_office()
+    (fields, definition) = ("{office.path}/fields", `{"choices":["old"]}`)
+    for number in 0..50 {
+      expect office.editor.put("{fields}/f{number}", definition).status() == 200
+    }
+
+    expect is_conflict(office.editor.put("{fields}/era", definition), "too_many")
+    expect office.reader.get(fields).int_at("fields.size") == 50
+    expect office.editor.put("{fields}/f0", `{"choices":["old","new"]}`).status() == 200
+    expect office.editor.delete("{fields}/f1").status() == 204
+    expect office.editor.put("{fields}/era", definition).status() == 200
   })
 }
 

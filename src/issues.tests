@@ -299,6 +299,15 @@ test "a publish with a parameter in its address is refused, and publishes nothin
   })
 }
 
+test "a parameter in a publish's address is refused even if there's no such issue" with scenarios {
+  with_server(() => {
+    office = open_office()
+    path = "{office.path}/issues/none/publish"
+    expect is_bad(office.editor.post("{path}?version=x", ""), "version")
+    for plain in [path, "{path}?"] { expect office.editor.post(plain, "").status() == 404 }
+  })
+}
+
 // Where a client might put a version, and its name there if that isn't "version".
 type Place = address(Text?) | member(Text?)
 

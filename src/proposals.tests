@@ -1,5 +1,8 @@
 import tasks
 import server/scenarios { kill, set_disk_fault, start }
+import ./recipe { Rule }
+import ./rule { Filter, Quota }
+import ./samples { firmly, full, preferably }
 import ./scenes {
   contents, is_conflict, issue_body, open_office, recipe_json, sign_up, with_server,
 }
@@ -140,6 +143,64 @@ test "a proposal holds its pieces until it's withdrawn, or its recipe changes" w
     expect contents(office.editor.put(summer, issue_body(`{"pages":1}`, "June"))) == "1-1 Ode"
     expect office.editor.put(summer, issue_body(`{"pages":2}`)).text_at("status") == "draft"
     expect contents(office.propose(spring)) == "1-1 Ode"
+  })
+}
+
+test "renaming a rule or reordering the pins withdraws a proposal, and the same recipe doesn't"
+    with scenarios {
+  with_server(() => {
+    office = open_office()
+    [a, b, _] = office.accept_all(["A", "B", "C"])
+    rule = Rule { ..firmly(full), name: "Full" }
+    recipe = recipe_json(3, [(a, none), (b, none)], [rule])
+    issue = office.draft(recipe)
+    expect office.propose(issue).status() == 200
+    moved = office.move(issue, a)
+    expect contents(moved).ends_with("3-3 A")
+    expect office.editor.put(issue, issue_body(recipe)).body == moved.body
+
+    revised = office.editor.put(
+      issue,
+      issue_body(
+        each(
+          recipe_json(3, [(a, none), (b, none)], [Rule { ..rule, name: "Full issue" }]),
+          recipe_json(3, [(b, none), (a, none)], [rule]),
+        )
+      ),
+    )
+    expect revised.status() == 200 and revised.text_at("status") == "draft"
+    expect not revised.body.contains("contents") and not revised.body.contains("version")
+    expect office.waiting() == "C"
+  })
+}
+
+test "a piece that a rule only names can be deleted, and the rule then matches nothing"
+    with scenarios {
+  with_server(() => {
+    office = open_office()
+    [_, b] = office.accept_all(["A", "B"])
+    wanted = preferably(:quota(Quota { of: Filter { piece: b }, at_least: 1 }))
+    issue = office.draft(recipe_json(1, rules: [Rule { ..wanted, name: "Wanted" }]))
+    expect office.editor.delete("{office.path}/pieces/{b}").status() == 204
+
+    proposed = office.propose(issue)
+    expect contents(proposed) == "1-1 A"
+    expect proposed.json_at("unmet")
+      == `[{"rule":0,"name":"Wanted","firm":false,"misses":1,"found":0,"too_close":[]}]`
+  })
+}
+
+test "an empty drawer gives blank pages, unless a firm rule forbids them" with scenarios {
+  with_server(() => {
+    office = open_office()
+    expect contents(office.propose(office.draft(`{"pages":4}`))) == "1-4 blank"
+
+    issue = office.draft(recipe_json(4, rules: [Rule { ..firmly(full), name: "Full" }]))
+    refusal = office.propose(issue)
+    expect refusal.status() == 422 and refusal.text_at("error") == "no_fit"
+    expect refusal.json_at("pages_fit") == "true"
+    expect refusal.json_at("broken")
+      == `[{"rule":0,"name":"Full","firm":true,"misses":4,"found":4,"too_close":[]}]`
   })
 }
 

@@ -50,11 +50,13 @@ pub fn Office.accept_all<n>(self, titles: [Str; n]) -> [Text; n] {
   arrays.map(titles, title => @accept(title, 1))
 }
 
-// The titles of the pieces that are in no issue, oldest first, as in "Ode Tale".
-pub fn Office.waiting(self) -> Text {
-  drawer = @reader.get("{@path}/pieces?waiting=true")
-  List.filled_by(drawer.int_at("pieces.size"), at => drawer.text_at("pieces.{at}.title")).join(" ")
+// The titles of the pieces that this query lists, oldest first, as in "Ode Tale".
+pub fn Office.listed(self, query: Str) -> Text {
+  reply = @reader.get("{@path}/pieces?{query}")
+  List.filled_by(reply.int_at("pieces.size"), at => reply.text_at("pieces.{at}.title")).join(" ")
 }
+
+pub fn Office.waiting(self) -> Text { @listed("waiting=true") }
 
 pub fn Office.define_fields(self) {
   for (name, field) in [

@@ -2,7 +2,7 @@ import tasks
 import server/scenarios { kill, start }
 import ./layout { Line }
 import ./piece { Pages }
-import ./rule { Demand, Quota }
+import ./rule { Demand, Filter, Quota }
 import ./samples { authors_apart, firmly, one_per_author, preferably }
 import ./scenes {
   contents, is_bad, is_conflict, issue_body, Office, open_office, recipe_json, set_body, sign_up,
@@ -180,6 +180,18 @@ test "one piece per author admits a poet's set, but not another of their pieces"
       refusal = try_recipe(office, recipe_json(3, pins, [firmly(demand)]))
       expect refusal.json_at("broken.0.too_close") == json.encode(too_close)
     }
+  })
+}
+
+test "a filter that names a piece of a set counts that piece alone" with scenarios {
+  with_server(() => {
+    office = open_office()
+    [_, b, c] = office.accept_all(["A", "B", "C"])
+    _ = office.gather([b, c])
+    just_c = firmly(:quota(Quota { of: Filter { piece: c }, at_least: 1, at_most: 1 }))
+    proposed = office.propose(office.draft(recipe_json(2, rules: [just_c])))
+    expect contents(proposed) == "1-1 B, 2-2 C" and proposed.json_at("unmet") == "[]"
+    expect office.waiting() == "A"
   })
 }
 
