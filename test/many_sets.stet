@@ -1,27 +1,17 @@
 // Runs the built server with as many pieces in sets as there can be: 500 sets of 20, with the
 // longest titles, for an issue of 1,000 pages with 50 rules that look at every piece of a set.
-import exec
 import json { Json }
-import settings
 import tasks
 import web
+import ./support/built
 
 const set_count = 500
 const set_size = 20
 
-data Joined is Json { token: Text }
 data Made is Json { id: Text }
 data SetView is Json { id: Text, pieces: List<Text> }
 data Line { piece: Made }
 data Issue is Json { contents: List<Line> }
-
-fn start() -> exec.Child {
-  program = settings.program("PROGRAM") else panic("PROGRAM isn't set")
-  options = exec.Start { output: :pipe, error: :discard, overrides: exec.any_environment() }
-  :started(server) = exec.start(program, options) else panic("the server didn't start")
-  if Exec.stream(server, :output)?.next() is none { panic("the server didn't start") }
-  server
-}
 
 fn set_body(letter: Str, pieces: List<Text>) -> Text {
   json.object().put("title", letter.repeat(200)).put("pieces", pieces).finish()
@@ -52,11 +42,8 @@ fn issue_body(pinned: Str) -> Text {
 }
 
 fn main() {
-  url = settings.url("URL") else panic("URL isn't set")
-  var api = web.Client { site: web.site(url), timeout: 2m }
-  server = start()
-  login = json.object().put("name", "ann").put("password", "a long password").finish()
-  api.auth = web.bearer_from_secret(api.post_json<Joined>("/join", login).token, url)
+  server = built.start()
+  api = built.sign_up()
   magazine = api.post_json<Made>("/magazines", json.object().put("title", "Lantern").finish()).id
   sets = tasks.map_index(set_count, max_tasks: 64, number => add_set(api, magazine, number))
 
@@ -90,5 +77,5 @@ fn main() {
 
   published = api.post("/magazines/{magazine}/issues/{issue}/publish", :empty)
   if json.decode<Issue>(published.body) != proposed { panic("publishing has moved a piece") }
-  _ = exec.stop(server, :kill, 0s)
+  built.kill(server)
 }

@@ -3,28 +3,27 @@
 //
 // If this fails after a change to pagination, data that hasn't been upgraded yet would have its
 // printed pages moved. Keep the old pagination for `upgrade_saved`.
-import exec
 import io
 import json { Json }
-import settings
-import web
+import ./support/built
 
-const old_files = embed "first_release/data/"
-const old_reply: [u8] = embed "first_release/spring.json"
-
-const first_names = embed "old_names/first_release/data/"
-const first_replies: [u8] = embed "old_names/first_release/replies.txt"
-const second_names = embed "old_names/second_release/data/"
-const second_replies: [u8] = embed "old_names/second_release/replies.txt"
-
-const before_sets = embed "before_sets/data/"
-const before_sets_replies: [u8] = embed "before_sets/replies.txt"
+// The first release's data, which has a proposal, and a published issue with no saved contents.
+const data_without_contents = embed "first_release/data/"
+const published_reply: [u8] = embed "first_release/spring.json"
 
 const magazine = "066483358edf286e18b976e320d75c37"
 const published = "066483358ee6f8f56be50d2e2cfc2935"
 const proposed = "066483358f3ce8ea50459e3b88ebbb3f"
 
-data Joined is Json { token: Text }
+// Data from each of the two releases that took "Ann Lee" and "Ann  Lee" for different authors.
+const first_release_names_data = embed "old_names/first_release/data/"
+const first_release_names_replies: [u8] = embed "old_names/first_release/replies.txt"
+const second_release_names_data = embed "old_names/second_release/data/"
+const second_release_names_replies: [u8] = embed "old_names/second_release/replies.txt"
+
+const before_sets_data = embed "before_sets/data/"
+const before_sets_replies: [u8] = embed "before_sets/replies.txt"
+
 data Summary is Json { status: Text }
 data Row is Json { id: Text }
 data Line { first_page: Int, last_page: Int, piece: Row }
@@ -43,23 +42,6 @@ data Sets is Json { sets: List<Row> }
 data Piece is Json { issue: Text? }
 data Magazines is Json { magazines: List<Row> }
 
-// Starts the server, and waits until it says that it's ready.
-fn start() -> exec.Child {
-  program = settings.program("PROGRAM") else panic("PROGRAM isn't set")
-  options = exec.Start { output: :pipe, error: :discard, overrides: exec.any_environment() }
-  :started(server) = exec.start(program, options) else panic("the server didn't start")
-  if Exec.stream(server, :output)?.next() is none { panic("the server didn't start") }
-  server
-}
-
-fn log_in() -> web.Client {
-  url = settings.url("URL") else panic("URL isn't set")
-  var api = web.Client { site: web.site(url), timeout: 1m }
-  login = json.object().put("name", "ann").put("password", "a long password").finish()
-  api.auth = web.bearer_from_secret(api.post_json<Joined>("/login", login).token, url)
-  api
-}
-
 fn restore(files: [(Str, [u8])]) {
   io.make_folders("data")
   for name in io.list_names("data") { io.remove("data/{name}") }
@@ -68,13 +50,13 @@ fn restore(files: [(Str, [u8])]) {
 
 // The first release didn't save a published issue's contents.
 fn check_missing_contents() {
-  restore(old_files)
+  restore(data_without_contents)
 
   // The second start finds the contents saved already.
   for _ in 0..2 {
-    server = start()
-    api = log_in()
-    if api.get("/magazines/{magazine}/issues/{published}").body != old_reply {
+    server = built.start()
+    api = built.log_in()
+    if api.get("/magazines/{magazine}/issues/{published}").body != published_reply {
       panic("the published issue has changed")
     }
 
@@ -82,13 +64,13 @@ fn check_missing_contents() {
       panic("the proposal has changed")
     }
 
-    _ = exec.stop(server, :kill, 0s)
+    built.kill(server)
   }
 
   // The upgrade saved no contents for the proposal, or this would be refused.
-  server = start()
-  _ = log_in().post("/magazines/{magazine}/issues/{proposed}/publish", :empty)
-  _ = exec.stop(server, :kill, 0s)
+  server = built.start()
+  _ = built.log_in().post("/magazines/{magazine}/issues/{proposed}/publish", :empty)
+  built.kill(server)
 }
 
 // Four issues each have a piece by "Ann Lee" pinned to page 1, and one by "Ann  Lee" on page 2. In
@@ -103,8 +85,8 @@ fn check_old_names(files: [(Str, [u8])], replies: [u8]) {
 
   // The second start has to change nothing.
   for _ in 0..2 {
-    server = start()
-    api = log_in()
+    server = built.start()
+    api = built.log_in()
     id = api.get_json<Magazines>("/magazines").magazines[0].id
     if api.get_json<Issue>("/magazines/{id}/issues/{firm.id}") != withdrawn {
       panic("the proposal that breaks a firm rule isn't a draft with the same recipe")
@@ -124,16 +106,16 @@ fn check_old_names(files: [(Str, [u8])], replies: [u8]) {
       }
     }
 
-    _ = exec.stop(server, :kill, 0s)
+    built.kill(server)
   }
 }
 
 // The last release without sets saved a draft with a pin, a proposal and a published issue.
 fn check_before_sets() {
-  restore(before_sets)
+  restore(before_sets_data)
   lines = before_sets_replies.utf8_lossy().lines().map(line => copy line.bytes)
-  server = start()
-  api = log_in()
+  server = built.start()
+  api = built.log_in()
   id = api.get_json<Magazines>("/magazines").magazines[0].id
   if not api.get_json<Sets>("/magazines/{id}/sets").sets.is_empty() { panic("old data has a set") }
   for line in lines {
@@ -145,12 +127,12 @@ fn check_before_sets() {
   seen = json.decode<Versioned>(lines[1])
   approval = json.object().put("version", seen.version).finish()
   _ = api.post("/magazines/{id}/issues/{seen.id}/publish", :json(approval))
-  _ = exec.stop(server, :kill, 0s)
+  built.kill(server)
 }
 
 fn main() {
   check_missing_contents()
-  check_old_names(first_names, first_replies)
-  check_old_names(second_names, second_replies)
+  check_old_names(first_release_names_data, first_release_names_replies)
+  check_old_names(second_release_names_data, second_release_names_replies)
   check_before_sets()
 }

@@ -1,43 +1,25 @@
 // Runs the built server at its limits: a drawer of 10,000 pieces with as many values as they may
 // have, and an issue of 1,000 pages with 50 rules. Most pieces have one page, and most rules look
 // at a field with many values, since that takes the most work.
-//
-// It starts in an empty folder, with the program's path in PROGRAM and its address in URL.
 import exec
 import json { Json }
 import random
-import settings
 import tasks
 import unix
 import web
+import ./support/built
 
 const drawer_size = 10_000
 const page_count = 1_000
 const values_per_field = 10
 const field_count = 10
+const memory_limit: List<exec.EnvVar> = [exec.EnvVar { name: "STET_MEMORY", value: "1G" }]
 
-data Joined is Json { token: Text }
 data Made is Json { id: Text }
 data Versioned is Json { version: Text }
 data Listing is Json { id: Text, pages: Int, facing: Bool }
 data Line is Json { first_page: Int, last_page: Int, piece: Listing? }
 data Issue is Json { contents: List<Line> }
-
-// Starts the server, and waits until it says that it's ready. Its log would have a line for each of
-// 110,000 writes, so that's discarded.
-fn start() -> exec.Child {
-  program = settings.program("PROGRAM") else panic("PROGRAM isn't set")
-  options = exec.Start {
-    output: :pipe,
-    error: :discard,
-    settings: [exec.EnvVar { name: "STET_MEMORY", value: "1G" }],
-    overrides: exec.any_environment(),
-  }
-
-  :started(server) = exec.start(program, options) else panic("the server didn't start")
-  if Exec.stream(server, :output)?.next() is none { panic("the server didn't start") }
-  server
-}
 
 fn put(api: web.Client, path: Url, body: json.Whole) {
   _ = api.request(path, web.Request { method: "PUT", body: :json(body) })
@@ -166,10 +148,8 @@ fn timed<T: Owned, E>(what: Literal, step: fn() -> T fails E) -> T fails E {
 }
 
 fn main() {
-  url = settings.url("URL") else panic("URL isn't set")
-  var api = web.Client { site: web.site(url), timeout: 2m }, server = start()
-  login = json.object().put("name", "ann").put("password", "a long password").finish()
-  api.auth = web.bearer_from_secret(api.post_json<Joined>("/join", login).token, url)
+  var server = built.start(memory_limit)
+  api = built.sign_up()
   timed("an issue of long names", () => publish_long_names(api))
 
   magazine = api.post_json<Made>("/magazines", json.object().put("title", "Lantern").finish()).id
@@ -229,8 +209,8 @@ fn main() {
   )
 
   // The issue is really on the disk.
-  _ = exec.stop(server, :kill, 0s)
-  server = timed("restarting", () => start())
+  built.kill(server)
+  server = timed("restarting", () => built.start(memory_limit))
   saved = timed("showing", () => api.get_json<Issue>("/magazines/{magazine}/issues/{issue}"))
   if saved != moved { panic("the issue is lost") }
 
