@@ -145,17 +145,36 @@ pub fn span(pieces: [Listing], first_page: Pages) -> Int {
 
 pub type Side = left | right
 
-// A run takes at least `pages`. If it has a facing piece, it takes one more from one side.
-pub data Shape { pages: Int, awkward_side: Side? }
+// All that the search needs to know of a run to work out its pages, without visiting its pieces.
+pub data Footprint {
+  pages: Int,           // The fewest that it can take.
+  awkward_side: Side?,  // If it has a facing piece, it takes one more page from one side.
+  has_blanks: Bool,     // It's a set that needs a blank page wherever it starts.
 
-pub fn Shape.new(run: Run) -> Shape {
-  (left, right) = (span(run, 2), span(run, 1))
-  awkward_side: Side? = if left > right { :left } else if right > left { :right } else { none }
-  Shape { pages: min(left, right), awkward_side }
+  // These are its first piece's.
+  facing: Bool,
+  pinned_page: Int?,
 }
 
-pub fn Shape.needs_blank_from(self, page: Int) -> Bool {
+pub fn Footprint.new(run: Run) -> Footprint {
+  (left, right) = (span(run, 2), span(run, 1))
+  pages = min(left, right)
+  Footprint {
+    pages,
+    awkward_side: if left > right { :left } else if right > left { :right } else { none },
+    has_blanks: pages > run.sum(piece => Int(piece.pages)),
+    facing: run[0].facing,
+    pinned_page: run[0].pinned_page,
+  }
+}
+
+pub fn Footprint.needs_blank_from(self, page: Int) -> Bool {
   @awkward_side is some(side) and (side is :right) == (page % 2 == 1)
+}
+
+// The page just after its end, if it's laid out from this one.
+pub fn Footprint.next_page_from(self, page: Int) -> Int {
+  page + @pages + if @needs_blank_from(page) { 1 } else { 0 }
 }
 
 // A run's blank pages only count if it's pinned to a page.

@@ -61,7 +61,7 @@ fn random_run(edit rng: Rng) -> Run {
 }
 
 // Otherwise a good recipe would be refused, or a proposal couldn't be withdrawn.
-test "runs that fill an issue exactly, as their shapes say, have room as pins" (seed: u32) {
+test "runs that fill an issue exactly, as their footprints say, have room as pins" (seed: u32) {
   var rng = random.new(seed), runs = List<Run>(), page = 1
   for _ in 0..4 {
     var run = random_run(edit rng)
@@ -69,8 +69,7 @@ test "runs that fill an issue exactly, as their shapes say, have room as pins" (
       run[0].pinned_page = if run[0].facing { page.round_up(2) } else { page }
     }
 
-    shape = Shape(run)
-    page += shape.pages + if shape.needs_blank_from(page) { 1 } else { 0 }
+    page = Footprint(run).next_page_from(page)
     runs.push(run)
   }
 

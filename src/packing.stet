@@ -2,44 +2,43 @@
 // Where they only just fit, random moves can miss the way, so this tries the ways one by one.
 //
 // It only gives the search somewhere to start, and knows nothing of a recipe's rules.
-import ./layout { Listing, Run, Shape }
+import ./layout { Footprint, Run }
 import ./piece { Pages }
 
 // It gives up after this many, which takes about a tenth of a second.
 const max_dead_ends = 100_000
 
-// A run, by its first piece.
-data Block { first: Listing, shape: Shape }
+// Returns the runs' positions in `pinned`, in an order that fits. If it finds none, those that have
+// no page come last.
+pub fn arrange(pinned: [Run], page_count: Pages) -> List<Size> {
+  by_page = List
+    .filled_by(pinned.size, at => Size(at))
+    .sorted_by(run => pinned[run][0].pinned_page else page_count + 1)
+  fits_already = layout.paginate(by_page.flat_map(run => pinned[run]), page_count) is not none
+  if fits_already or not layout.has_room_for_runs(pinned, page_count) { return by_page }
 
-// Returns the runs' first pieces in an order that fits. If it finds none, those that have no page
-// come last.
-pub fn arrange(pinned: [Run], page_count: Pages) -> List<Listing> {
-  by_page = pinned.sorted_by(run => run[0].pinned_page else page_count + 1)
-  unpacked = by_page.map(run => run[0])
-  fits_already = layout.paginate(by_page.flat_map(run => run), page_count) is not none
-  if fits_already or not layout.has_room_for_runs(pinned, page_count) { return unpacked }
-
-  blocks = by_page.map(run => Block { first: run[0], shape: Shape(run) })
+  footprints = pinned.map(run => Footprint(run))
   var packer = Packer {
     page_count,
-    fixed: blocks.filter(block => block.first.pinned_page is not none),
-    piles: blocks
-      .filter(block => block.first.pinned_page is none)
-      .sorted_by(block => (-block.shape.pages, block.shape.awkward_side is none))
-      .group_by(block => (block.shape.pages, block.shape.awkward_side))
+    footprints,
+    fixed: by_page.filter(run => footprints[run].pinned_page is not none),
+    piles: by_page
+      .filter(run => footprints[run].pinned_page is none)
+      .sorted_by(run => (-footprints[run].pages, footprints[run].awkward_side is none))
+      .group_by(run => (footprints[run].pages, footprints[run].awkward_side))
       .values(),
   }
 
-  spare = page_count - blocks.sum(block => block.shape.pages)
-  if not packer.fill(page: 1, next_fixed: 0, spare: spare) { return unpacked }
-  packer.order.map(block => block.first)
+  spare = page_count - footprints.sum(it => it.pages)
+  if packer.fill(page: 1, next_fixed: 0, spare: spare) { packer.order } else { by_page }
 }
 
 type Packer {
   page_count: Int,
-  fixed: List<Block>,        // The runs that have a page, in the order of their pages.
-  piles: List<List<Block>>,  // The others that are still to place, by shape, longest first.
-  order: List<Block> = [],
+  footprints: List<Footprint>,
+  fixed: List<Size>,        // The runs that have a page, in the order of their pages.
+  piles: List<List<Size>>,  // The others that are still to place, by shape, longest first.
+  order: List<Size> = [],
   dead_ends: Set<(Int, List<Int>)> = Set(),  // Each is a page, and the size of each pile.
 }
 
@@ -50,22 +49,25 @@ fn Packer.fill(edit self, page: Int, next_fixed: Size, spare: Int) -> Bool {
   situation = (page, @piles.map(pile => pile.size))
   if spare < 0 or @dead_ends.has(situation) or @dead_ends.size >= max_dead_ends { return false }
 
-  gap_end: Int = @fixed.get(next_fixed)?.first.pinned_page else (@page_count + 1)
+  gap_end = @gap_end(next_fixed)
   for at in 0..@piles.size {
-    block = @piles[at].last() else continue
-    blanks = if block.shape.needs_blank_from(page) { 1 } else { 0 }
-    next_page = page + blanks + block.shape.pages
+    footprint = @footprints[@piles[at].last() else continue]
+    next_page = footprint.next_page_from(page)
     if next_page > gap_end { continue }
 
+    blanks = next_page - page - footprint.pages
     move_last(edit @piles[at], edit @order)
     if @fill(next_page, next_fixed, spare - blanks) { return true }
     move_last(edit @order, edit @piles[at])
   }
 
   // The rest of this gap stays blank.
-  if @fixed.get(next_fixed) is some(block) {
-    @order.push(block)
-    if @fill(gap_end + block.shape.pages, next_fixed + 1, spare - (gap_end - page)) { return true }
+  if @fixed.get(next_fixed) is some(run) {
+    // Unlike `next_page_from`, this leaves out a blank page that a set needs for starting on its
+    // awkward side, so the search may have to mend the order. Counting it would change proposals.
+    next_page = gap_end + @footprints[run].pages
+    @order.push(run)
+    if @fill(next_page, next_fixed + 1, spare - (gap_end - page)) { return true }
     _ = @order.pop()
   } else if @piles.all(pile => pile.is_empty()) {
     return true
@@ -75,6 +77,12 @@ fn Packer.fill(edit self, page: Int, next_fixed: Size, spare: Int) -> Bool {
   false
 }
 
-fn move_last(edit from: List<Block>, edit to: List<Block>) {
+// The page just after the gap that comes before this fixed run, or after the last gap.
+fn Packer.gap_end(self, next_fixed: Size) -> Int {
+  run = @fixed.get(next_fixed) else return @page_count + 1
+  @footprints[run].pinned_page else panic("a fixed run has a page")
+}
+
+fn move_last(edit from: List<Size>, edit to: List<Size>) {
   to.push(from.pop() else panic("there's a run to move"))
 }

@@ -5,7 +5,7 @@
 // This only steers the search. `Recipe.compose` has the last word on whether an order is allowed.
 part fillers
 
-import ./layout { Run, Shape }
+import ./layout { Footprint }
 import ./piece { Piece }
 import ./recipe { Recipe }
 import ./rule { Apart, Demand }
@@ -17,10 +17,6 @@ pub data Cost { firm: Int = 0, preference: Int = 0 }
 pub Cost is Ordered
 
 const worst = Cost { firm: Int.max_value() }
-
-// `has_blanks` is true of a set that needs a blank page wherever it starts. `facing` and
-// `pinned_page` are those of the candidate's first piece.
-data Footprint { shape: Shape, has_blanks: Bool, facing: Bool, pinned_page: Int? }
 
 // The candidates' shares have to add up to something in this range.
 data Total { shares: List<Int>, at_least: Int, at_most: Int, is_quota: Bool }
@@ -59,10 +55,7 @@ pub type Scorer {
 pub fn Scorer.new(recipe: Recipe, drawer: [Piece]) -> Scorer {
   members = members_in(drawer)
   footprints = List.filled_by(members.size(), candidate => {
-    run: Run = members.of(candidate).map(at => recipe.listing(drawer[at]))
-    shape = Shape(run)
-    has_blanks = shape.pages > run.sum(piece => Int(piece.pages))
-    Footprint { shape, has_blanks, facing: run[0].facing, pinned_page: run[0].pinned_page }
+    Footprint(members.of(candidate).map(at => recipe.listing(drawer[at])))
   })
 
   var rules = recipe.rules.map(rule => Scored {
@@ -159,7 +152,7 @@ pub fn Scorer.candidate_count(self) -> Size { @members.size() }
 pub fn Scorer.pieces_of(self, candidate: Size) -> [Size] { @members.of(candidate) }
 
 // This includes the blank pages that a set needs wherever it starts.
-pub fn Scorer.pages_of(self, candidate: Size) -> Int { @footprints[candidate].shape.pages }
+pub fn Scorer.pages_of(self, candidate: Size) -> Int { @footprints[candidate].pages }
 
 // The pages that the candidates leave over, which is negative if they're too long.
 pub fn Scorer.room(self, order: [Size]) -> Int {
@@ -184,9 +177,9 @@ pub fn Scorer.gaps(edit self, order: [Size]) -> List<Gap> {
     pages = end_page - first_page
     gaps.push(Gap { start, end, pages, room: pages - order[start..end].sum(it => @pages_of(it)) })
 
-    shape = @footprints[order.get(end) else break].shape
+    pin = order.get(end) else break
     start = end + 1
-    first_page = end_page + shape.pages + if shape.needs_blank_from(end_page) { 1 } else { 0 }
+    first_page = @footprints[pin].next_page_from(end_page)
   }
 
   @steps += 2 * order.size + 20 * gaps.size
@@ -264,22 +257,18 @@ fn Scorer.overflow(self, order: [Size]) -> Int {
     footprint = @footprints[candidate]
     if footprint.pinned_page is some(page) {
       overflow += max(next_page - page, 0)
+      if footprint.facing and footprint.needs_blank_from(page) { overflow += 1 }
       next_page = page
     }
 
-    if footprint.shape.needs_blank_from(next_page) {
-      if footprint.facing and footprint.pinned_page is not none { overflow += 1 }
-      next_page += 1
-    }
-
-    next_page += footprint.shape.pages
+    next_page = footprint.next_page_from(next_page)
   }
 
   overflow + max(next_page - 1 - @page_count, 0)
 }
 
 fn Scorer.is_facing_set(self, candidate: Size) -> Bool {
-  @footprints[candidate].shape.awkward_side is not none and @members.of(candidate).size > 1
+  @footprints[candidate].awkward_side is not none and @members.of(candidate).size > 1
 }
 
 // Whether any set has a facing piece.
@@ -293,13 +282,12 @@ pub fn Scorer.awkward_sets(self, order: [Size]) -> List<Size> {
   for at, candidate in order {
     footprint = @footprints[candidate]
     next_page = footprint.pinned_page else next_page
-    needs_blank = footprint.shape.needs_blank_from(next_page)
     if @is_facing_set(candidate) {
       facing.push(at)
-      if needs_blank or footprint.has_blanks { padded.push(at) }
+      if footprint.needs_blank_from(next_page) or footprint.has_blanks { padded.push(at) }
     }
 
-    next_page += footprint.shape.pages + if needs_blank { 1 } else { 0 }
+    next_page = footprint.next_page_from(next_page)
   }
 
   if padded.is_empty() { facing } else { padded }

@@ -48,11 +48,11 @@ fn Search.new(recipe: Recipe, drawer: [Piece]) -> Search {
   everyone = List.filled_by(scorer.candidate_count(), at => Size(at))
   positions = Map.of(everyone, candidate => (drawer[scorer.pieces_of(candidate)[0]].id, candidate))
   pinned = recipe.pins.map(pin => {
-    candidate = positions.get(pin.piece) else panic("no candidate begins with a pinned piece")
-    recipe.run(scorer.pieces_of(candidate).map(at => drawer[at]))
+    positions.get(pin.piece) else panic("no candidate begins with a pinned piece")
   })
 
-  order = packing.arrange(pinned, recipe.pages).map(listing => positions[listing.id])
+  runs = pinned.map(candidate => recipe.run(scorer.pieces_of(candidate).map(at => drawer[at])))
+  order = packing.arrange(runs, recipe.pages).map(at => pinned[at])
   var is_pinned = List.filled(everyone.size, false)
   for candidate in order { is_pinned[candidate] = true }
 
