@@ -2,8 +2,8 @@
 import error
 import server/private_rows { Private, Reader }
 import server/saved_state { Tx }
-import ./piece { Description, Field, Membership, NameMatching, Piece, SetLabel }
-import ./recipe { Contents, Group, Recipe }
+import ./piece { Block, Description, Field, Membership, NameMatching, Piece, SetLabel }
+import ./recipe { Contents, Recipe }
 import ./state { Issue, PieceSet, Role, State }
 
 pub type Action = look | describe | manage
@@ -91,9 +91,9 @@ pub fn Viewer.pins_later_piece(self, state: State, recipe: Recipe) -> Bool {
   recipe.pins.any(pin => @leader(state, pin.piece) != pin.piece)
 }
 
-// What each of the recipe's pins holds. Returns none if one names a piece that doesn't exist.
-pub fn Viewer.pinned(self, state: State, recipe: Recipe) -> List<Group>? {
-  var pinned = List<Group>()
+// The block that each of the pins holds. Returns none if one names a piece that doesn't exist.
+pub fn Viewer.pinned(self, state: State, recipe: Recipe) -> List<Block>? {
+  var pinned = List<Block>()
   for pin in recipe.pins {
     piece = try @piece(state, pin.piece)
     if piece.set is some(set) {

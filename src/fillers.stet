@@ -34,18 +34,16 @@ pub fn Scorer.with_fillers(edit self, pins: [Size]) -> List<Size>? {
 
 // These are oldest first.
 fn Scorer.fillers(self) -> List<Size> {
-  var fillers = List.filled_by(@candidate_count(), at => Size(at))
-  fillers.retain(candidate => @pages_of(candidate) == 1 and @pinned_page(candidate) is none)
+  var fillers = List.filled_by(@block_count(), at => Size(at))
+  fillers.retain(block => @pages_of(block) == 1 and @pinned_page(block) is none)
   for rule in @rules {
     if rule.weight is not none { continue }
     match rule.measure {
-      :total(total) => if total.is_quota {
-        fillers.retain(candidate => total.shares[candidate] == 0)
-      }
+      :total(total) => if total.is_quota { fillers.retain(block => total.shares[block] == 0) }
       :spacing(spacing) => {
         var bearers = List.filled(spacing.mark_count, 0)
         for mark in spacing.bears.items { bearers[mark] += 1 }
-        fillers.retain(candidate => spacing.never_clashes(@members.starts[candidate], bearers))
+        fillers.retain(block => spacing.never_clashes(@members.starts[block], bearers))
       }
     }
   }
@@ -71,8 +69,8 @@ fn Scorer.needs(self, pinned: [Size]) -> List<Need> {
 
     // For each mark, the last pin that had it, and that piece's position among the pinned ones.
     var last_seen = Map<Size, (Size, Int)>(), position = 0
-    for pin, candidate in pinned {
-      (first, size) = (@members.starts[candidate], @members.of(candidate).size)
+    for pin, block in pinned {
+      (first, size) = (@members.starts[block], @members.of(block).size)
       for offset in 0..size {
         clashes = spacing.shuns.of(first + offset).filter_map(mark => last_seen.get(mark))
         (earlier_pin, earlier_position) = clashes.max() else continue

@@ -119,9 +119,12 @@ fn has_room_for(pieces: [Listing], page_count: Pages) -> Bool {
   paginate(in_order, page_count) is not none and pieces.sum(piece => Int(piece.pages)) <= page_count
 }
 
-// Pieces that are printed side by side: a set, or one piece that's in none. Only the first can be
+// ## Blocks
+
+// A `piece.Block`, as a contents list has it. Pagination needs this shape because a pinned page
+// comes from a recipe, so a Listing has one and a Piece doesn't. Only the first piece can be
 // pinned.
-pub type Run = List<Listing> where it.size >= 1
+pub type ListedBlock = List<Listing> where it.size >= 1
 
 spec fn page_after(pieces: [Listing], first_page: Int) -> Int {
   claim result >= first_page + pieces.size
@@ -145,7 +148,7 @@ pub fn span(pieces: [Listing], first_page: Pages) -> Int {
 
 pub type Side = left | right
 
-// All that the search needs to know of a run to work out its pages, without visiting its pieces.
+// All that the search needs to know of a block to work out its pages, without visiting its pieces.
 pub data Footprint {
   pages: Int,           // The fewest that it can take.
   awkward_side: Side?,  // If it has a facing piece, it takes one more page from one side.
@@ -156,15 +159,15 @@ pub data Footprint {
   pinned_page: Int?,
 }
 
-pub fn Footprint.new(run: Run) -> Footprint {
-  (left, right) = (span(run, 2), span(run, 1))
+pub fn Footprint.new(block: ListedBlock) -> Footprint {
+  (left, right) = (span(block, 2), span(block, 1))
   pages = min(left, right)
   Footprint {
     pages,
     awkward_side: if left > right { :left } else if right > left { :right } else { none },
-    has_blanks: pages > run.sum(piece => Int(piece.pages)),
-    facing: run[0].facing,
-    pinned_page: run[0].pinned_page,
+    has_blanks: pages > block.sum(piece => Int(piece.pages)),
+    facing: block[0].facing,
+    pinned_page: block[0].pinned_page,
   }
 }
 
@@ -177,51 +180,51 @@ pub fn Footprint.next_page_from(self, page: Int) -> Int {
   page + @pages + if @needs_blank_from(page) { 1 } else { 0 }
 }
 
-// A run's blank pages only count if it's pinned to a page.
-spec fn pinned_length(run: Run) -> Int {
-  page = run[0].pinned_page else return run.sum(piece => piece.pages)
-  page_after(run, page) - page
+// A block's blank pages only count if it's pinned to a page.
+spec fn pinned_length(block: ListedBlock) -> Int {
+  page = block[0].pinned_page else return block.sum(piece => piece.pages)
+  page_after(block, page) - page
 }
 
-// Each run that's pinned to a page could start there, no two of them would share a page, and the
-// issue is long enough for all of the runs.
-pub spec fn runs_have_room(runs: [Run], page_count: Int) -> Bool {
-  runs.sum(run => pinned_length(run)) <= page_count and every at, run in runs {
-    if run[0].pinned_page is some(ours) {
-      run[0].may_start_on(ours)
-        and page_after(run, ours) - 1 <= page_count
+// Each block that's pinned to a page could start there, no two of them would share a page, and the
+// issue is long enough for all of the blocks.
+pub spec fn blocks_have_room(blocks: [ListedBlock], page_count: Int) -> Bool {
+  blocks.sum(block => pinned_length(block)) <= page_count and every at, block in blocks {
+    if block[0].pinned_page is some(ours) {
+      block[0].may_start_on(ours)
+        and page_after(block, ours) - 1 <= page_count
         and every earlier in 0..at {
-          if runs[earlier][0].pinned_page is some(theirs) {
-            page_after(run, ours) <= theirs or page_after(runs[earlier], theirs) <= ours
+          if blocks[earlier][0].pinned_page is some(theirs) {
+            page_after(block, ours) <= theirs or page_after(blocks[earlier], theirs) <= ours
           }
         }
     }
   }
 }
 
-pub fn has_room_for_runs(runs: [Run], page_count: Pages) -> Bool {
-  claim result == runs_have_room(runs, page_count)
+pub fn has_room_for_blocks(blocks: [ListedBlock], page_count: Pages) -> Bool {
+  claim result == blocks_have_room(blocks, page_count)
 
-  // Each run stands as one long piece.
-  var blocks = List<Listing>()
-  for at, run in runs {
-    invariant blocks.size == at and every done, block in blocks {
-      block.pages == pinned_length(runs[done])
-        and block.facing == runs[done][0].facing
-        and block.pinned_page == runs[done][0].pinned_page
+  // One long piece stands in for each block.
+  var stand_ins = List<Listing>()
+  for at, block in blocks {
+    invariant stand_ins.size == at and every done, stand_in in stand_ins {
+      stand_in.pages == pinned_length(blocks[done])
+        and stand_in.facing == blocks[done][0].facing
+        and stand_in.pinned_page == blocks[done][0].pinned_page
     }
 
-    invariant blocks.sum(block => block.pages) == runs[..at].sum(it => pinned_length(it))
+    invariant stand_ins.sum(it => it.pages) == blocks[..at].sum(it => pinned_length(it))
 
-    length = if run[0].pinned_page is some(page) {
-      span(run, page)
+    length = if block[0].pinned_page is some(page) {
+      span(block, page)
     } else {
-      run.sum(piece => Int(piece.pages))
+      block.sum(piece => Int(piece.pages))
     }
 
     pages = Pages.of(length) else return false
-    blocks.push(Listing { ..run[0], pages })
+    stand_ins.push(Listing { ..block[0], pages })
   }
 
-  has_room_for(blocks, page_count)
+  has_room_for(stand_ins, page_count)
 }

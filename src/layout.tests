@@ -40,41 +40,41 @@ test "pins have room in whatever order they're listed, if they share no page" {
 }
 
 test "a set that's pinned to a page takes every page to its end, blank ones too" {
-  set: Run = [listing("a", 1, pinned_page: 2), listing("f", 2, facing: true)]
-  expect has_room_for_runs([set, [listing("c", 1, pinned_page: 1)]], 5)
-  expect has_room_for_runs([set, [listing("c", 1)]], 5)
-  expect not has_room_for_runs([set], 4)
-  expect not has_room_for_runs([set, [listing("c", 1, pinned_page: each(2, 3, 4, 5))]], 9)
-  expect not has_room_for_runs([set, [listing("b", 1)], [listing("c", 1)]], 5)
+  set: ListedBlock = [listing("a", 1, pinned_page: 2), listing("f", 2, facing: true)]
+  expect has_room_for_blocks([set, [listing("c", 1, pinned_page: 1)]], 5)
+  expect has_room_for_blocks([set, [listing("c", 1)]], 5)
+  expect not has_room_for_blocks([set], 4)
+  expect not has_room_for_blocks([set, [listing("c", 1, pinned_page: each(2, 3, 4, 5))]], 9)
+  expect not has_room_for_blocks([set, [listing("b", 1)], [listing("c", 1)]], 5)
 }
 
 test "every piece of a set that may go anywhere counts toward the pinned length" {
-  expect has_room_for_runs([[listing("a", 1), listing("b", 999)]], 1_000)
-  expect not has_room_for_runs([[listing("a", 1), listing("b", 999)]], 999)
-  expect not has_room_for_runs([[listing("a", 1_000), listing("b", 1_000)]], 1_000)
+  expect has_room_for_blocks([[listing("a", 1), listing("b", 999)]], 1_000)
+  expect not has_room_for_blocks([[listing("a", 1), listing("b", 999)]], 999)
+  expect not has_room_for_blocks([[listing("a", 1_000), listing("b", 1_000)]], 1_000)
 }
 
-fn random_run(edit rng: Rng) -> Run {
+fn random_block(edit rng: Rng) -> ListedBlock {
   List.filled_by(1 + rng.below(5), _ => {
     if rng.chance(0.4) { listing("f", 2, facing: true) } else { listing("a", 1 + rng.below(3)) }
   })
 }
 
 // Otherwise a good recipe would be refused, or a proposal couldn't be withdrawn.
-test "runs that fill an issue exactly, as their footprints say, have room as pins" (seed: u32) {
-  var rng = random.new(seed), runs = List<Run>(), page = 1
+test "blocks that fill an issue exactly, as their footprints say, have room as pins" (seed: u32) {
+  var rng = random.new(seed), blocks = List<ListedBlock>(), page = 1
   for _ in 0..4 {
-    var run = random_run(edit rng)
+    var block = random_block(edit rng)
     if rng.chance(0.5) {
-      run[0].pinned_page = if run[0].facing { page.round_up(2) } else { page }
+      block[0].pinned_page = if block[0].facing { page.round_up(2) } else { page }
     }
 
-    page = Footprint(run).next_page_from(page)
-    runs.push(run)
+    page = Footprint(block).next_page_from(page)
+    blocks.push(block)
   }
 
-  order = runs.flat_map(run => run)
+  order = blocks.flat_map(block => block)
   expect paginate(order, page - 1) is not none and paginate(order, page - 2) is none
-  rng.shuffle(edit runs)
-  expect has_room_for_runs(runs, page - 1)
+  rng.shuffle(edit blocks)
+  expect has_room_for_blocks(blocks, page - 1)
 }

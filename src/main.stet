@@ -32,8 +32,8 @@ claim never uses unicode.name_key except [access.Viewer.piece]
 
 // A whole drawer can take hundreds of megabytes. It's only loaded for a search that's within the
 // rate limit, and whose turn has come.
-claim before proposals.candidates_for(_, _, _) inside proposals.propose { rate.enforce returned _ }
-claim before proposals.candidates_for(_, _, _) inside slots.run_when_free { true }
+claim before proposals.drawer_for(_, _, _) inside proposals.propose { rate.enforce returned _ }
+claim before proposals.drawer_for(_, _, _) inside slots.run_when_free { true }
 
 fn add_routes(edit router: http.Router<Text>) {
   accounts.add_routes(edit router)

@@ -47,10 +47,10 @@ fn Model.label_of(self, id: Str) -> Label? {
 }
 
 // The pieces that go wherever this one does.
-fn Model.run_of(self, id: Str) -> List<Text> { @set_of(id)?.pieces else [id] }
+fn Model.block_of(self, id: Str) -> List<Text> { @set_of(id)?.pieces else [id] }
 
 fn Model.held(self, plan: Plan) -> List<Text> {
-  plan.order else if plan.pin is some((id, _)) { @run_of(id) } else { [] }
+  plan.order else if plan.pin is some((id, _)) { @block_of(id) } else { [] }
 }
 
 fn Model.holder(self, id: Str) -> Plan? { @plans.first_where(plan => @held(plan).has(id)) }
@@ -81,7 +81,7 @@ fn Model.dark_count(self, plan: Plan) -> Int {
 }
 
 fn Model.has_whole_sets(self, order: [Text]) -> Bool {
-  order.all(id => order.join(" ").contains(@run_of(id).join(" ")))
+  order.all(id => order.join(" ").contains(@block_of(id).join(" ")))
 }
 
 fn Model.is_sound(self, plan: Plan) -> Bool {
@@ -103,7 +103,7 @@ fn Model.unmet(self, plan: Plan, pages: [Text]) -> List<Unmet> {
   order = @held(plan)
   for at in 1..order.size {
     (earlier, later) = (@works[order[at - 1]], @works[order[at]])
-    if earlier.author == later.author and not @run_of(earlier.id).has(later.id) {
+    if earlier.author == later.author and not @block_of(earlier.id).has(later.id) {
       too_close.push((earlier.id, later.id))
     }
   }
@@ -309,7 +309,7 @@ fn Model.revise(edit self, office: Office, at: Size, edit rng: Rng) {
   is_taken = @held(plan).any(id => @holder(id) is some(holder) and holder.path != plan.path)
   if @plans[at].is_published or is_taken {
     expect status == 409
-  } else if @pages_of(plan) is none or (plan.pin is some((id, _)) and @run_of(id)[0] != id) {
+  } else if @pages_of(plan) is none or (plan.pin is some((id, _)) and @block_of(id)[0] != id) {
     expect status == 400
   } else {
     expect status == 200
@@ -346,7 +346,7 @@ fn Model.change_issue(edit self, office: Office, edit rng: Rng) {
     0 | 1 | 2 => {
       // What's pinned keeps these recipes by itself, unless it's a set with two dark pieces.
       reply = office.propose(plan.path)
-      is_too_dark = plan.pin is some((id, _)) and @run_of(id).count(it => @works[it].is_dark) > 1
+      is_too_dark = plan.pin is some((id, _)) and @block_of(id).count(it => @works[it].is_dark) > 1
       expect reply.status() == if plan.is_published { 409 } else if is_too_dark { 422 } else { 200 }
       if reply.status() == 200 {
         @plans[at].order =

@@ -105,3 +105,10 @@ pub fn Piece.new(
 pub fn Piece.shares_set_with(self, other: Piece) -> Bool {
   @set is some(ours) and other.set is some(theirs) and ours.label.id == theirs.label.id
 }
+
+// A block is a set, with its pieces in printing order, or one piece that's in no set. It's what a
+// pin holds and what the search places, so neither can split a set.
+//
+// src/layout.stet has two narrower views of one. A ListedBlock is what pagination sees, and a
+// Footprint is just the numbers that the search needs.
+pub type Block = List<Piece> where it.size >= 1

@@ -49,12 +49,12 @@ pub fn propose(caller: SignedIn<Text>, request: Request, magazine: Str, id: Str)
 // that nothing it relied on has moved.
 fn search_and_save(caller: SignedIn<Text>, request: Request, magazine: Str, id: Str) -> Response {
   // The drawer is frozen so that the read doesn't copy it.
-  (recipe, candidates) = database.read(request, state => {
+  (recipe, drawer) = database.read(request, state => {
     viewer = access.admit(state, caller.id, magazine, :manage)
-    (issues.unpublished(state, viewer, id).recipe, Frozen.of(candidates_for(state, viewer, id)))
+    (issues.unpublished(state, viewer, id).recipe, Frozen.of(drawer_for(state, viewer, id)))
   })
 
-  order = request.compute(() => search.best_order(recipe, candidates.value))
+  order = request.compute(() => search.best_order(recipe, drawer.value))
 
   database.write(request, caller, (state, tx) => {
     viewer = access.admit(state, tx.user_id, magazine, :manage)
@@ -78,7 +78,7 @@ fn search_and_save(caller: SignedIn<Text>, request: Request, magazine: Str, id: 
 }
 
 // The pieces that are in no other issue, oldest first.
-pub fn candidates_for(state: State, viewer: Viewer, issue_id: Str) -> List<Piece> {
+pub fn drawer_for(state: State, viewer: Viewer, issue_id: Str) -> List<Piece> {
   keys = state.pieces.all_by(it => it.accepted).under(viewer.magazine()).keys()
   ids = keys.map(((_, id)) => id).filter(id => viewer.is_free_for(state, id, issue_id))
   viewer.pieces(state, ids) else panic("the index has a piece that the table lacks")

@@ -2,8 +2,8 @@
 import format { Flat }
 import json { Json }
 import server/store
-import ./layout { could_start_on, is_paginated, Line, Listing, Run, runs_have_room }
-import ./piece { Details, max_pages, Pages, Piece, Title }
+import ./layout { blocks_have_room, could_start_on, is_paginated, Line, ListedBlock, Listing }
+import ./piece { Block, Details, max_pages, Pages, Piece, Title }
 import ./rule { Demand, Shortfall }
 
 // A pin with no page puts its piece in the issue, wherever it fits.
@@ -203,20 +203,17 @@ pub fn Recipe.faults(self, order: [Piece]) -> Faults {
 
 fn Recipe.pin_of(self, id: Str) -> Pin? { @pins.first_where(pin => pin.piece == id) }
 
-// A set's pieces in order, or one piece that's in no set.
-pub type Group = List<Piece> where it.size >= 1
-
 // Whether the pinned pieces can have their pages, and the issue is long enough for all of them.
-pub fn Recipe.has_room_for_pins(self, pinned: [Group]) -> Bool {
-  claim result == runs_have_room(pinned.map(pieces => @run(pieces)), @pages)
+pub fn Recipe.has_room_for_pins(self, pinned: [Block]) -> Bool {
+  claim result == blocks_have_room(pinned.map(block => @listed(block)), @pages)
 
-  layout.has_room_for_runs(pinned.map(pieces => @run(pieces)), @pages)
+  layout.has_room_for_blocks(pinned.map(block => @listed(block)), @pages)
 }
 
-pub fn Recipe.run(self, pieces: Group) -> Run {
-  claim result.size == pieces.size and every at, piece in pieces { result[at] == @listing(piece) }
+pub fn Recipe.listed(self, block: Block) -> ListedBlock {
+  claim result.size == block.size and every at, piece in block { result[at] == @listing(piece) }
 
-  pieces.map(piece => @listing(piece))
+  block.map(piece => @listing(piece))
 }
 
 pub fn Recipe.listing(self, piece: Piece) -> Listing {

@@ -1,6 +1,6 @@
-// A recipe and its candidates boiled down to numbers, so that the search can score many running
-// orders quickly. A candidate is a whole set, or a piece that's in none. An order here is a list of
-// positions among the candidates.
+// A recipe and a drawer boiled down to numbers, so that the search can score many running
+// orders quickly. Each `piece.Block` of the drawer is known here by a number, from 0 for the one
+// that has waited longest, and an order is a list of those numbers.
 //
 // This only steers the search. `Recipe.compose` has the last word on whether an order is allowed.
 part fillers
@@ -18,11 +18,11 @@ pub Cost is Ordered
 
 const worst = Cost { firm: Int.max_value() }
 
-// The candidates' shares have to add up to something in this range.
+// The blocks' shares have to add up to something in this range.
 data Total { shares: List<Int>, at_least: Int, at_most: Int, is_quota: Bool }
 
 // A piece can't follow one that it clashes with by `reach` places or fewer. There's a list of marks
-// for each piece, in the order of the candidates.
+// for each piece, in the order of the blocks.
 data Spacing { bears: Lists, shuns: Lists, reach: Int?, mark_count: Size }
 
 // Lists of numbers, laid end to end. List n is from starts[n] to starts[n + 1].
@@ -38,7 +38,7 @@ pub type Weighing = firm_only | equal | by_weight
 
 pub type Scorer {
   pub readonly page_count: Int,
-  members: Lists,  // Each candidate's pieces, as positions in the drawer.
+  members: Lists,  // Each block's pieces, as positions in the drawer.
   footprints: List<Footprint>,
   rules: List<Scored>,
   pub weighing: Weighing = :by_weight,
@@ -54,8 +54,8 @@ pub type Scorer {
 // The drawer has to have all of a set or none of it.
 pub fn Scorer.new(recipe: Recipe, drawer: [Piece]) -> Scorer {
   members = members_in(drawer)
-  footprints = List.filled_by(members.size(), candidate => {
-    Footprint(members.of(candidate).map(at => recipe.listing(drawer[at])))
+  footprints = List.filled_by(members.size(), block => {
+    Footprint(members.of(block).map(at => recipe.listing(drawer[at])))
   })
 
   var rules = recipe.rules.map(rule => Scored {
@@ -146,23 +146,23 @@ fn Lists.sums(self, amount: fn(Size) -> Int) -> List<Int> {
 // Counts work that the search did itself.
 pub fn Scorer.charge(edit self, steps: Int) { @steps += steps }
 
-pub fn Scorer.candidate_count(self) -> Size { @members.size() }
+pub fn Scorer.block_count(self) -> Size { @members.size() }
 
-// The candidate's pieces in printing order, as positions in the drawer.
-pub fn Scorer.pieces_of(self, candidate: Size) -> [Size] { @members.of(candidate) }
+// The block's pieces in printing order, as positions in the drawer.
+pub fn Scorer.pieces_of(self, block: Size) -> [Size] { @members.of(block) }
 
 // This includes the blank pages that a set needs wherever it starts.
-pub fn Scorer.pages_of(self, candidate: Size) -> Int { @footprints[candidate].pages }
+pub fn Scorer.pages_of(self, block: Size) -> Int { @footprints[block].pages }
 
-// The pages that the candidates leave over, which is negative if they're too long.
+// The pages that the blocks leave over, which is negative if they're too long.
 pub fn Scorer.room(self, order: [Size]) -> Int {
-  @page_count - order.sum(candidate => @pages_of(candidate))
+  @page_count - order.sum(block => @pages_of(block))
 }
 
-pub fn Scorer.pinned_page(self, candidate: Size) -> Int? { @footprints[candidate].pinned_page }
+pub fn Scorer.pinned_page(self, block: Size) -> Int? { @footprints[block].pinned_page }
 
 // The part of an order from `start` up to `end`, which has a pinned page or an end of the issue on
-// each side. It has `pages`, of which its candidates leave `room`.
+// each side. It has `pages`, of which its blocks leave `room`.
 pub data Gap { start: Size, end: Size, pages: Int, room: Int }
 
 pub fn Scorer.gaps(edit self, order: [Size]) -> List<Gap> {
@@ -195,7 +195,7 @@ pub fn Scorer.score(edit self, order: [Size], ceiling: Cost = worst) -> Cost {
     @steps += order.size + 1
     misses = match rule.measure {
       :total(total) => {
-        found = order.sum(candidate => total.shares[candidate])
+        found = order.sum(block => total.shares[block])
         max(total.at_least - found, 0) + max(found - total.at_most, 0)
       }
       :spacing(spacing) =>
@@ -208,7 +208,7 @@ pub fn Scorer.score(edit self, order: [Size], ceiling: Cost = worst) -> Cost {
   cost
 }
 
-// No issue that has all of these pieces can cost less, whatever is added and in whatever order.
+// No issue that has all of these blocks can cost less, whatever is added and in whatever order.
 pub fn Scorer.floor(edit self, chosen: [Size]) -> Cost {
   room = @room(chosen)
   if room < 0 { return Cost { firm: -room } }
@@ -218,8 +218,8 @@ pub fn Scorer.floor(edit self, chosen: [Size]) -> Cost {
   for rule in @rules {
     misses = match rule.measure {
       :total(total) => {
-        // A share is never more than its piece's pages, so the room can add at most its own size.
-        found = chosen.sum(candidate => total.shares[candidate])
+        // A share is never more than its block's pages, so the room can add at most its own size.
+        found = chosen.sum(block => total.shares[block])
         max(total.at_least - found - room, 0) + max(found - total.at_most, 0)
       }
       :spacing(spacing) if spacing.reach is none =>
@@ -253,8 +253,8 @@ fn Weighing.cost_of(self, weight: Int) -> Int {
 // How many pages run into a pinned piece, or past the end.
 fn Scorer.overflow(self, order: [Size]) -> Int {
   var next_page = 1, overflow = 0
-  for candidate in order {
-    footprint = @footprints[candidate]
+  for block in order {
+    footprint = @footprints[block]
     if footprint.pinned_page is some(page) {
       overflow += max(next_page - page, 0)
       if footprint.facing and footprint.needs_blank_from(page) { overflow += 1 }
@@ -267,22 +267,22 @@ fn Scorer.overflow(self, order: [Size]) -> Int {
   overflow + max(next_page - 1 - @page_count, 0)
 }
 
-fn Scorer.is_facing_set(self, candidate: Size) -> Bool {
-  @footprints[candidate].awkward_side is not none and @members.of(candidate).size > 1
+fn Scorer.is_facing_set(self, block: Size) -> Bool {
+  @footprints[block].awkward_side is not none and @members.of(block).size > 1
 }
 
 // Whether any set has a facing piece.
 pub fn Scorer.has_facing_sets(self) -> Bool {
-  any candidate in 0..@footprints.size { @is_facing_set(candidate) }
+  any block in 0..@footprints.size { @is_facing_set(block) }
 }
 
 // The positions of the sets that take a blank page in this order, or else of those that could.
 pub fn Scorer.awkward_sets(self, order: [Size]) -> List<Size> {
   var next_page = 1, facing = List<Size>(), padded = List<Size>()
-  for at, candidate in order {
-    footprint = @footprints[candidate]
+  for at, block in order {
+    footprint = @footprints[block]
     next_page = footprint.pinned_page else next_page
-    if @is_facing_set(candidate) {
+    if @is_facing_set(block) {
       facing.push(at)
       if footprint.needs_blank_from(next_page) or footprint.has_blanks { padded.push(at) }
     }
@@ -304,7 +304,7 @@ fn Spacing.misses(
   (start, reach) = (clock, @reach else members.items.size)
   var misses = 0
 
-  // With no sets, each candidate is the piece of that number. This saves a fifth of a search's
+  // With no sets, each block is the piece of that number. This saves a fifth of a search's
   // time.
   if members.size() == members.items.size {
     for at, piece in order {
@@ -316,10 +316,10 @@ fn Spacing.misses(
     return misses
   }
 
-  for candidate in order {
+  for block in order {
     // Only the pieces within reach of a set's ends can clash with anything. They're all checked
     // before any is recorded, so that they don't clash with each other.
-    (first, end) = (members.starts[candidate], members.starts[candidate + 1])
+    (first, end) = (members.starts[block], members.starts[block + 1])
     for piece in first..min(first + reach, end) {
       too_recent = max(clock + piece - first - reach, start)
       if @shuns_any_since(piece, last_seen, too_recent) { misses += 1 }

@@ -11,10 +11,10 @@ test "a score agrees with the recipe's own judgment, and is never under the floo
   recipe = random_recipe(edit rng, pinnable(drawer))
   var scorer = Scorer(recipe, drawer)
   scorer.weighing = each(Weighing.all)
-  everyone = List.filled_by(scorer.candidate_count(), at => Size(at))
+  everyone = List.filled_by(scorer.block_count(), at => Size(at))
   for _ in 0..20 {
     order = rng.sample(everyone, min(rng.below(7), everyone.size))
-    pieces = order.flat_map(candidate => scorer.pieces_of(candidate).map(at => drawer[at]))
+    pieces = order.flat_map(block => scorer.pieces_of(block).map(at => drawer[at]))
     cost = scorer.score(order)
     expect scorer.floor(order.first_items(rng.below(7)).reversed()) <= cost
 

@@ -1,8 +1,8 @@
 // A bounded search for a selection and a running order. It looks first for one that breaks no firm
-// rule, and then for the one that misses the preferences by least. Then it offers each candidate a
-// place, oldest first, which is kept if newer pieces can make way without the issue getting worse.
+// rule, and then for the one that misses the preferences by least. Then it offers each block a
+// place, oldest first, which is kept if newer blocks can make way without the issue getting worse.
 //
-// A set is one candidate, so no move can split it. The same recipe and drawer always give the same
+// A set is one block, so no move can split it. The same recipe and drawer always give the same
 // answer.
 import random { Rng }
 import ./packing
@@ -25,7 +25,7 @@ pub fn best_order(recipe: Recipe, drawer: [Piece], max_steps: Int = usual_steps)
     search.swap_in_older(max_steps)
   }
 
-  search.best.order.flat_map(candidate => search.scorer.pieces_of(candidate).map(at => drawer[at]))
+  search.best.order.flat_map(block => search.scorer.pieces_of(block).map(at => drawer[at]))
 }
 
 data Attempt { order: List<Size>, cost: Cost }
@@ -35,32 +35,31 @@ type Search {
   rng: Rng,
   best: Attempt,
   is_pinned: List<Bool>,
-  is_kept: List<Bool>,  // No move takes these candidates out of the issue.
+  is_kept: List<Bool>,  // No move takes these blocks out of the issue.
   by_length: Map<Int, List<Size>>,
   shortest_first: List<Size>,
-  sought: List<List<Size>>,  // The candidates that count toward each quota that has a minimum.
+  sought: List<List<Size>>,  // The blocks that count toward each quota that has a minimum.
   weights: List<Int>,        // Each weight that a preference has, once.
   has_facing_sets: Bool,
 }
 
 fn Search.new(recipe: Recipe, drawer: [Piece]) -> Search {
   var scorer = Scorer(recipe, drawer)
-  everyone = List.filled_by(scorer.candidate_count(), at => Size(at))
-  positions = Map.of(everyone, candidate => (drawer[scorer.pieces_of(candidate)[0]].id, candidate))
+  everyone = List.filled_by(scorer.block_count(), at => Size(at))
+  positions = Map.of(everyone, block => (drawer[scorer.pieces_of(block)[0]].id, block))
   pinned = recipe.pins.map(pin => {
-    positions.get(pin.piece) else panic("no candidate begins with a pinned piece")
+    positions.get(pin.piece) else panic("no block begins with a pinned piece")
   })
 
-  runs = pinned.map(candidate => recipe.run(scorer.pieces_of(candidate).map(at => drawer[at])))
-  order = packing.arrange(runs, recipe.pages).map(at => pinned[at])
+  listed = pinned.map(block => recipe.listed(scorer.pieces_of(block).map(at => drawer[at])))
+  order = packing.arrange(listed, recipe.pages).map(at => pinned[at])
   var is_pinned = List.filled(everyone.size, false)
-  for candidate in order { is_pinned[candidate] = true }
+  for block in order { is_pinned[block] = true }
 
   sought = recipe.rules.filter_map(rule => {
     :quota(quota) = rule.demand.value else return none
-    counted = everyone.filter(
-      candidate => scorer.pieces_of(candidate).any(at => quota.share(drawer[at]) > 0)
-    )
+    counted =
+      everyone.filter(block => scorer.pieces_of(block).any(at => quota.share(drawer[at]) > 0))
     if quota.at_least > 0 and not counted.is_empty() { counted } else { none }
   })
 
@@ -85,7 +84,7 @@ fn Search.new(recipe: Recipe, drawer: [Piece]) -> Search {
 // steps. What follows never trades that issue for one that breaks a firm rule.
 fn Search.fall_back_on_fillers(edit self) {
   if @best.cost.firm == 0 { return }
-  order = @scorer.with_fillers(@best.order.filter(candidate => @is_pinned[candidate])) else return
+  order = @scorer.with_fillers(@best.order.filter(block => @is_pinned[block])) else return
   cost = @scorer.score(order)
   if cost.firm == 0 { @best = Attempt { order, cost } }
 }
@@ -103,13 +102,17 @@ fn Search.meet_preferences(edit self, max_steps: Int) {
 fn Search.improve(edit self, steps: Int, weighing: Weighing) {
   @scorer.weighing = weighing
   start = Attempt { order: @best.order, cost: @scorer.score(@best.order) }
-  allowance = Allowance { until_step: @scorer.steps + steps, moves: 10_000 * (@is_kept.size + 10) }
+  allowance = Allowance {
+    until_step: @scorer.steps + steps,
+    moves: 10_000 * (@scorer.block_count() + 10),
+  }
+
   @best = @anneal(start, Cost {}, allowance)
 }
 
 fn Search.seat_oldest(edit self, max_steps: Int) {
   var refusals = 0
-  for newcomer in 0..@is_kept.size {
+  for newcomer in 0..@scorer.block_count() {
     steps_left = max_steps - @scorer.steps
     if steps_left <= 0 { return }
     if @best.order.has(newcomer) {
@@ -117,7 +120,7 @@ fn Search.seat_oldest(edit self, max_steps: Int) {
       continue
     }
 
-    chosen = @best.order.filter(candidate => @is_kept[candidate]) + [newcomer]
+    chosen = @best.order.filter(block => @is_kept[block]) + [newcomer]
     if @scorer.floor(chosen) > @best.cost { continue }
 
     // The oldest get the most effort, and this leaves some for the last of any number of them.
@@ -138,7 +141,7 @@ fn Search.seat_oldest(edit self, max_steps: Int) {
 }
 
 // An offer can fail for lack of time, and a later one succeed. So this ends by giving each place to
-// the oldest piece of its length that does as well there.
+// the oldest block of its length that does as well there.
 fn Search.swap_in_older(edit self, max_steps: Int) {
   var has_changed = true
   while has_changed {
@@ -251,7 +254,7 @@ fn whole(slack: F64) -> Int {
   slack.floor().to_int() else panic("the slack is under a thousand")
 }
 
-// Makes one random move. None takes out a kept piece, or puts a piece in twice.
+// Makes one random move. None takes out a kept block, or puts a block in twice.
 fn Search.shake(edit self, edit order: List<Size>) {
   match @rng.below(10) {
     0 | 1 if order.size > 1 => {
@@ -261,7 +264,7 @@ fn Search.shake(edit self, edit order: List<Size>) {
       order.insert(if @rng.chance(0.1) { order.size } else { @rng.below(order.size + 1) }, moved)
     }
     2 | 3 if order.size > 1 => {
-      // Two pieces of the same length can change places without disturbing any other's page.
+      // Two blocks of the same length can change places without disturbing any other's page.
       (first, second) = (@rng.below(order.size), @rng.below(order.size))
       pages = @scorer.pages_of(order[first])
       further = order[second..].find_where(other => @scorer.pages_of(other) == pages)
@@ -274,7 +277,7 @@ fn Search.shake(edit self, edit order: List<Size>) {
   }
 }
 
-// Takes out up to two pieces, and puts up to two others in, usually where those were.
+// Takes out up to two blocks, and puts up to two others in, usually where those were.
 fn Search.exchange(edit self, edit order: List<Size>) {
   var gap: Size? = none
   if @has_facing_sets and @rng.chance(0.3) { gap = @evict_awkward_set(edit order) }
@@ -283,17 +286,17 @@ fn Search.exchange(edit self, edit order: List<Size>) {
   }
 
   for _ in 0..@rng.below(3) {
-    candidate = @pick(@scorer.room(order)) else return
-    if order.has(candidate) { continue }
-    order.insert(gap else @rng.below(order.size + 1), candidate)
+    block = @pick(@scorer.room(order)) else return
+    if order.has(block) { continue }
+    order.insert(gap else @rng.below(order.size + 1), block)
   }
 
   while @scorer.room(order) < 0 and @evict(edit order) is not none {}
 }
 
-// Takes out a random piece that isn't kept, if there is one, and returns where it was.
+// Takes out a random block that isn't kept, if there is one, and returns where it was.
 fn Search.evict(edit self, edit order: List<Size>) -> Size? {
-  loose = order.count(candidate => not @is_kept[candidate])
+  loose = order.count(block => not @is_kept[block])
   if loose == 0 { return none }
   var to_skip = @rng.below(loose)
   for at in 0..order.size {
@@ -306,7 +309,7 @@ fn Search.evict(edit self, edit order: List<Size>) -> Size? {
     to_skip -= 1
   }
 
-  panic("a piece that was just counted is missing")
+  panic("a block that was just counted is missing")
 }
 
 // The same, for a set that may take a blank page. In a long order, chance would seldom single it
@@ -317,20 +320,20 @@ fn Search.evict_awkward_set(edit self, edit order: List<Size>) -> Size? {
   at
 }
 
-// A random candidate, which is often one that fills the room exactly, or that a quota asks for.
+// A random block, which is often one that fills the room exactly, or that a quota asks for.
 fn Search.pick(edit self, room: Int) -> Size? {
-  if @is_kept.is_empty() { return none }
+  if @scorer.block_count() == 0 { return none }
   match @rng.below(3) {
     0 if @by_length.get(room) is some(exact) => exact[early(edit @rng, exact.size)]
     1 if not @sought.is_empty() => {
       counted = @sought[@rng.below(@sought.size)]
       counted[early(edit @rng, counted.size)]
     }
-    else => early(edit @rng, @is_kept.size)
+    else => early(edit @rng, @scorer.block_count())
   }
 }
 
-// Any position in a list, with the early ones likelier, since those candidates are older.
+// Any position in a list, with the early ones likelier, since those blocks are older.
 fn early(edit rng: Rng, size: Size) -> Size {
   if rng.chance(0.5) { rng.below(size) } else { rng.below(1 + rng.below(1 + rng.below(size))) }
 }
@@ -355,35 +358,35 @@ fn Search.rebuild_repeatedly(
   best
 }
 
-// Takes pieces out and fills their pages, all in one move. Small moves can't trade a long story for
+// Takes blocks out and fills their pages, all in one move. Small moves can't trade a long story for
 // many poems, since each page that's blank along the way may count as a miss.
 fn Search.rebuild(edit self, take order: List<Size>, goal: Cost, until_step: Int) -> Attempt {
-  @scorer.charge(40 * (order.size + 10) + 4 * @is_kept.size)
+  @scorer.charge(40 * (order.size + 10) + 4 * @scorer.block_count())
   for _ in 0..@rng.below(3) {
-    at = @rng.weighted(order.map(candidate => F64(@scorer.pages_of(candidate)))) else break
+    at = @rng.weighted(order.map(block => F64(@scorer.pages_of(block)))) else break
     moved = order.remove(at)
     if @is_kept[moved] { order.insert(@rng.below(order.size + 1), moved) }
   }
 
   while @scorer.steps < until_step and @find_misfit(order, goal) is some(misfit) {
-    order.retain(candidate => candidate != misfit)
+    order.retain(block => block != misfit)
   }
 
   @refill(@repack(order), goal, until_step)
 }
 
-// The oldest piece that puts the goal out of reach, along with the older ones and those that are
-// kept. The second story in an issue that allows one is such a piece.
+// The oldest block that puts the goal out of reach, along with the older ones and those that are
+// kept. The second story in an issue that allows one is such a block.
 fn Search.find_misfit(edit self, order: [Size], goal: Cost) -> Size? {
   if @scorer.floor(order) <= goal { return none }
   @scorer.charge(40 * order.size)
-  ranked = order.sorted_by(candidate => (not @is_kept[candidate], candidate))
+  ranked = order.sorted_by(block => (not @is_kept[block], block))
   ends = List.filled_by(ranked.size, at => at + 1)
   misfit = try ranked.get(ends.partition_point(end => @scorer.floor(ranked[..end]) <= goal))
   if @is_kept[misfit] { none } else { misfit }
 }
 
-// Shares the pieces out among the gaps between pinned pages, longest first. Each stays in its gap
+// Shares the blocks out among the gaps between pinned pages, longest first. Each stays in its gap
 // if there's still room there. One that fits in none is taken out, unless it's kept.
 fn Search.repack(edit self, order: [Size]) -> List<Size> {
   gaps = @scorer.gaps(order)
@@ -410,15 +413,15 @@ fn Search.repack(edit self, order: [Size]) -> List<Size> {
   placed.sorted().map(place => order[place.at])
 }
 
-// Where the candidate that's now `at` goes. A pin comes last in its gap.
+// Where the block that's now `at` goes. A pin comes last in its gap.
 data Place is Ordered { gap: Size, is_pin: Bool = false, at: Size }
 
-// Puts in waiting pieces that lower the cost, until too many in a row haven't. After one that
+// Puts in waiting blocks that lower the cost, until too many in a row haven't. After one that
 // doesn't, it tries a shorter one if there is any, and so finds a few poems among many stories.
 fn Search.refill(edit self, take order: List<Size>, goal: Cost, until_step: Int) -> Attempt {
-  var is_seated = List.filled(@is_kept.size, false)
-  for candidate in order { is_seated[candidate] = true }
-  var waiting = @shortest_first.filter(candidate => not is_seated[candidate])
+  var is_seated = List.filled(@scorer.block_count(), false)
+  for block in order { is_seated[block] = true }
+  var waiting = @shortest_first.filter(block => not is_seated[block])
 
   var cost = @scorer.score(order), refused = List<Size>()
   while cost > goal and refused.size < order.size + 10 and @scorer.steps < until_step {
@@ -429,7 +432,7 @@ fn Search.refill(edit self, take order: List<Size>, goal: Cost, until_step: Int)
       longest = min(longest, @scorer.pages_of(last) - 1)
     }
 
-    fitting = waiting.partition_point(candidate => @scorer.pages_of(candidate) <= longest)
+    fitting = waiting.partition_point(block => @scorer.pages_of(block) <= longest)
     at = @rng.between(gap.start, gap.end)
     order.insert(at, waiting.remove(@rng.below(fitting)))
     fuller = @scorer.score(order, cost)

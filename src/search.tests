@@ -560,9 +560,9 @@ fn planted_fillers(edit rng: Rng, size: Size) -> (Recipe, List<Piece>) {
     if leader.details.facing { page = page.round_up(2) }
     recipe.pins += [Pin { piece: leader.id, page }]
     ids: List<Text> = if leader.set is some(set) { set.pieces } else { [leader.id] }
-    run = ids.filter_map(id => work.first_where(piece => piece.id == id))
-    page += layout.span(recipe.run(run), page)
-    hidden += run
+    block = ids.filter_map(id => work.first_where(piece => piece.id == id))
+    page += layout.span(recipe.listed(block), page)
+    hidden += block
   }
 
   recipe.pages = max(page - 1, 1)

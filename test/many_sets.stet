@@ -54,7 +54,7 @@ fn main() {
     json.decode<Issue>(api.post("/magazines/{magazine}/issues/{issue}/proposal", :empty).body)
   ids = proposed.contents.map(line => line.piece.id)
   chosen = ids.chunks(set_size)
-    .map(run => sets.find_where(set => set.pieces == run) else panic("a set is split"))
+    .map(block => sets.find_where(set => set.pieces == block) else panic("a set is split"))
   if chosen[25] != set_count - 1 { panic("the pinned set has moved") }
   if not (every poet in 0..49 { chosen.has(2 * poet) }) {
     panic("one of the poets who have waited longest doesn't have their older set in")
