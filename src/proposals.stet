@@ -11,7 +11,7 @@ import ./access { Viewer }
 import ./issues
 import ./piece { Piece }
 import ./recipe { Faults, Recipe }
-import ./search
+import ./search/search
 import ./state { database, State }
 
 const searches = rate.Rate { name: "searches", n: 30, per: 1m }

@@ -1,9 +1,9 @@
 import format { Flat }
-import ./layout
-import ./piece { Choice, Details, FieldName, Pages }
-import ./recipe { Contents, Pin, Rule }
-import ./rule { Apart, BlankPages, Demand, Filter, Pairs, Quota }
-import ./samples {
+import ../layout
+import ../piece { Choice, Details, FieldName, Pages }
+import ../recipe { Contents, Pin, Rule }
+import ../rule { Apart, BlankPages, Demand, Filter, Pairs, Quota }
+import ../samples {
   any_piece, as_rule, as_set, authors_apart, firmly, forms_apart, full, of_form, one_per_author,
   pinnable, preferably, random_drawer, random_filter, random_recipe, sample, tagged,
   with_random_sets, written_by,

@@ -1,6 +1,6 @@
 import random
-import ./rule { Quota }
-import ./samples {
+import ../rule { Quota }
+import ../samples {
   firmly, full, pinnable, preferably, random_drawer, random_recipe, sample, with_random_sets,
 }
 

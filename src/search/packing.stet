@@ -2,8 +2,8 @@
 // Where they only just fit, random moves can miss the way, so this tries the ways one by one.
 //
 // It only gives the search somewhere to start, and knows nothing of a recipe's rules.
-import ./layout { Footprint, ListedBlock }
-import ./piece { Pages }
+import ../layout { Footprint, ListedBlock }
+import ../piece { Pages }
 
 // It gives up after this many, which takes about a tenth of a second.
 const max_dead_ends = 100_000
