@@ -6,12 +6,12 @@ part of search
 fn Search.rebuild_repeatedly(
   edit self,
   take start: Attempt,
-  goal: Cost,
+  goal: Goal,
   patience: Int,
   last_step: Int,
 ) -> Attempt {
   var best = start, until_step = min(@scorer.steps + patience, last_step)
-  while best.cost > goal and @scorer.steps < until_step {
+  while best.cost > goal.cost and @scorer.steps < until_step {
     rebuilt = @rebuild(best.order, goal, until_step)
     if rebuilt.cost < best.cost { until_step = min(@scorer.steps + patience, last_step) }
     if rebuilt.cost <= best.cost { best = rebuilt }
@@ -22,7 +22,7 @@ fn Search.rebuild_repeatedly(
 
 // Takes blocks out and fills their pages, all in one move. Small moves can't trade a long story for
 // many poems, since each page that's blank along the way may count as a miss.
-fn Search.rebuild(edit self, take order: List<Size>, goal: Cost, until_step: Int) -> Attempt {
+fn Search.rebuild(edit self, take order: List<Size>, goal: Goal, until_step: Int) -> Attempt {
   @scorer.charge(40 * (order.size + 10) + 4 * @scorer.block_count())
   for _ in 0..@rng.below(3) {
     at = @rng.weighted(order.map(block => F64(@scorer.pages_of(block)))) else break
@@ -39,12 +39,13 @@ fn Search.rebuild(edit self, take order: List<Size>, goal: Cost, until_step: Int
 
 // The oldest block that puts the goal out of reach, along with the older ones and those that are
 // kept. The second story in an issue that allows one is such a block.
-fn Search.find_misfit(edit self, order: [Size], goal: Cost) -> Size? {
-  if @scorer.floor(order) <= goal { return none }
+fn Search.find_misfit(edit self, order: [Size], goal: Goal) -> Size? {
+  if @scorer.floor(order, goal.weighing) <= goal.cost { return none }
   @scorer.charge(40 * order.size)
   ranked = order.sorted_by(block => (not @is_kept[block], block))
   ends = List.filled_by(ranked.size, at => at + 1)
-  misfit = try ranked.get(ends.partition_point(end => @scorer.floor(ranked[..end]) <= goal))
+  fitting = ends.partition_point(end => @scorer.floor(ranked[..end], goal.weighing) <= goal.cost)
+  misfit = try ranked.get(fitting)
   if @is_kept[misfit] { none } else { misfit }
 }
 
@@ -80,13 +81,13 @@ data Place is Ordered { gap: Size, is_pin: Bool = false, at: Size }
 
 // Puts in waiting blocks that lower the cost, until too many in a row haven't. After one that
 // doesn't, it tries a shorter one if there is any, and so finds a few poems among many stories.
-fn Search.refill(edit self, take order: List<Size>, goal: Cost, until_step: Int) -> Attempt {
+fn Search.refill(edit self, take order: List<Size>, goal: Goal, until_step: Int) -> Attempt {
   var is_seated = List.filled(@scorer.block_count(), false)
   for block in order { is_seated[block] = true }
   var waiting = @shortest_first.filter(block => not is_seated[block])
 
-  var cost = @scorer.score(order), refused = List<Size>()
-  while cost > goal and refused.size < order.size + 10 and @scorer.steps < until_step {
+  var cost = @scorer.score(order, goal.weighing), refused = List<Size>()
+  while cost > goal.cost and refused.size < order.size + 10 and @scorer.steps < until_step {
     shortest = @scorer.pages_of(waiting.first() else break)
     gap = @rng.choice(@scorer.gaps(order).filter(it => it.room >= shortest)) else break
     var longest = gap.room
@@ -97,7 +98,7 @@ fn Search.refill(edit self, take order: List<Size>, goal: Cost, until_step: Int)
     fitting = waiting.partition_point(block => @scorer.pages_of(block) <= longest)
     at = @rng.between(gap.start, gap.end)
     order.insert(at, waiting.remove(@rng.below(fitting)))
-    fuller = @scorer.score(order, cost)
+    fuller = @scorer.score(order, goal.weighing, cost)
     if fuller < cost {
       cost = fuller
       refused.clear()

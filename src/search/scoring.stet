@@ -11,7 +11,8 @@ import ../recipe { Recipe }
 import ../rule { Apart, Demand }
 
 // Lower is better, and `firm` counts first. It has the misses of firm rules, and the pages that run
-// into a pinned piece or past the end. `preference` has the other rules' misses, by their weights.
+// into a pinned piece or past the end. `preference` has the other rules' misses, as they're
+// weighed.
 pub data Cost { firm: Int = 0, preference: Int = 0 }
 
 pub Cost is Ordered
@@ -29,7 +30,8 @@ type Measure = total(Total) | spacing(Spacing)
 // `weight` is none for a firm rule.
 data Scored { measure: Measure, weight: Int? }
 
-// What a miss of a preference costs: nothing, one, or its rule's weight.
+// What a miss of a preference costs: nothing, one, or its rule's weight. Two costs can only be
+// compared if they were weighed the same way.
 pub type Weighing = firm_only | equal | by_weight
 
 pub type Scorer {
@@ -37,7 +39,6 @@ pub type Scorer {
   members: Lists,  // Each block's pieces, as positions in the drawer.
   footprints: List<Footprint>,
   rules: List<Scored>,
-  pub weighing: Weighing = :by_weight,
 
   // The work done so far, which is about one step for each piece or mark that a rule looked at.
   pub readonly steps: Int = 0,
@@ -162,11 +163,11 @@ pub fn Scorer.gaps(edit self, order: [Size]) -> List<Gap> {
 }
 
 // Gives up once the cost is over `ceiling`, and returns what it has counted by then.
-pub fn Scorer.score(edit self, order: [Size], ceiling: Cost = worst) -> Cost {
+pub fn Scorer.score(edit self, order: [Size], weighing: Weighing, ceiling: Cost = worst) -> Cost {
   var cost = Cost { firm: @overflow(order) }
   @steps += 4 * (order.size + 10)  // This covers making the order, too.
   for rule in @rules {
-    if cost > ceiling or (@weighing is :firm_only and rule.weight is not none) { break }
+    if cost > ceiling or (weighing is :firm_only and rule.weight is not none) { break }
     @steps += order.size + 1
     misses = match rule.measure {
       :total(total) => {
@@ -177,14 +178,14 @@ pub fn Scorer.score(edit self, order: [Size], ceiling: Cost = worst) -> Cost {
         spacing.misses(order, @members, edit @last_seen, edit @clock, edit @steps)
     }
 
-    cost.add(misses, rule.weight, @weighing)
+    cost.add(misses, rule.weight, weighing)
   }
 
   cost
 }
 
 // No issue that has all of these blocks can cost less, whatever is added and in whatever order.
-pub fn Scorer.floor(edit self, chosen: [Size]) -> Cost {
+pub fn Scorer.floor(edit self, chosen: [Size], weighing: Weighing) -> Cost {
   room = @room(chosen)
   if room < 0 { return Cost { firm: -room } }
 
@@ -202,7 +203,7 @@ pub fn Scorer.floor(edit self, chosen: [Size]) -> Cost {
       :spacing(_) => 0
     }
 
-    cost.add(misses, rule.weight, @weighing)
+    cost.add(misses, rule.weight, weighing)
   }
 
   // Running one page past the end is only one miss, and might meet every quota.

@@ -30,9 +30,9 @@ pub fn best_order(recipe: Recipe, drawer: [Piece], max_steps: Int = usual_steps)
   search.improve(max_steps / 4 * 3, :firm_only)
   search.fall_back_on_fillers()
   if search.best.cost.firm == 0 {
-    search.meet_preferences(max_steps)
-    search.seat_oldest(max_steps / 10 * 9)
-    search.swap_in_older(max_steps)
+    weighing = search.meet_preferences(max_steps)
+    search.seat_oldest(max_steps / 10 * 9, weighing)
+    search.swap_in_older(max_steps, weighing)
   }
 
   search.best.order.flat_map(block => search.scorer.pieces_of(block).map(at => drawer[at]))
@@ -73,7 +73,7 @@ fn Search.new(recipe: Recipe, drawer: [Piece]) -> Search {
     if quota.at_least > 0 and not counted.is_empty() { counted } else { none }
   })
 
-  cost = scorer.score(order)
+  cost = scorer.score(order, :by_weight)
   by_length = everyone.group_by(at => scorer.pages_of(at))
   weights = Set.of(recipe.rules.filter(rule => not rule.firm).map(rule => Int(rule.weight))).keys()
   Search {
@@ -95,32 +95,33 @@ fn Search.new(recipe: Recipe, drawer: [Piece]) -> Search {
 fn Search.fall_back_on_fillers(edit self) {
   if @best.cost.firm == 0 { return }
   order = @scorer.with_fillers(@best.order.filter(block => @is_pinned[block])) else return
-  cost = @scorer.score(order)
+  cost = @scorer.score(order, :firm_only)
   if cost.firm == 0 { @best = Attempt { order, cost } }
 }
 
 // Weights only matter if some preference has to be missed. So they're left out of the first try,
 // and if that meets every preference, the issue is the same whatever they are.
-fn Search.meet_preferences(edit self, max_steps: Int) {
+//
+// Returns how the best attempt's cost was weighed, which the later phases have to follow.
+fn Search.meet_preferences(edit self, max_steps: Int) -> Weighing {
   @improve((max_steps - @scorer.steps) / 3, :equal)
-  if @best.cost.preference > 0 and @weights.size > 1 {
-    @improve((max_steps - @scorer.steps) / 3, :by_weight)
-  }
+  if @best.cost.preference == 0 or @weights.size <= 1 { return :equal }
+  @improve((max_steps - @scorer.steps) / 3, :by_weight)
+  :by_weight
 }
 
 // Tries to get the best attempt's cost down to nothing.
 fn Search.improve(edit self, steps: Int, weighing: Weighing) {
-  @scorer.weighing = weighing
-  start = Attempt { order: @best.order, cost: @scorer.score(@best.order) }
+  start = Attempt { order: @best.order, cost: @scorer.score(@best.order, weighing) }
   allowance = Allowance {
     until_step: @scorer.steps + steps,
     moves: 10_000 * (@scorer.block_count() + 10),
   }
 
-  @best = @anneal(start, Cost {}, allowance)
+  @best = @anneal(start, Goal { cost: Cost {}, weighing }, allowance)
 }
 
-fn Search.seat_oldest(edit self, max_steps: Int) {
+fn Search.seat_oldest(edit self, max_steps: Int, weighing: Weighing) {
   var refusals = 0
   for newcomer in 0..@scorer.block_count() {
     steps_left = max_steps - @scorer.steps
@@ -131,17 +132,17 @@ fn Search.seat_oldest(edit self, max_steps: Int) {
     }
 
     chosen = @best.order.filter(block => @is_kept[block]) + [newcomer]
-    if @scorer.floor(chosen) > @best.cost { continue }
+    goal = Goal { cost: @best.cost, weighing }
+    if @scorer.floor(chosen, weighing) > goal.cost { continue }
 
     // The oldest get the most effort, and this leaves some for the last of any number of them.
     share = steps_left / (4 * (refusals + 20))
     until_step = @scorer.steps + share
     @is_kept[newcomer] = true
-    start = @with_newcomer(newcomer, until_step - share / 2)
-    found =
-      @anneal(start, @best.cost, Allowance { until_step, moves: 3_000 * (start.order.size + 5) })
+    start = @with_newcomer(newcomer, goal, until_step - share / 2)
+    found = @anneal(start, goal, Allowance { until_step, moves: 3_000 * (start.order.size + 5) })
 
-    if found.cost <= @best.cost {
+    if found.cost <= goal.cost {
       @best = found
     } else {
       @is_kept[newcomer] = false
@@ -152,17 +153,17 @@ fn Search.seat_oldest(edit self, max_steps: Int) {
 
 // An offer can fail for lack of time, and a later one succeed. So this ends by giving each place to
 // the oldest block of its length that does as well there.
-fn Search.swap_in_older(edit self, max_steps: Int) {
+fn Search.swap_in_older(edit self, max_steps: Int, weighing: Weighing) {
   var has_changed = true
   while has_changed {
     has_changed = false
     for at in 0..@best.order.size {
-      if @swap_in_older_at(at, max_steps) { has_changed = true }
+      if @swap_in_older_at(at, max_steps, weighing) { has_changed = true }
     }
   }
 }
 
-fn Search.swap_in_older_at(edit self, at: Size, max_steps: Int) -> Bool {
+fn Search.swap_in_older_at(edit self, at: Size, max_steps: Int, weighing: Weighing) -> Bool {
   seated = @best.order[at]
   if @is_pinned[seated] { return false }
   var order = copy @best.order
@@ -170,7 +171,7 @@ fn Search.swap_in_older_at(edit self, at: Size, max_steps: Int) -> Bool {
     if rival >= seated or @scorer.steps >= max_steps { break }
     if @best.order.has(rival) { continue }
     order[at] = rival
-    cost = @scorer.score(order, @best.cost)
+    cost = @scorer.score(order, weighing, @best.cost)
     if cost <= @best.cost {
       @best = Attempt { order, cost }
       return true
@@ -182,19 +183,19 @@ fn Search.swap_in_older_at(edit self, at: Size, max_steps: Int) -> Bool {
 
 // Makes room for the newcomer, and tries it in one place after another until the issue is no worse
 // for it. In a long order, random moves would hardly ever find the few places that suit it.
-fn Search.with_newcomer(edit self, newcomer: Size, until_step: Int) -> Attempt {
+fn Search.with_newcomer(edit self, newcomer: Size, goal: Goal, until_step: Int) -> Attempt {
   var order = copy @best.order
   while @scorer.room(order) < @scorer.pages_of(newcomer) and @evict(edit order) is not none {}
 
   var at = @rng.below(order.size + 1)
   order.insert(at, newcomer)
-  var best = Attempt { cost: @scorer.score(order), order }
+  var best = Attempt { cost: @scorer.score(order, goal.weighing), order }
   for _ in 1..order.size {
-    if best.cost <= @best.cost or @scorer.steps >= until_step { break }
+    if best.cost <= goal.cost or @scorer.steps >= until_step { break }
     _ = order.remove(at)
     at = (at + 1) % (order.size + 1)
     order.insert(at, newcomer)
-    cost = @scorer.score(order, best.cost)
+    cost = @scorer.score(order, goal.weighing, best.cost)
     if cost < best.cost { best = Attempt { order, cost } }
   }
 
