@@ -23,6 +23,8 @@ fn Search.rebuild_repeatedly(
 // Takes blocks out and fills their pages, all in one move. Small moves can't trade a long story for
 // many poems, since each page that's blank along the way may count as a miss.
 fn Search.rebuild(edit self, take order: List<Size>, goal: Goal, until_step: Int) -> Attempt {
+  // This pays for `repack` to sort the order, and for `refill` to go through the whole drawer. The
+  // 10 is for the lists that they make, however short the order is.
   @scorer.charge(40 * (order.size + 10) + 4 * @scorer.block_count())
   for _ in 0..@rng.below(3) {
     at = @rng.weighted(order.map(block => F64(@scorer.pages_of(block)))) else break
@@ -41,7 +43,7 @@ fn Search.rebuild(edit self, take order: List<Size>, goal: Goal, until_step: Int
 // kept. The second story in an issue that allows one is such a block.
 fn Search.find_misfit(edit self, order: [Size], goal: Goal) -> Size? {
   if @scorer.floor(order, goal.weighing) <= goal.cost { return none }
-  @scorer.charge(40 * order.size)
+  @scorer.charge(40 * order.size)  // This pays for the sort.
   ranked = order.sorted_by(block => (not @is_kept[block], block))
   ends = List.filled_by(ranked.size, at => at + 1)
   fitting = ends.partition_point(end => @scorer.floor(ranked[..end], goal.weighing) <= goal.cost)
@@ -63,7 +65,7 @@ fn Search.repack(edit self, order: [Size]) -> List<Size> {
     pages = @scorer.pages_of(order[place.at])
     var gap = place.gap
     if rooms[gap] < pages {
-      @scorer.charge(4 * gaps.size)
+      @scorer.charge(4 * gaps.size)  // The draw visits every gap.
       gap = @rng.weighted(rooms.map(room => if room < pages { 0.0 } else { 1.0 })) else gap
     }
 
@@ -106,6 +108,8 @@ fn Search.refill(edit self, take order: List<Size>, goal: Goal, until_step: Int)
       refused.push(order.remove(at))
     }
 
+    // This pays for the draws and lookups above, and for closing up `waiting`. That moves its items
+    // in bulk, so each costs much less than a visit.
     @scorer.charge(100 + waiting.size / 4)
   }
 

@@ -119,7 +119,9 @@ fn Lists.sums(self, amount: fn(Size) -> Int) -> List<Int> {
   List.filled_by(@size(), n => @of(n).sum(item => amount(item)))
 }
 
-// Counts work that the search did itself.
+// Counts work that the search did itself, so that its steps bound its time whatever it spends them
+// on. Each amount is a rough estimate: about 4 steps for an item that's visited in a list, and 40
+// for one that's sorted. They decide where a phase stops, so changing one changes proposals.
 pub fn Scorer.charge(edit self, steps: Int) { @steps += steps }
 
 pub fn Scorer.block_count(self) -> Size { @members.size() }
@@ -158,6 +160,7 @@ pub fn Scorer.gaps(edit self, order: [Size]) -> List<Gap> {
     first_page = @footprints[pin].next_page_from(end_page)
   }
 
+  // Each block is visited twice, and building a gap costs more than a visit.
   @steps += 2 * order.size + 20 * gaps.size
   gaps
 }

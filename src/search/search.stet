@@ -27,10 +27,16 @@ pub const usual_steps = 1_500_000_000
 // The drawer has to be oldest first, and to have the pinned pieces and only whole sets.
 pub fn best_order(recipe: Recipe, drawer: [Piece], max_steps: Int = usual_steps) -> List<Piece> {
   var search = Search(recipe, drawer)
+
+  // There's no issue without the firm rules, so they may take most of the steps. They seldom need
+  // many, and the last quarter is held back so that one that's found late can still be improved.
   search.improve(max_steps / 4 * 3, :firm_only)
   search.fall_back_on_fillers()
   if search.best.cost.firm == 0 {
     weighing = search.meet_preferences(max_steps)
+
+    // Seating could use any number of steps, so the last tenth is held back for the swaps. They're
+    // cheap, and they mend the offers that ran out of time.
     search.seat_oldest(max_steps / 10 * 9, weighing)
     search.swap_in_older(max_steps, weighing)
   }
@@ -38,6 +44,7 @@ pub fn best_order(recipe: Recipe, drawer: [Piece], max_steps: Int = usual_steps)
   search.best.order.flat_map(block => search.scorer.pieces_of(block).map(at => drawer[at]))
 }
 
+// An order of blocks, by the numbers that the scorer gives them.
 data Attempt { order: List<Size>, cost: Cost }
 
 type Search {
@@ -55,39 +62,42 @@ type Search {
 
 fn Search.new(recipe: Recipe, drawer: [Piece]) -> Search {
   var scorer = Scorer(recipe, drawer)
-  everyone = List.filled_by(scorer.block_count(), at => Size(at))
-  positions = Map.of(everyone, block => (drawer[scorer.pieces_of(block)[0]].id, block))
-  pinned = recipe.pins.map(pin => {
-    positions.get(pin.piece) else panic("no block begins with a pinned piece")
-  })
-
-  listed = pinned.map(block => recipe.listed(scorer.pieces_of(block).map(at => drawer[at])))
-  order = packing.arrange(listed, recipe.pages).map(at => pinned[at])
-  var is_pinned = List.filled(everyone.size, false)
+  blocks = List.filled_by(scorer.block_count(), block => Size(block))
+  order = pinned_order(recipe, drawer, scorer, blocks)
+  var is_pinned = List.filled(blocks.size, false)
   for block in order { is_pinned[block] = true }
 
   sought = recipe.rules.filter_map(rule => {
     :quota(quota) = rule.demand.value else return none
-    counted =
-      everyone.filter(block => scorer.pieces_of(block).any(at => quota.share(drawer[at]) > 0))
+    counted = blocks.filter(block => scorer.pieces_of(block).any(at => quota.share(drawer[at]) > 0))
     if quota.at_least > 0 and not counted.is_empty() { counted } else { none }
   })
 
   cost = scorer.score(order, :by_weight)
-  by_length = everyone.group_by(at => scorer.pages_of(at))
   weights = Set.of(recipe.rules.filter(rule => not rule.firm).map(rule => Int(rule.weight))).keys()
   Search {
     has_facing_sets: scorer.has_facing_sets(),
-    shortest_first: everyone.sorted_by(at => scorer.pages_of(at)),
+    by_length: blocks.group_by(block => scorer.pages_of(block)),
+    shortest_first: blocks.sorted_by(block => scorer.pages_of(block)),
     scorer,
     rng: random.new(1),
     best: Attempt { order, cost },
     is_kept: is_pinned,
     is_pinned,
-    by_length,
     sought,
     weights,
   }
+}
+
+// Just the pinned blocks, in an order that fits if packing finds one.
+fn pinned_order(recipe: Recipe, drawer: [Piece], scorer: Scorer, blocks: [Size]) -> List<Size> {
+  by_first_piece = Map.of(blocks, block => (drawer[scorer.pieces_of(block)[0]].id, block))
+  pinned = recipe.pins.map(pin => {
+    by_first_piece.get(pin.piece) else panic("no block begins with a pinned piece")
+  })
+
+  listed = pinned.map(block => recipe.listed(scorer.pieces_of(block).map(at => drawer[at])))
+  packing.arrange(listed, recipe.pages).map(at => pinned[at])
 }
 
 // If the pins need nothing but fillers to keep the recipe, finding an issue takes no luck, and no
@@ -104,13 +114,16 @@ fn Search.fall_back_on_fillers(edit self) {
 //
 // Returns how the best attempt's cost was weighed, which the later phases have to follow.
 fn Search.meet_preferences(edit self, max_steps: Int) -> Weighing {
+  // If a preference can't be met, a try may use all that it's given. So each gets a third of what's
+  // left, and the oldest work still has steps to be seated with.
   @improve((max_steps - @scorer.steps) / 3, :equal)
   if @best.cost.preference == 0 or @weights.size <= 1 { return :equal }
   @improve((max_steps - @scorer.steps) / 3, :by_weight)
   :by_weight
 }
 
-// Tries to get the best attempt's cost down to nothing.
+// Tries to get the best attempt's cost down to nothing. The limit on moves lets a small drawer give
+// up long before its steps are gone.
 fn Search.improve(edit self, steps: Int, weighing: Weighing) {
   start = Attempt { order: @best.order, cost: @scorer.score(@best.order, weighing) }
   allowance = Allowance {
@@ -121,6 +134,7 @@ fn Search.improve(edit self, steps: Int, weighing: Weighing) {
   @best = @anneal(start, Goal { cost: Cost {}, weighing }, allowance)
 }
 
+// Once a block has its place, it's kept, so a newer one can never push it out.
 fn Search.seat_oldest(edit self, max_steps: Int, weighing: Weighing) {
   var refusals = 0
   for newcomer in 0..@scorer.block_count() {
@@ -135,7 +149,8 @@ fn Search.seat_oldest(edit self, max_steps: Int, weighing: Weighing) {
     goal = Goal { cost: @best.cost, weighing }
     if @scorer.floor(chosen, weighing) > goal.cost { continue }
 
-    // The oldest get the most effort, and this leaves some for the last of any number of them.
+    // The oldest get the most effort, and this leaves some for the last of any number of them. Up
+    // to half of a share goes to trying each place in turn, and the rest to annealing.
     share = steps_left / (4 * (refusals + 20))
     until_step = @scorer.steps + share
     @is_kept[newcomer] = true
