@@ -8,6 +8,7 @@ import server/verbs { Verbs }
 import ./access { Viewer }
 import ./issues
 import ./piece { Choices, Description, Field, FieldName, max_values_per_field }
+import ./refusals
 import ./state { database, State }
 
 const max_fields = 50
@@ -109,7 +110,10 @@ fn fill_in(
     is_same = state.descriptions.get(viewer.key(id)) is some(was)
       and viewer.open(was).get(name) == description.get(name)
     state.descriptions.put(viewer.key(id), Private(magazine, description))
-    if not is_same and issues.refusal_of_edit(state, viewer, id) is some(refusal) { return refusal }
+    if not is_same and refusals.refusal_of_edit(state, viewer, id) is some(refusal) {
+      return refusal
+    }
+
     http.json_of(200, filling)
   })
 }

@@ -1,9 +1,6 @@
-// The routes for issues and their recipes.
-import codec
+// The routes that list, write and publish issues. proposals.stet and moves.stet have the rest.
 import error
-import format { Flat }
 import json { Json }
-import sha256
 import url
 import server/http { Created, Reply, Request, Response, SignedIn }
 import server/private_rows { Private }
@@ -11,10 +8,12 @@ import server/rules
 import server/saved_state { Operator }
 import server/verbs { Verbs }
 import ./access { Viewer }
-import ./layout { Line }
+import ./issue_view { contents_of, IssueView, Status, status_of, version_of, view_of }
 import ./magazines { Paging }
 import ./piece { Title }
-import ./recipe { Contents, Faults, Recipe, Unmet }
+import ./recipe { Recipe }
+import ./recipe_check { check_recipe }
+import ./refusals
 import ./state { database, Issue, State }
 
 const max_issues = 1_000
@@ -35,67 +34,6 @@ pub fn add_routes(edit router: http.Router<Text>) {
   router.with(checks_whole_issue, group => {
     group.write("POST /magazines/:magazine/issues/:id/publish", publish)
   })
-}
-
-pub type Status = draft | proposed | published
-
-fn status_of(issue: Issue) -> Status {
-  if issue.is_published { :published } else if issue.order is none { :draft } else { :proposed }
-}
-
-// A draft has no `contents` or `unmet`, and only a proposed issue has a `version`.
-pub data IssueView is Json {
-  id: Text,
-  title: Text,
-  status: Status,
-  recipe: Recipe,
-  contents: List<Line>?,
-  unmet: List<Unmet>?,
-  version: Text?,
-}
-
-pub fn view_of(id: Str, issue: Issue, contents: Contents?) -> IssueView {
-  IssueView {
-    id,
-    title: issue.title,
-    status: status_of(issue),
-    recipe: issue.recipe,
-    contents: contents?.lines,
-    unmet: contents?.unmet,
-    version: if not issue.is_published and contents is some(shown) {
-      version_of(issue, shown)
-    } else {
-      none
-    },
-  }
-}
-
-// A hash of what a proposal shows. It isn't stored, so no edit can leave it out of date.
-fn version_of(issue: Issue, contents: Contents) -> Text {
-  // The order in which a filter's fields were typed doesn't make another recipe.
-  recipe = json.sort_keys(json.encode(issue.recipe)) else panic("a recipe's JSON is valid")
-
-  // Each part is JSON, so it's clear where one ends and the next begins.
-  var hash = sha256.Sha256.new()
-  hash.add(json.quote(issue.title))
-  hash.add(recipe)
-  hash.add(json.encode(contents.lines))
-  hash.add(json.encode(contents.unmet))
-  codec.hex(hash.digest())
-}
-
-// A proposal's contents are worked out each time, so they show the pieces as they are now.
-fn contents_of(state: State, viewer: Viewer, id: Str, issue: Issue) -> Contents? {
-  claim if issue.is_published { identical(result, viewer.printed(state, id)) }
-
-  if issue.order is none { return none }
-  contents = if issue.is_published {
-    viewer.printed(state, id)
-  } else {
-    viewer.compose(state, issue)
-  }
-
-  some(contents else panic("the store's rules keep each issue sound"))
 }
 
 data Summary is Json { id: Text, title: Text, status: Status, pages: Int }
@@ -147,7 +85,7 @@ fn revise(
 ) -> Response {
   database.write(request, caller, (state, tx) => {
     viewer = access.admit(state, tx.user_id, magazine, :manage)
-    var issue = unpublished(state, viewer, id)
+    var issue = refusals.unpublished_issue(state, viewer, id)
     issue.title = draft.title
     if draft.recipe != issue.recipe {
       check_recipe(state, viewer, id, draft.recipe)
@@ -163,7 +101,7 @@ fn revise(
 fn delete(caller: SignedIn<Text>, request: Request, magazine: Str, id: Str) -> Response {
   database.write(request, caller, (state, tx) => {
     viewer = access.admit(state, tx.user_id, magazine, :manage)
-    _ = unpublished(state, viewer, id)
+    _ = refusals.unpublished_issue(state, viewer, id)
     state.issues.remove(viewer.key(id))
     http.empty(204)
   })
@@ -203,8 +141,8 @@ fn publish(
     viewer = access.admit(state, tx.user_id, magazine, :manage)
     if refusal_of_address(request) is some(refusal) { return refusal }
     version: Text? = if body.bytes.is_empty() { none } else { approval.read().version }
-    var issue = unpublished(state, viewer, id)
-    contents = contents_of(state, viewer, id, issue) else fail not_proposed()
+    var issue = refusals.unpublished_issue(state, viewer, id)
+    contents = contents_of(state, viewer, id, issue) else fail refusals.not_proposed()
     if version is some(seen) and seen != version_of(issue, contents) {
       fail error.conflict("the proposal has changed since that version", code: "changed")
     }
@@ -253,93 +191,7 @@ pub fn upgrade_saved(operator: Operator) {
 
 // Makes the issue a draft again, which returns the pieces that aren't pinned to the drawer.
 pub fn withdraw(edit state: State, viewer: Viewer, id: Str) {
-  var issue = unpublished(state, viewer, id)
+  var issue = refusals.unpublished_issue(state, viewer, id)
   issue.order = none
   state.issues.put(viewer.key(id), Private(viewer.magazine(), issue))
-}
-
-pub fn unpublished(state: State, viewer: Viewer, id: Str) -> Issue {
-  issue = error.found(viewer.issue(state, id))
-  if issue.is_published {
-    fail error.conflict("the issue is published", code: "published")
-  }
-
-  issue
-}
-
-pub fn not_proposed() -> error.Error {
-  error.conflict("the issue has no proposal", code: "not_proposed")
-}
-
-data BreaksIssue is Json { error: Text, message: Text, issue: Text, faults: Flat<Faults> }
-
-// The reply to an edit that has just spoiled the piece's issue, if it has. A change that returns
-// this saves nothing. It fails if the issue is published.
-pub fn refusal_of_edit(edited: State, viewer: Viewer, piece_id: Str) -> Response? {
-  id = try viewer.holder(edited, piece_id)
-  issue = unpublished(edited, viewer, id)
-  faults =
-    faults_of(edited, viewer, issue) else panic("a piece that's in an issue is never removed")
-  if faults.broken.is_empty() and faults.pages_fit { return none }
-  breaks_issue(id, faults)
-}
-
-pub fn breaks_issue(id: Str, faults: Faults) -> Response {
-  refusal = BreaksIssue {
-    error: "breaks_issue",
-    message: "the issue that has this piece would no longer follow its recipe",
-    issue: id,
-    faults: Flat(faults),
-  }
-
-  http.json(409, json.encode(refusal))
-}
-
-fn faults_of(state: State, viewer: Viewer, issue: Issue) -> Faults? {
-  if issue.order is some(order) { return issue.recipe.faults(try viewer.pieces(state, order)) }
-
-  // A draft has no running order, so it can't break a rule yet.
-  pinned = try viewer.pinned(state, issue.recipe)
-  Faults { broken: [], pages_fit: issue.recipe.has_room_for_pins(pinned) }
-}
-
-// A misspelled value would match nothing, and a rule about it would be met without anyone noticing.
-fn check_recipe(state: State, viewer: Viewer, issue_id: Str, recipe: Recipe) {
-  claim if succeeds { state.first_unsuited(viewer, recipe.rules) is none }
-
-  unsuited = state.first_unsuited(viewer, recipe.rules)
-  for at, rule in recipe.rules {
-    invariant if unsuited is some(first) { at <= first }
-
-    named = rule.demand.value.filters().filter_map(it => it.piece)
-    if unsuited == at or not named.all(id => state.pieces.has(viewer.key(id))) {
-      problem = error.bad_request("names a field, a choice or a piece that doesn't exist")
-      fail error.with_field(problem, "recipe.rules[{at}]")
-    }
-  }
-
-  pinned = recipe.pins.map(pin => pin.piece)
-  for at, id in pinned {
-    if not viewer.is_free_for(state, id, issue_id) {
-      fail error.with_field(
-        error.conflict("is in another issue", code: "piece_held"),
-        "recipe.pins[{at}]",
-      )
-    }
-  }
-
-  pieces = error.check_field(
-    "recipe.pins",
-    viewer.pinned(state, recipe),
-    "names a piece that doesn't exist",
-  )
-  if viewer.pins_later_piece(state, recipe) {
-    fail error.with_field(error.bad_request("can only pin a set by its first piece"), "recipe.pins")
-  }
-
-  if not recipe.has_room_for_pins(pieces) {
-    problem =
-      error.bad_request("overlap, don't fit in the issue, or start a facing piece on a right page")
-    fail error.with_field(problem, "recipe.pins")
-  }
 }

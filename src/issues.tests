@@ -2,9 +2,6 @@ import json
 import tasks
 import url
 import server/scenarios { kill, start }
-import ./recipe { Pin }
-import ./rule { Apart, Demand, Filter, Quota }
-import ./samples { firmly, having, sample }
 import ./scenes { is_bad, is_conflict, issue_body, open_office, recipe_json, sign_up, with_server }
 
 test "an editor writes, revises and deletes a recipe" with scenarios {
@@ -18,53 +15,6 @@ test "an editor writes, revises and deletes a recipe" with scenarios {
     expect office.reader.get("{office.path}/issues").int_at("issues.0.pages") == 12
     expect office.editor.delete(issue).status() == 204
     expect office.editor.get(issue).status() == 404
-  })
-}
-
-test "a recipe names only fields, choices and pieces that exist" with scenarios {
-  with_server(() => {
-    office = open_office()
-    office.define_fields()
-    misnamed: List<Demand> = [
-      :quota(Quota { of: having("mood", "drak") }),
-      :quota(Quota { of: Filter { piece: "nothing" } }),
-      :apart(Apart { pairs: :same_value("era") }),
-      :apart(Apart { pairs: :matching(Filter {}, having("era", "old")) }),
-    ]
-    for demand in misnamed {
-      body = issue_body(recipe_json(8, rules: [firmly(demand)]))
-      expect is_bad(office.editor.post("{office.path}/issues", body), "recipe.rules[0]")
-    }
-
-    _ = office.draft(recipe_json(8, rules: [firmly(:quota(Quota { of: having("mood", "dark") }))]))
-    mood = "{office.path}/fields/mood"
-    expect is_conflict(office.editor.delete(mood), "in_use")
-    expect is_conflict(office.editor.put(mood, `{"choices":["light"]}`), "in_use")
-    expect office.editor.put(mood, `{"choices":["dark"]}`).status() == 200
-  })
-}
-
-test "pins that can't be honored are refused" with scenarios {
-  with_server(() => {
-    office = open_office()
-    (poem, tale) = (office.accept("Poem", 2, facing: true), office.accept("Tale", 4))
-    for recipe in [
-      recipe_json(8, [(poem, 3)]),
-      recipe_json(8, [(tale, 6)]),
-      recipe_json(8, [(poem, 4), (tale, 1)]),
-      recipe_json(5, [(poem, none), (tale, none)]),
-      recipe_json(8, [("nothing", 1)]),
-    ] {
-      refusal = office.editor.post("{office.path}/issues", issue_body(recipe))
-      expect is_bad(refusal, "recipe.pins")
-    }
-
-    _ = office.draft(recipe_json(8, [(poem, 6), (tale, 1)]))
-    expect is_conflict(
-      office.editor.patch("{office.path}/pieces/{tale}", `{"pages":6}`),
-      "breaks_issue",
-    )
-    expect office.editor.patch("{office.path}/pieces/{tale}", `{"pages":5}`).status() == 200
   })
 }
 
@@ -125,23 +75,6 @@ test "a published issue and its pieces never change" with scenarios {
   })
 }
 
-test "a published issue shows its saved pages, even if pagination would now give others" {
-  var state = State {}
-  state.staff.put(("m", "ann"), :editor)
-  state.pieces.put(("m", "ode"), Private("m", sample("ode").details))
-  viewer = access.admit(state, "ann", "m", :look)
-
-  // This stands for an older pagination, which put the ode on page 2.
-  recipe = Recipe { pages: 2, pins: [Pin { piece: "ode", page: 2 }] }
-  printed = recipe.compose([sample("ode")]) else panic("the ode fits")
-  state.printed.put(("m", "spring"), Private("m", printed))
-
-  var issue = Issue { title: "Spring", recipe: Recipe { pages: 2 }, order: ["ode"] }
-  expect contents_of(state, viewer, "spring", issue) != printed
-  issue.is_published = true
-  expect contents_of(state, viewer, "spring", issue) == printed
-}
-
 test "whatever fails, an issue that's published while its piece is edited shows that piece as it is"
     with scenarios {
   set_time_limit(5m)
@@ -160,47 +93,6 @@ test "whatever fails, an issue that's published while its piece is edited shows 
     shown = office.reader.get(issue)
     expect shown.int_at("contents.0.last_page") == office.reader.get(piece).int_at("pages")
     if published.end is :status(200) { expect shown.body == published.body }
-  })
-}
-
-test "a version changes with what the proposal shows, and with nothing else" with scenarios {
-  with_server(() => {
-    office = open_office()
-    office.define_fields()
-    ode = office.accept("Ode", 1)
-    piece = "{office.path}/pieces/{ode}"
-    recipe = """
-      \{"pages":2,"rules":[\{"name":"a dirge","firm":false,"type":"quota","at_least":1,
-      "of":\{"fields":\{"mood":"dark","form":"poem"}}}]}
-      """
-    issue = office.draft(recipe)
-    first = office.propose(issue).text_at("version")
-
-    expect office.describe(ode, "form", ["poem"]).status() == 200
-    expect office.editor.patch(piece, `{"accepted_on":"2020-01-01"}`).status() == 200
-    kill()
-    start([])
-    expect office.reader.get(issue).text_at("version") == first
-
-    expect office.editor.put(issue, issue_body(recipe, "June")).text_at("version") != first
-    expect office.editor.put(issue, issue_body(recipe)).text_at("version") == first
-
-    for (was, now, is_same) in [
-      (`"at_least":1`, `"at_least":1,"weight":2`, false),
-      (`"mood":"dark","form":"poem"`, `"form":"poem","mood":"dark"`, true),
-    ] {
-      expect office.editor.put(issue, issue_body(recipe.replace(was, now))).status() == 200
-      expect (office.propose(issue).text_at("version") == first) == is_same
-    }
-
-    // The last of these only changes `unmet`.
-    edited = match each(0..3) {
-      0 => office.editor.patch(piece, `{"title":"ODE"}`)
-      1 => office.editor.patch(piece, `{"author":"author of ode"}`)
-      else => office.describe(ode, "mood", ["dark"])
-    }
-
-    expect edited.status() == 200 and office.reader.get(issue).text_at("version") != first
   })
 }
 
@@ -374,76 +266,5 @@ test "whatever fails, a version that races an edit publishes what it showed or n
     } else {
       expect published.end is not :status(200)
     }
-  })
-}
-
-test "a refused edit names the issue and what it would break" with scenarios {
-  with_server(() => {
-    office = open_office()
-    office.define_fields()
-    a = office.accept("A", 1)
-    piece = "{office.path}/pieces/{a}"
-    issue = office.draft("""
-      \{"pages":1,"rules":[
-      \{"name":"Nothing dark","firm":true,"type":"quota","of":\{"fields":\{"mood":"dark"}},"at_most":0}]}
-      """)
-    (proposed, before) = (office.propose(issue).body, office.reader.get(piece).body)
-
-    (dark, long) = (office.describe(a, "mood", ["dark"]), office.editor.patch(piece, `{"pages":2}`))
-    expect dark.json_at("pages_fit") == "true"
-    expect dark.json_at("broken")
-      == `[{"rule":0,"name":"Nothing dark","firm":true,"misses":1,"found":1,"too_close":[]}]`
-    expect long.json_at("pages_fit") == "false" and long.json_at("broken") == "[]"
-    for refusal in [dark, long] {
-      expect is_conflict(refusal, "breaks_issue")
-      expect issue == "{office.path}/issues/{refusal.text_at("issue")}"
-    }
-
-    expect office.reader.get(piece).body == before and office.reader.get(issue).body == proposed
-
-    expect office.editor.post("{issue}/publish", "").status() == 200
-    for refusal in [
-      office.describe(a, "mood", ["dark"]),
-      office.editor.patch(piece, `{"pages":2}`),
-    ] {
-      expect is_conflict(refusal, "published")
-    }
-
-    expect office.reader.get(piece).body == before
-  })
-}
-
-test "a draft only refuses an edit that leaves its pins no room" with scenarios {
-  with_server(() => {
-    office = open_office()
-    (a, b) = (office.accept("A", 1, author: "Bo"), office.accept("B", 1))
-    issue = office.draft("""
-      \{"pages":4,"pins":[\{"piece":"{a}","page":1},\{"piece":"{b}","page":2}],
-      "rules":[\{"name":"voices","firm":true,"type":"apart","pairs":"same_author"}]}
-      """)
-    expect office.editor.patch("{office.path}/pieces/{b}", `{"author":"Bo"}`).status() == 200
-
-    refusal = office.editor.patch("{office.path}/pieces/{a}", `{"pages":2}`)
-    expect is_conflict(refusal, "breaks_issue")
-    expect issue == "{office.path}/issues/{refusal.text_at("issue")}"
-    expect refusal.json_at("pages_fit") == "false" and refusal.json_at("broken") == "[]"
-    expect office.editor.patch("{office.path}/pieces/{b}", `{"pages":3}`).status() == 200
-  })
-}
-
-test "a published piece may be sent what's already saved for it" with scenarios {
-  with_server(() => {
-    office = open_office()
-    office.define_fields()
-    [ode, unread] = office.accept_all(["Ode", "Tale"])
-    expect office.describe(ode, "theme", ["sea", "war"]).status() == 200
-    issue = office.draft(`{"pages":2}`)
-    expect office.publish(issue, office.propose(issue).text_at("version")).status() == 200
-
-    expect office.editor.patch("{office.path}/pieces/{ode}", `{"pages":1}`).status() == 200
-    expect office.describe(ode, "theme", ["sea", "war"]).status() == 200
-    expect office.describe(ode, "mood", []).status() == 200
-    expect is_conflict(office.describe(ode, "theme", ["war", "sea"]), "published")
-    expect is_conflict(office.describe(unread, "mood", []), "published")
   })
 }

@@ -5,8 +5,10 @@ import server/http { Request, Response, SignedIn }
 import server/private_rows { Private }
 import server/verbs { Verbs }
 import ./access { Viewer }
+import ./issue_view
 import ./issues
 import ./recipe
+import ./refusals
 import ./state { database, Issue, State }
 
 pub fn add_routes(edit router: http.Router<Text>) {
@@ -82,8 +84,8 @@ fn rearrange(
       and is_permutation(later, earlier)
   }
 
-  var issue = issues.unpublished(state, viewer, id)
-  proposed = issue.order else fail issues.not_proposed()
+  var issue = refusals.unpublished_issue(state, viewer, id)
+  proposed = issue.order else fail refusals.not_proposed()
   if body.bytes.is_empty() {
     fail error.with_field(error.bad_request("is needed"), "piece")
   }
@@ -95,10 +97,10 @@ fn rearrange(
       fail error.conflict("a set's pieces have to stay together and in order", code: "in_set")
     }
 
-    return issues.breaks_issue(id, issue.recipe.faults(pieces))
+    return refusals.breaks_issue(id, issue.recipe.faults(pieces))
   }
 
   issue.order = order
   state.issues.put(viewer.key(id), Private(viewer.magazine(), issue))
-  http.json_of(200, issues.view_of(id, issue, contents))
+  http.json_of(200, issue_view.view_of(id, issue, contents))
 }

@@ -9,6 +9,7 @@ import ./access { Viewer }
 import ./issues
 import ./magazines { PageSize }
 import ./piece { Description, Details, FieldName, SetLabel }
+import ./refusals
 import ./state { database, State }
 
 const max_pieces = 10_000
@@ -112,7 +113,7 @@ fn amend(
     // allow(mass-assignment): an editor sets all of a piece's details
     details = patch.applied_to(piece.details)
     state.pieces.put(viewer.key(id), Private(magazine, details))
-    if details != piece.details and issues.refusal_of_edit(state, viewer, id) is some(refusal) {
+    if details != piece.details and refusals.refusal_of_edit(state, viewer, id) is some(refusal) {
       return refusal
     }
 

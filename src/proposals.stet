@@ -8,9 +8,11 @@ import server/rate
 import server/slots
 import server/verbs { Verbs }
 import ./access { Viewer }
+import ./issue_view
 import ./issues
 import ./piece { Piece }
 import ./recipe { Faults, Recipe }
+import ./refusals
 import ./search/search
 import ./state { database, State }
 
@@ -36,7 +38,7 @@ pub fn add_routes(edit router: http.Router<Text>) {
 pub fn propose(caller: SignedIn<Text>, request: Request, magazine: Str, id: Str) -> Response {
   // A request that would be refused anyway doesn't count as a search, or wait for a turn.
   database.read(request, state => {
-    _ = issues.unpublished(state, access.admit(state, caller.id, magazine, :manage), id)
+    _ = refusals.unpublished_issue(state, access.admit(state, caller.id, magazine, :manage), id)
   })
 
   rate.enforce(searches, caller.id)
@@ -51,14 +53,14 @@ fn search_and_save(caller: SignedIn<Text>, request: Request, magazine: Str, id: 
   // The drawer is frozen so that the read doesn't copy it.
   (recipe, drawer) = database.read(request, state => {
     viewer = access.admit(state, caller.id, magazine, :manage)
-    (issues.unpublished(state, viewer, id).recipe, Frozen.of(drawer_for(state, viewer, id)))
+    (refusals.unpublished_issue(state, viewer, id).recipe, Frozen.of(drawer_for(state, viewer, id)))
   })
 
   order = request.compute(() => search.best_order(recipe, drawer.value))
 
   database.write(request, caller, (state, tx) => {
     viewer = access.admit(state, tx.user_id, magazine, :manage)
-    var issue = issues.unpublished(state, viewer, id)
+    var issue = refusals.unpublished_issue(state, viewer, id)
     ids = order.map(piece => piece.id)
     is_current = issue.recipe == recipe
       and viewer.pieces(state, ids) == some(order)
@@ -73,7 +75,7 @@ fn search_and_save(caller: SignedIn<Text>, request: Request, magazine: Str, id: 
     contents = recipe.compose(order) else return no_fit(recipe, order)
     issue.order = ids
     state.issues.put(viewer.key(id), Private(magazine, issue))
-    http.json_of(200, issues.view_of(id, issue, contents))
+    http.json_of(200, issue_view.view_of(id, issue, contents))
   })
 }
 
