@@ -4,8 +4,6 @@ import json { Json }
 import url
 import server/http { Created, Reply, Request, Response, SignedIn }
 import server/private_rows { Private }
-import server/rules
-import server/saved_state { Operator }
 import server/verbs { Verbs }
 import ./access { Viewer }
 import ./issue_view { contents_of, IssueView, Status, status_of, version_of, view_of }
@@ -154,43 +152,8 @@ fn publish(
   })
 }
 
-// Brings the issues that an earlier release saved up to date. It has to run before the server takes
-// requests, and can safely be run again.
-pub fn upgrade_saved(operator: Operator) {
-  saved = database.state()
-  for magazine in saved.magazines.all().keys() {
-    editor = saved.first_editor(magazine) else panic("a magazine always has an editor")
-    viewer = access.admit(saved, editor, magazine, :manage)
-    for (_, id) in saved.issues.all().under(magazine).keys() {
-      if saved.printed.has(viewer.key(id)) { continue }
-      issue = error.found(viewer.issue(saved, id))
-      if issue.is_published {
-        // The first release saved only the running order. This relies on pagination being as it was
-        // in that release, which test/upgrade.stet checks.
-        contents = viewer.compose(saved, issue, :first_release) else {
-          Log.line("published issue {id} no longer follows its recipe, so it can't be shown")
-          continue
-        }
-
-        database.change(rules.no_caller(), (state, tx) => {
-          tx.act_for(operator, editor)
-          state.printed.insert((magazine, id), Private(magazine, contents))
-        })
-      } else if issue.order is not none and viewer.compose(saved, issue) is none {
-        database.change(rules.no_caller(), (state, tx) => {
-          tx.act_for(operator, editor)
-          tx.allow_when_full()
-          withdraw(edit state, access.admit(state, tx.user_id, magazine, :manage), id)
-        })
-
-        Log.line("the proposal for issue {id} now breaks a firm rule, so it's been withdrawn")
-      }
-    }
-  }
-}
-
-// Makes the issue a draft again, which returns the pieces that aren't pinned to the drawer.
-pub fn withdraw(edit state: State, viewer: Viewer, id: Str) {
+// Drops the running order, which returns the pieces that aren't pinned to the drawer.
+pub fn return_to_draft(edit state: State, viewer: Viewer, id: Str) {
   var issue = refusals.unpublished_issue(state, viewer, id)
   issue.order = none
   state.issues.put(viewer.key(id), Private(viewer.magazine(), issue))

@@ -23,6 +23,7 @@ import ./pieces
 import ./proposals
 import ./sets
 import ./state { database }
+import ./upgrade
 
 // A magazine's rows can only be read for someone whom `admit` has found on its staff.
 claim never uses private_rows.read_as except [access.admit]
@@ -64,7 +65,7 @@ pub fn main() {
   opened = database.open()
   operator = opened.operator()
   with saved_state.Store = take opened, slots.Slots = slots.SlotTable.new() {
-    issues.upgrade_saved(operator)
+    upgrade.upgrade_saved(operator)
     cores.each(config.core_count(port), _ => {
       http.serve(
         host,

@@ -101,7 +101,7 @@ fn no_fit(recipe: Recipe, closest: [Piece]) -> Response {
 
 fn withdraw(caller: SignedIn<Text>, request: Request, magazine: Str, id: Str) -> Response {
   database.write(request, caller, (state, tx) => {
-    issues.withdraw(edit state, access.admit(state, tx.user_id, magazine, :manage), id)
+    issues.return_to_draft(edit state, access.admit(state, tx.user_id, magazine, :manage), id)
     http.empty(204)
   })
 }
