@@ -1,4 +1,6 @@
-// The stored data, and the rules that every change to it has to follow.
+// The stored data. Every change to it has to pass `State.rules`, which store_rules.stet spells out.
+part store_rules
+
 import json { Json }
 import time { Date }
 import server/private_rows { Private }
@@ -94,6 +96,93 @@ pub State is store.Tables
 
 pub const database = saved_state.Database<State>.new()
 
+pub State is saved_state.Stored {
+  keeps_members = true
+
+  // The store checks each rule on every change. One with a `proved require` is also proved of every
+  // route, which only works if that line is here and not in a helper.
+  fn rules(before: State, after: State, edit tx: Tx) {
+    // Magazines and their staff
+    kept_magazines =
+      tx.keeps_rule("a magazine is never replaced or removed", magazines_stay(before, after))
+    proved require kept_magazines
+    kept_staff =
+      tx.keeps_rule("only an editor changes the staff", editors_choose_staff(before, after, tx))
+    proved require kept_staff
+    kept_editor = tx.keeps_rule("a magazine always has an editor", editor_remains(before, after))
+    proved require kept_editor
+
+    // Pieces
+    kept_pieces = tx.keeps_rule(
+      "only an editor changes a piece",
+      by_editors(before.pieces, after.pieces, before, tx),
+    )
+    proved require kept_pieces
+    kept_descriptions =
+      tx.keeps_rule("only the staff describe a piece", staff_describe(before, after, tx))
+    proved require kept_descriptions
+    kept_described =
+      tx.keeps_rule("only a piece that exists has values", values_have_pieces(before, after))
+    proved require kept_described
+    tx.guard_rule("editing a piece doesn't spoil its issue", edits_spare_issues(before, after, tx))
+
+    // Fields
+    kept_fields = tx.keeps_rule(
+      "only an editor changes a field",
+      by_editors(before.fields, after.fields, before, tx),
+    )
+    proved require kept_fields
+    kept_values =
+      tx.keeps_rule("a piece's values suit their fields", values_suit(before, after, tx))
+    proved require kept_values
+    kept_recipes = tx.keeps_rule(
+      "a recipe names only fields and choices that exist",
+      recipes_suit(before, after, tx),
+    )
+    proved require kept_recipes
+
+    // Sets
+    kept_sets =
+      tx.keeps_rule("only an editor changes a set", by_editors(before.sets, after.sets, before, tx))
+    proved require kept_sets
+    kept_members =
+      tx.keeps_rule("a set names only pieces that exist", sets_have_pieces(before, after, tx))
+    proved require kept_members
+    kept_published_sets =
+      tx.keeps_rule("a published set never changes", published_sets_stay(before, after, tx))
+    proved require kept_published_sets
+    kept_held_sets = tx.keeps_rule(
+      "only waiting pieces join, leave or move in a set",
+      held_sets_stay(before, after, tx),
+    )
+    proved require kept_held_sets
+
+    // Issues
+    kept_issues = tx.keeps_rule(
+      "only an editor changes an issue",
+      by_editors(before.issues, after.issues, before, tx),
+    )
+    proved require kept_issues
+    tx.guard_rule("an issue follows its recipe", issues_are_sound(before, after, tx))
+
+    // Publishing
+    kept_published =
+      tx.keeps_rule("a published issue never changes", published_issues_stay(before, after, tx))
+    proved require kept_published
+    kept_printed = tx.keeps_rule(
+      "publishing an issue saves its contents",
+      published_are_printed(before, after, tx),
+    )
+    proved require kept_printed
+    tx.guard_rule(
+      "the contents that are saved are the published issue's",
+      printed_are_true(before, after, tx),
+    )
+  }
+}
+
+// ## What both the rules and the routes ask
+
 pub fn State.role(self, magazine: Str, member: Str) -> Role? { @staff.get((magazine, member)) }
 
 pub fn State.has_editor(self, magazine: Str) -> Bool {
@@ -108,202 +197,6 @@ pub fn State.first_editor(self, magazine: Str) -> Text? {
   ((_, member), _) =
     try @staff.all().under(magazine).to_list().first_where(((_, role)) => role is :editor)
   member
-}
-
-pub State is saved_state.Stored {
-  keeps_members = true
-
-  fn rules(before: State, after: State, edit tx: Tx) {
-    State { magazines, staff, pieces, sets, fields, issues, descriptions, printed } = after
-
-    magazines_stay = magazines.all_old_rows(before.magazines, _ => false)
-    kept_magazines = tx.keeps_rule("a magazine is never replaced or removed", magazines_stay)
-    proved require kept_magazines
-
-    editors_choose_staff = staff.all_changes(before.staff, ((magazine, _), _, _) => {
-      before.role(magazine, tx.user_id) == :editor or not before.magazines.has(magazine)
-    })
-
-    kept_staff = tx.keeps_rule("only an editor changes the staff", editors_choose_staff)
-    proved require kept_staff
-
-    kept_editor = tx.keeps_rule("a magazine always has an editor", editor_remains(before, after))
-    proved require kept_editor
-
-    editors_keep_drawer = pieces.all_changes(before.pieces, ((magazine, _), _, _) => {
-      before.role(magazine, tx.user_id) == :editor
-    })
-
-    kept_drawer = tx.keeps_rule("only an editor changes a piece", editors_keep_drawer)
-    proved require kept_drawer
-
-    editors_make_sets = sets.all_changes(before.sets, ((magazine, _), _, _) => {
-      before.role(magazine, tx.user_id) == :editor
-    })
-
-    kept_sets = tx.keeps_rule("only an editor changes a set", editors_make_sets)
-    proved require kept_sets
-
-    kept_members =
-      tx.keeps_rule("a set names only pieces that exist", sets_have_pieces(before, after, tx))
-    proved require kept_members
-
-    published_sets_stay = sets.all_changes(before.sets, ((magazine, _), earlier, later) => {
-      viewer = access.admit_writer(before, tx, magazine) else return false
-      not before.any_published(viewer, viewer.members(earlier))
-        and not before.any_published(viewer, viewer.members(later))
-    })
-
-    kept_published_sets = tx.keeps_rule("a published set never changes", published_sets_stay)
-    proved require kept_published_sets
-
-    held_sets_stay = sets.all_changes(before.sets, ((magazine, _), earlier, later) => {
-      viewer = access.admit_writer(before, tx, magazine) else return false
-      (was, now) = (viewer.members(earlier), viewer.members(later))
-      was == now or not (before.any_held(viewer, was) or before.any_held(viewer, now))
-    })
-
-    kept_held_sets =
-      tx.keeps_rule("only waiting pieces join, leave or move in a set", held_sets_stay)
-    proved require kept_held_sets
-
-    editors_define_fields = fields.all_changes(before.fields, ((magazine, _), _, _) => {
-      before.role(magazine, tx.user_id) == :editor
-    })
-
-    kept_fields = tx.keeps_rule("only an editor changes a field", editors_define_fields)
-    proved require kept_fields
-
-    staff_describe = descriptions.all_changes(before.descriptions, ((magazine, _), _, _) => {
-      before.role(magazine, tx.user_id) is not none
-    })
-
-    kept_descriptions = tx.keeps_rule("only the staff describe a piece", staff_describe)
-    proved require kept_descriptions
-
-    kept_values =
-      tx.keeps_rule("a piece's values suit their fields", values_suit(before, after, tx))
-    proved require kept_values
-
-    kept_described =
-      tx.keeps_rule("only a piece that exists has values", values_have_pieces(before, after))
-    proved require kept_described
-
-    editors_make_issues = issues.all_changes(before.issues, ((magazine, _), _, _) => {
-      before.role(magazine, tx.user_id) == :editor
-    })
-
-    kept_issues = tx.keeps_rule("only an editor changes an issue", editors_make_issues)
-    proved require kept_issues
-
-    kept_recipes = tx.keeps_rule(
-      "a recipe names only fields and choices that exist",
-      recipes_suit(before, after, tx),
-    )
-    proved require kept_recipes
-
-    issues_are_sound = issues.all_changes(before.issues, ((magazine, id), _, _) => {
-      after.is_sound(access.admit_writer(before, tx, magazine), id)
-    })
-
-    tx.guard_rule("an issue follows its recipe", issues_are_sound)
-
-    published_stay = issues.all_changes(before.issues, ((magazine, id), _, _) => {
-      not before.is_published(access.admit_writer(before, tx, magazine), id)
-    }) and printed.all_old_rows(before.printed, _ => false)
-
-    kept_published = tx.keeps_rule("a published issue never changes", published_stay)
-    proved require kept_published
-
-    published_are_printed = issues.all_changes(before.issues, ((magazine, id), _, _) => {
-      printed.has((magazine, id))
-        or not after.is_published(access.admit_writer(before, tx, magazine), id)
-    })
-
-    kept_printed = tx.keeps_rule("publishing an issue saves its contents", published_are_printed)
-    proved require kept_printed
-
-    printed_are_true = printed.all_changes(before.printed, ((magazine, id), _, _) => {
-      viewer = access.admit_writer(before, tx, magazine) else return false
-      issue = viewer.issue(after, id) else return false
-
-      // Only the first release published an issue without saving its contents.
-      names: NameMatching = if before.is_published(viewer, id) { :first_release } else { :current }
-      issue.is_published and viewer.printed(after, id) == viewer.compose(after, issue, names)
-    })
-
-    tx.guard_rule("the contents that are saved are the published issue's", printed_are_true)
-
-    holders_are_sound = pieces.all_changes(
-      before.pieces,
-      (key, _, _) => spares_holder(before, after, tx, key),
-    )
-      and descriptions.all_changes(
-        before.descriptions,
-        (key, _, _) => spares_holder(before, after, tx, key),
-      )
-    tx.guard_rule("editing a piece doesn't spoil its issue", holders_are_sound)
-  }
-}
-
-// Each of the next five rules can be broken from either of two tables, so it looks at both.
-
-inline fn editor_remains(before: State, after: State) -> Bool {
-  after.staff.all_changes(before.staff, ((magazine, _), _, _) => after.has_editor(magazine))
-    and after.magazines.all_changes(before.magazines, (id, _, _) => after.has_editor(id))
-}
-
-inline fn sets_have_pieces(before: State, after: State, tx: Tx) -> Bool {
-  State { pieces, sets, .. } = after
-  new_sets_have_pieces = sets.all_changes(before.sets, ((magazine, _), _, later) => {
-    viewer = access.admit_writer(before, tx, magazine) else return false
-    viewer.members(later).all(id => pieces.has(viewer.key(id)))
-  })
-
-  new_sets_have_pieces and pieces.all_changes(before.pieces, (key, _, _) => {
-    pieces.has(key) or sets.count_by(it => it.piece, key) == 0
-  })
-}
-
-inline fn values_suit(before: State, after: State, tx: Tx) -> Bool {
-  new_values_suit = after.descriptions.all_changes(before.descriptions, (key, earlier, later) => {
-    viewer = access.admit_writer(before, tx, key.0) else return false
-    stored = later else return true
-    viewer.open(stored).all((name, values) => {
-      (earlier is some(was) and viewer.open(was).get(name) == values)
-        or (viewer.field(after, name) is some(field) and field.allows(values))
-    })
-  })
-
-  new_values_suit and after.fields.all_changes(before.fields, ((magazine, name), _, _) => {
-    access.admit_writer(before, tx, magazine) is some(viewer) and after.suits_pieces(viewer, name)
-  })
-}
-
-// Values that were left behind would keep their fields in use for good.
-inline fn values_have_pieces(before: State, after: State) -> Bool {
-  State { pieces, descriptions, .. } = after
-  descriptions.all_changes(before.descriptions, (key, _, row) => row is none or pieces.has(key))
-    and pieces.all_changes(
-      before.pieces,
-      (key, _, _) => pieces.has(key) or not descriptions.has(key),
-    )
-}
-
-inline fn recipes_suit(before: State, after: State, tx: Tx) -> Bool {
-  new_recipes_suit = after.issues.all_changes(before.issues, ((magazine, _), earlier, later) => {
-    viewer = access.admit_writer(before, tx, magazine) else return false
-    stored = later else return true
-    if after.first_unsuited(viewer, viewer.open(stored).recipe.rules) is none { return true }
-
-    // No saved recipe is ever like this, but a proof starts from any rows at all.
-    earlier is some(was)
-      and before.first_unsuited(viewer, viewer.open(was).recipe.rules) is not none
-  })
-
-  new_recipes_suit and after.fields.all_changes(before.fields, ((magazine, name), _, _) => {
-    access.admit_writer(before, tx, magazine) is some(viewer) and after.suits_recipes(viewer, name)
-  })
 }
 
 // Whether a field, as it's now defined or not defined, allows the values that pieces have in it.
@@ -358,13 +251,6 @@ pub fn State.suits_recipes(self, viewer: access.Viewer, name: Str) -> Bool {
   })
 }
 
-// Whether the issue that had this piece, if any did, is unpublished and still sound.
-fn spares_holder(before: State, after: State, tx: Tx, piece: (Text, Text)) -> Bool {
-  writer = access.admit_writer(before, tx, piece.0) else return false
-  id = writer.holder(before, piece.1) else return true
-  not before.is_published(writer, id) and after.is_sound(writer, id)
-}
-
 pub fn State.is_published(self, writer: access.Viewer?, issue_id: Str) -> Bool {
   writer is some(viewer) and viewer.issue(self, issue_id)?.is_published == true
 }
@@ -375,12 +261,4 @@ pub fn State.any_held(self, viewer: access.Viewer, piece_ids: [Text]) -> Bool {
 
 pub fn State.any_published(self, viewer: access.Viewer, piece_ids: [Text]) -> Bool {
   piece_ids.any(id => viewer.holder(self, id) is some(issue) and @is_published(viewer, issue))
-}
-
-fn State.is_sound(self, writer: access.Viewer?, issue_id: Str) -> Bool {
-  viewer = writer else return false
-  issue = viewer.issue(self, issue_id) else return true
-  if viewer.pins_later_piece(self, issue.recipe) { return false }
-  if issue.order is not none { return viewer.compose(self, issue) is not none }
-  viewer.pinned(self, issue.recipe) is some(pinned) and issue.recipe.has_room_for_pins(pinned)
 }
