@@ -1,6 +1,6 @@
-// A recipe and a drawer boiled down to numbers, so that the search can score many running
-// orders quickly. Each `piece.Block` of the drawer is known here by a number, from 0 for the one
-// that has waited longest, and an order is a list of those numbers.
+// A recipe and a drawer boiled down to numbers, so that the search can score many running orders
+// quickly. Each `piece.Block` of the drawer is known here by a number, from 0 for the one that has
+// waited longest, and an order is a list of those numbers.
 //
 // This only steers the search. `Recipe.compose` has the last word on whether an order is allowed.
 part spacing, fillers

@@ -38,8 +38,7 @@ fn Spacing.misses(
   (start, reach) = (clock, @reach else members.items.size)
   var misses = 0
 
-  // With no sets, each block is the piece of that number. This saves a fifth of a search's
-  // time.
+  // With no sets, each block is the piece of that number. This saves a fifth of a search's time.
   if members.size() == members.items.size {
     for at, piece in order {
       if @shuns_any_since(piece, last_seen, start + max(at - reach, 0)) { misses += 1 }
