@@ -34,7 +34,8 @@
 ### Pieces and fields
 - A field's values come from its list of choices, spelled exactly. A field can't be deleted, or lose
   a choice, while a piece or a recipe uses it. That gets 409 `in_use`.
-- Published work counts toward the limits for good, and goes on using its fields and choices.
+- Published work counts toward the limits for good, and the fields and choices that it uses can never
+  be removed.
 - `?unfilled=` with no name filters nothing.
 - A piece that's in an issue can't be deleted, and gets `piece_held` even if it's in a set. One that a
   rule only names can, and the rule's filter then matches nothing.
