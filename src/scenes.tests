@@ -1,5 +1,4 @@
 // Helpers for the tests that run the real server on a simulated network, disk and clock.
-import arrays
 import json
 import server/scenarios { Reply, TestClient, anonymous, as_user }
 import ./main
@@ -47,7 +46,9 @@ pub fn Office.accept(
 
 // Accepts one-page pieces by different authors, in this order, and returns their ids.
 pub fn Office.accept_all<n>(self, titles: [Str; n]) -> [Text; n] {
-  arrays.map(titles, title => @accept(title, 1))
+  var ids: [Text; n] = [""; n]
+  for at, title in titles { ids[at] = @accept(title, 1) }
+  ids
 }
 
 // The titles of the pieces that this query lists, oldest first, as in "Ode Tale".

@@ -1,7 +1,6 @@
 // These tests break each rule in `State.rules` on purpose. The routes never do, so nothing else
 // would notice if a rule were weakened or removed.
 
-import arrays
 import ./piece { Choice }
 import ./recipe { Pin }
 import ./rule { Quota }
@@ -162,10 +161,8 @@ test "a recipe names only fields and choices that exist" {
   var before = sample_state()
   mood = ("m", "mood")
   key = each(spring, summer)
-  [wry, grim] = arrays.map(["wry", "grim"], value => {
-    stored_issue(rules: [preferably(:quota(Quota { of: having("mood", value) }))])
-  })
-
+  wry = stored_issue(rules: [preferably(:quota(Quota { of: having("mood", "wry") }))])
+  grim = stored_issue(rules: [preferably(:quota(Quota { of: having("mood", "grim") }))])
   expect not is_allowed_from(before, "ann", state => state.issues.put(key, wry))
 
   before.fields.put(mood, stored_moods(["dark", "wry"]))
